@@ -1,0 +1,64 @@
+// What a policy is, and the plain test of one password against it.
+import unicode
+
+// The most times in a row that a character may appear.
+pub type RunLimit = Int where it >= 1
+pub type Fragment = List<Char> where it.size > 0
+
+pub data Minimum { count: Size, class: Set<Char> }
+
+// With no class, the limit is on every character.
+pub data RepeatLimit { most: RunLimit, class: Set<Char>? = none }
+
+pub type Demand =
+  | min_length(Size)
+  | at_least(Minimum)
+  | max_repeat(RepeatLimit)
+  | ban(Fragment)
+  | ban_any_case(Fragment)
+
+// `line` and `text` say where and how the administrator wrote the rule.
+pub data Rule { demand: Demand, line: Int = 0, text: Text = "" }
+
+// Characters in ascending order, with none twice.
+pub type Alphabet = List<Char> where every i in 1..it.size { it[i - 1] < it[i] }
+
+pub data Policy { alphabet: Alphabet, max_length: Size, rules: List<Rule> }
+
+// Why a password isn't valid. `broken` holds the position of a rule in the policy.
+pub type Objection = too_long | outside_alphabet | broken(Size)
+
+pub fn RepeatLimit.covers(self, c: Char) -> Bool {
+  if @class is some(class) { class.has(c) } else { true }
+}
+
+pub fn folded(text: [Char]) -> List<Char> { text.map(c => unicode.fold_char(c)) }
+
+fn contains(text: [Char], fragment: [Char]) -> Bool {
+  for end in 0..=text.size {
+    if text[..end].ends_with(fragment) { return true }
+  }
+
+  false
+}
+
+fn RepeatLimit.is_exceeded_by(self, password: [Char]) -> Bool {
+  password.chunks_by(c => c).any(run => run.size > @most and @covers(run[0]))
+}
+
+fn Demand.is_met_by(self, password: [Char]) -> Bool {
+  match self {
+    :min_length(length) => password.size >= length
+    :at_least(minimum) => password.count(c => minimum.class.has(c)) >= minimum.count
+    :max_repeat(limit) => not limit.is_exceeded_by(password)
+    :ban(fragment) => not contains(password, fragment)
+    :ban_any_case(fragment) => not contains(folded(password), folded(fragment))
+  }
+}
+
+// Returns the first thing that's wrong with the password, or none if it's valid.
+pub fn Policy.objection_to(self, password: [Char]) -> Objection? {
+  if password.size > @max_length { return :too_long }
+  if not password.all(c => @alphabet.has(c)) { return :outside_alphabet }
+  :broken(try @rules.find_where(rule => not rule.demand.is_met_by(password)))
+}

@@ -1,0 +1,41 @@
+fn chars(text: Str) -> List<Char> { text.char_list() }
+fn meets(password: Str, demand: Demand) -> Bool { demand.is_met_by(chars(password)) }
+
+test "a least length counts characters, and not bytes" {
+  expect meets("abc", :min_length(3))
+  expect not meets("éé", :min_length(3))
+}
+
+test "a minimum counts each use of a class's characters" {
+  two_digits = Demand.at_least(Minimum { count: 2, class: Set.of(chars("012")) })
+  expect meets("1a1", two_digits)
+  expect not meets("a1a", two_digits)
+}
+
+test "a repeat limit is on a run of one character" {
+  two = Demand.max_repeat(RepeatLimit { most: 2 })
+  expect meets(each("", "aabaa", "aAa"), two)
+  expect not meets(each("aaa", "baaa", "aaab"), two)
+}
+
+test "a repeat limit on a class leaves other characters alone" {
+  one_digit = Demand.max_repeat(RepeatLimit { most: 1, class: Set.of(chars("01")) })
+  expect meets("aa01", one_digit)
+  expect not meets("a11", one_digit)
+}
+
+test "a fragment is banned wherever it appears" {
+  expect not meets(each("ab", "abc", "cab", "aabb"), :ban(chars("ab")))
+  expect meets(each("", "a", "ba", "acb", "Ab"), :ban(chars("ab")))
+  expect not meets(each("éb", "ÉB", "xÉb"), :ban_any_case(chars("éB")))
+}
+
+test "a policy gives its first objection" {
+  rules: List<Rule> = [Rule { demand: :min_length(2) }, Rule { demand: :ban(chars("b")) }]
+  policy = Policy { alphabet: chars("ab"), max_length: 3, rules }
+  expect policy.objection_to(chars("aaa")) is none
+  expect policy.objection_to(chars("aaaa")) == :too_long
+  expect policy.objection_to(chars("ac")) == :outside_alphabet
+  expect policy.objection_to(chars("b")) == :broken(0)
+  expect policy.objection_to(chars("ab")) == :broken(1)
+}
