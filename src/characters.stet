@@ -1,0 +1,90 @@
+// Reads the words of a policy file that stand for characters.
+
+pub table Problem | message: Str {
+  unknown_escape  | `a backslash has to begin \s (a space), \-, \# or \\`
+  unclear_dash    | `write a range such as a-z as a word of its own, and a dash among other characters as \-`
+  backward_range  | "a range has to go from the lower character to the higher"
+  unprintable     | "a password can't hold a control character, or any other that's unsafe to print"
+}
+
+// A character as it was written. One that was escaped never has a special meaning.
+data Written { char: Char, is_escaped: Bool = false }
+
+fn Written.is_dash(self) -> Bool { @char == '-' and not @is_escaped }
+
+fn printable(c: Char) -> Char {
+  if c.is_unsafe_to_print() { fail Problem.unprintable }
+  c
+}
+
+fn unescaped(c: Char) -> Char {
+  match c {
+    's' => ' '
+    '-' | '#' | '\\' => c
+    else => fail Problem.unknown_escape
+  }
+}
+
+fn read_word(word: Str) -> List<Written> {
+  var written = List<Written>(), follows_backslash = false
+  for c in word.chars {
+    if follows_backslash {
+      written.push(Written { char: unescaped(c), is_escaped: true })
+      follows_backslash = false
+    } else if c == '\\' {
+      follows_backslash = true
+    } else {
+      written.push(Written { char: printable(c) })
+    }
+  }
+
+  if follows_backslash { fail Problem.unknown_escape }
+  written
+}
+
+fn range(first: Char, last: Char) -> List<Char> {
+  if first > last { fail Problem.backward_range }
+
+  // `Char.of` leaves out the surrogates, which are code points but not characters.
+  var members = List<Char>()
+  for code in Int(first)..=Int(last) {
+    if Char.of(u32(code)) is some(c) { members.push(printable(c)) }
+  }
+
+  members
+}
+
+// Returns the word's characters, in order.
+pub fn literal(word: Str) -> List<Char> { read_word(word).map(written => written.char) }
+
+// Returns the members of a range such as a-z, or else the word's own characters. Any other dash
+// inside a word is refused, since a-zA-Z and ()-_ would each be misread by one of its two meanings.
+pub fn range_or_list(word: Str) -> List<Char> {
+  written = read_word(word)
+  if written is [first, middle, last] and middle.is_dash() { return range(first.char, last.char) }
+  for at in 1..written.size - 1 {
+    if written[at].is_dash() { fail Problem.unclear_dash }
+  }
+
+  written.map(each_one => each_one.char)
+}
+
+test "a word is a range or a list" {
+  expect range_or_list("a-d") == "abcd".char_list()
+  expect range_or_list(`\s-\#`) == " !\"#".char_list()
+  expect range_or_list("α-γ") == "αβγ".char_list()
+  expect range_or_list("-_.-") == "-_.-".char_list()
+  expect range_or_list(`a\-d`) == "a-d".char_list()
+  expect range_or_list("\u{d7ff}-\u{e000}").size == 2
+}
+
+test "a dash means nothing special in a literal" {
+  expect literal(`a-d\s\\`) == `a-d \`.char_list()
+}
+
+test "a word that could be misread is refused" {
+  expect range_or_list(each("a-zA-Z", "()-_")) fails :unclear_dash
+  expect range_or_list("z-a") fails :backward_range
+  expect range_or_list(each(`\n`, `a\`)) fails :unknown_escape
+  expect range_or_list(each("a\u{1b}", "~-¡")) fails :unprintable
+}

@@ -1,0 +1,127 @@
+// Reads a policy file, whose format is in README.md.
+import ./characters
+import ./policy { Demand, Fragment, Minimum, Policy, RepeatLimit, Rule, RunLimit }
+
+// `line` is none if the mistake is something that the whole file lacks.
+pub data Mistake { line: Int? = none, message: Text }
+
+type BadLine { message: Text }
+
+table Keyword  | word: Str      | operands: Str {
+  class        | "class"        | "NAME CHARACTERS..."
+  max_length   | "max-length"   | "NUMBER"
+  min_length   | "min-length"   | "NUMBER"
+  at_least     | "at-least"     | "NUMBER CLASS"
+  max_repeat   | "max-repeat"   | "NUMBER [CLASS]"
+  ban          | "ban"          | "FRAGMENT"
+  ban_any_case | "ban-any-case" | "FRAGMENT"
+}
+
+// What the lines so far have said.
+type Draft {
+  classes: Map<Text, Set<Char>> = Map(),
+  max_length: Size? = none,
+  rules: List<Rule> = [],
+}
+
+fn keyword_of(word: Str) -> Keyword {
+  if Keyword.all.first_where(keyword => keyword.word == word) is some(found) { return found }
+  known = Keyword.all.map(keyword => "{keyword.word}").join(", ")
+  fail BadLine { message: "\"{word}\" isn't one of {known}" }
+}
+
+fn misuse(keyword: Keyword) -> BadLine {
+  BadLine { message: "expected {keyword.word} {keyword.operands}" }
+}
+
+fn number(word: Str) -> Size {
+  if not word.bytes.all(byte => byte.is_digit()) {
+    fail BadLine { message: "\"{word}\" isn't a whole number" }
+  }
+
+  too_large = BadLine { message: "{word} is too large" }
+  Size.of(word.to_int() else fail too_large) else fail too_large
+}
+
+fn run_limit(word: Str) -> RunLimit {
+  RunLimit.of(number(word))
+    else fail BadLine { message: "max-repeat is at least 1, which allows no repeats" }
+}
+
+fn fragment(word: Str) -> Fragment { characters.literal(word) }
+
+fn Draft.class(self, name: Str) -> Set<Char> {
+  @classes.get(name) else fail BadLine { message: "no class above this line is named \"{name}\"" }
+}
+
+fn Draft.add_class(edit self, operands: [Str]) {
+  [name, _, ..] = operands else fail misuse(:class)
+  if @classes.has(name) {
+    fail BadLine { message: "there's already a class named \"{name}\"" }
+  }
+
+  var members = Set<Char>()
+  for word in operands[1..] { members.extend(characters.range_or_list(word)) }
+  @classes[name] = members
+}
+
+fn Draft.set_max_length(edit self, operands: [Str]) {
+  [length] = operands else fail misuse(:max_length)
+  if @max_length is not none { fail BadLine { message: "there's already a max-length" } }
+  @max_length = number(length)
+}
+
+fn Draft.demand(self, keyword: Keyword, operands: [Str]) -> Demand {
+  match (keyword, operands) {
+    (:min_length, [length]) => :min_length(number(length))
+    (:at_least, [count, name]) => :at_least(Minimum { count: number(count), class: @class(name) })
+    (:max_repeat, [most]) => :max_repeat(RepeatLimit { most: run_limit(most) })
+    (:max_repeat, [most, name]) => {
+      :max_repeat(RepeatLimit { most: run_limit(most), class: @class(name) })
+    }
+    (:ban, [word]) => :ban(fragment(word))
+    (:ban_any_case, [word]) => :ban_any_case(fragment(word))
+    else => fail misuse(keyword)
+  }
+}
+
+fn Draft.add_line(edit self, line: Int, text: Str) {
+  words = text.words().list()
+  if words.is_empty() or words[0].starts_with("#") { return }
+
+  // After a class, this could be a comment or more characters, and either guess could be wrong.
+  if words.any(word => word.starts_with("#")) {
+    fail BadLine { message: `a comment needs a line of its own, and the character is written \#` }
+  }
+
+  match keyword_of(words[0]) {
+    :class => @add_class(words[1..])
+    :max_length => @set_max_length(words[1..])
+    keyword =>
+      @rules.push(Rule { demand: @demand(keyword, words[1..]), line, text: words.join(" ") })
+  }
+}
+
+fn Draft.finish(take self) -> Policy {
+  if @classes.is_empty() { fail Mistake { message: "a policy needs a class" } }
+  max_length = @max_length else fail Mistake { message: "a policy needs a max-length" }
+
+  var alphabet = Set<Char>()
+  for _, members in @classes { alphabet.add_all(members) }
+  Policy { alphabet: alphabet.keys().sorted(), max_length, rules: @rules }
+}
+
+pub fn parse(text: Str) -> Policy {
+  var draft = Draft {}
+  for index, line_text in text.trim_prefix("\u{feff}").lines() {
+    line = index + 1
+    draft.add_line(line, line_text) catch e {
+      fail match e {
+        BadLine(bad) => Mistake { line, message: bad.message }
+        characters.Problem(problem) => Mistake { line, message: problem.message }
+      }
+    }
+  }
+
+  draft.finish()
+}

@@ -1,0 +1,76 @@
+const every_kind_of_line = """
+  # Classes may overlap.
+  class digit 0-2
+  class hex   b a 0-2
+
+  min-length 2
+  max-length 5
+  at-least  1 digit
+  max-repeat 3
+  max-repeat 2 digit
+  ban a-\\s
+  ban-any-case Ab
+  """
+
+test "reads every kind of line" {
+  digits = Set.of("012".char_list())
+  policy = parse(every_kind_of_line)
+  expect policy.alphabet == "012ab".char_list()
+  expect policy.max_length == 5
+  expect policy.rules.map(rule => rule.demand) == [
+    :min_length(2),
+    :at_least(Minimum { count: 1, class: digits }),
+    :max_repeat(RepeatLimit { most: 3 }),
+    :max_repeat(RepeatLimit { most: 2, class: digits }),
+    :ban("a- ".char_list()),
+    :ban_any_case("Ab".char_list()),
+  ]
+
+  expect policy.rules[1].line == 7 and policy.rules[1].text == "at-least 1 digit"
+}
+
+test "reads a file that was saved on Windows" {
+  expect parse("\u{feff}" + every_kind_of_line.replace("\n", "\r\n")) == parse(every_kind_of_line)
+}
+
+// Returns what's said of a bad line that follows two good ones.
+fn complaint(line: Str) -> Text {
+  _ = parse("class x a-c\nmax-length 4\n{line}") catch mistake {
+    expect mistake.line == 3
+    return mistake.message
+  }
+
+  "accepted"
+}
+
+test complaint {
+  "class y"                          => "expected class NAME CHARACTERS..."
+  "class x d"                        => "there's already a class named \"x\""
+  "class y z-a"                      => "a range has to go from the lower character to the higher"
+  "max-length 4"                     => "there's already a max-length"
+  "max-length"                       => "expected max-length NUMBER"
+  "min-length -1"                    => "\"-1\" isn't a whole number"
+  "min-length 999999999999999999"    => "999999999999999999 is too large"
+  "min-length 999999999999999999999" => "999999999999999999999 is too large"
+  "at-least 1"                       => "expected at-least NUMBER CLASS"
+  "at-least 1 y"                     => "no class above this line is named \"y\""
+  "max-repeat 0"                     => "max-repeat is at least 1, which allows no repeats"
+  "ban two words"                    => "expected ban FRAGMENT"
+}
+
+test "an unknown keyword or a comment at the end of a line is refused" {
+  expect complaint("require x").starts_with("\"require\" isn't one of class, max-length, ")
+  expect complaint("class y 0-9 # digits").starts_with("a comment needs a line of its own")
+}
+
+test "a policy needs a class and a greatest length" {
+  expect parse("") fails Mistake { line: none, message: "a policy needs a class" }
+  expect parse("class x a") fails Mistake { line: none, message: "a policy needs a max-length" }
+}
+
+test "a damaged file is read or refused, with no panic" (position: u16, new_byte: u8?) {
+  var input = copy every_kind_of_line.bytes
+  index = Int(position) % input.size
+  if new_byte is some(byte) { input[index] = byte } else { input.truncate(index) }
+  _ = parse(input.utf8_lossy()) catch mistake { expect not mistake.message.is_empty() }
+}
