@@ -1,0 +1,50 @@
+// Tracks the last few characters of a prefix, as far as bans and repeat limits care about them.
+import unicode
+import ./fragments { Fragments }
+import ./policy { Policy, RepeatLimit, RunLimit, folded }
+
+pub data Restrictions { exact: Fragments, any_case: Fragments, limits: List<RepeatLimit> }
+
+// All that the restrictions can tell about a character.
+pub data Traits { exact: Char?, any_case: Char?, run_limit: RunLimit? }
+
+// `run` is how many times in a row the last character has appeared, or 0 if it has no limit.
+pub data Ending { exact: List<Char> = [], any_case: List<Char> = [], run: Size = 0 }
+
+pub fn Restrictions.new(policy: Policy) -> Restrictions {
+  exact =
+    policy.rules.filter_map(rule => if rule.demand is :ban(text) { text.list() } else { none })
+  any_case = policy.rules.filter_map(rule => {
+    if rule.demand is :ban_any_case(text) { folded(text) } else { none }
+  })
+
+  // A limit that no password is long enough to exceed is left out, so that its size costs nothing.
+  limits = policy.rules.filter_map(rule => {
+    if rule.demand is :max_repeat(limit) and limit.most < policy.max_length { limit } else { none }
+  })
+
+  Restrictions { exact: Fragments(exact), any_case: Fragments(any_case), limits }
+}
+
+pub fn Restrictions.traits_of(self, c: Char) -> Traits {
+  Traits {
+    exact: @exact.relevant(c),
+    any_case: @any_case.relevant(unicode.fold_char(c)),
+    run_limit: @limits.filter(limit => limit.covers(c)).map(limit => limit.most).min(),
+  }
+}
+
+// Returns the ending after one more character, or none if that breaks a restriction.
+pub fn Restrictions.after(self, ending: Ending, traits: Traits, is_repeat: Bool) -> Ending? {
+  var run = 0
+  if traits.run_limit is some(most) {
+    run = if is_repeat { ending.run + 1 } else { 1 }
+    if run > most { return none }
+  }
+
+  Ending {
+    exact: try @exact.tail_after(ending.exact, traits.exact),
+    any_case: try @any_case.tail_after(ending.any_case, traits.any_case),
+    run,
+  }
+}
