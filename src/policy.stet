@@ -62,3 +62,13 @@ pub fn Policy.objection_to(self, password: [Char]) -> Objection? {
   if not password.all(c => @alphabet.has(c)) { return :outside_alphabet }
   :broken(try @rules.find_where(rule => not rule.demand.is_met_by(password)))
 }
+
+// The least length that meets every min-length rule.
+pub fn Policy.min_length(self) -> Size {
+  var least: Size = 0
+  for rule in @rules {
+    if rule.demand is :min_length(length) { least = max(least, length) }
+  }
+
+  least
+}

@@ -1,0 +1,32 @@
+import ./policy_file
+import ./small_policies { SmallPolicy }
+
+fn is_accepted(machine: Machine, policy: Policy, text: Str) -> Bool {
+  var place = Place {}
+  for c in text.chars {
+    place = machine.step(place, policy.alphabet.find(c) else panic("it's in the alphabet"))
+  }
+
+  text.char_count() >= policy.min_length() and machine.accepts(place.owed, place.recent)
+}
+
+test "the machine and the plain test both agree with the model" (small: SmallPolicy) {
+  policy = small.parsed()
+  machine = Machine(policy)
+  for text in small.strings() {
+    expect is_accepted(machine, policy, text) == small.permits(text)
+    expect (policy.objection_to(text.char_list()) is none) == small.permits(text)
+  }
+}
+
+test "a large alphabet has few kinds and few states" {
+  machine = Machine(policy_file.parse("class han 一-龥\nmax-length 9\nmax-repeat 2\nban 一丁"))
+  expect machine.kind_sizes == [1, 1, 20_900]
+  expect machine.recent.states.size == 8
+}
+
+test "huge numbers in rules don't make a huge machine" {
+  rules = "at-least 1000000000 x\nmax-repeat 1000000000"
+  machine = Machine(policy_file.parse("class x ab\nmax-length 9\n{rules}"))
+  expect machine.owed.states.size == 1 and machine.recent.states.size == 2
+}

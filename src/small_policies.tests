@@ -1,0 +1,87 @@
+// Generated policies that are small enough to check by listing every string, and a slow model of
+// which strings they permit. The model works on text, and calls nothing of the program's.
+import ./policy { Policy }
+import ./policy_file
+
+// Classes overlap, and two letters differ only by case.
+pub table Class | members: Str {
+  lower         | "ab"
+  upper         | "A"
+  digit         | "01"
+  mixed         | "b0"
+}
+
+pub table Symbol | text: Str {
+  a              | "a"
+  b              | "b"
+  big_a          | "A"
+  zero           | "0"
+  outsider       | "B"
+}
+
+pub type Few = Int where 0 <= it <= 5
+pub type Run = Int where 1 <= it <= 3
+pub type Word = List<Symbol> where 1 <= it.size <= 3
+
+pub type SmallRule =
+  | min_length(Few)
+  | at_least(Few, Class)
+  | max_repeat(Run)
+  | max_repeat_in(Run, Class)
+  | ban(Word)
+  | ban_any_case(Word)
+
+pub data SmallPolicy { max_length: Int, rules: List<SmallRule> }
+  where 0 <= max_length <= 4 and rules.size <= 5
+
+const alphabet: List<Text> = ["0", "1", "A", "a", "b"]
+
+fn spelled(word: Word) -> Text { word.map(symbol => "{symbol.text}").join("") }
+
+fn SmallRule.line(self) -> Text {
+  match self {
+    :min_length(length) => "min-length {length}"
+    :at_least(count, class) => "at-least {count} {class.name}"
+    :max_repeat(most) => "max-repeat {most}"
+    :max_repeat_in(most, class) => "max-repeat {most} {class.name}"
+    :ban(word) => "ban {spelled(word)}"
+    :ban_any_case(word) => "ban-any-case {spelled(word)}"
+  }
+}
+
+pub fn SmallPolicy.file(self) -> Text {
+  var text = "max-length {@max_length}\n"
+  for class in Class.all { text += "class {class.name} {class.members}\n" }
+  for rule in @rules { text += "{rule.line()}\n" }
+  text
+}
+
+pub fn SmallPolicy.parsed(self) -> Policy { policy_file.parse(@file()) }
+
+fn SmallRule.allows(self, text: Str) -> Bool {
+  match self {
+    :min_length(length) => text.size >= length
+    :at_least(count, class) => text.bytes.count(byte => class.members.bytes.has(byte)) >= count
+    :max_repeat(most) => alphabet.all(c => not text.contains(c.repeat(most + 1)))
+    :max_repeat_in(most, class) => {
+      alphabet.all(c => not class.members.contains(c) or not text.contains(c.repeat(most + 1)))
+    }
+    :ban(word) => not text.contains(spelled(word))
+    :ban_any_case(word) => not text.lower_ascii().contains(spelled(word).lower_ascii())
+  }
+}
+
+// Every string up to the greatest length: shortest first, and then in the order of code points.
+pub fn SmallPolicy.strings(self) -> List<Text> {
+  var all: List<Text> = [""], longest: List<Text> = [""]
+  for _ in 0..@max_length {
+    longest = longest.flat_map(start => alphabet.map(c => "{start}{c}"))
+    all.extend(longest)
+  }
+
+  all
+}
+
+pub fn SmallPolicy.permits(self, text: Str) -> Bool { @rules.all(rule => rule.allows(text)) }
+
+pub fn SmallPolicy.passwords(self) -> List<Text> { @strings().filter(text => @permits(text)) }
