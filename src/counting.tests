@@ -1,0 +1,32 @@
+import ./policy_file
+import ./small_policies { SmallPolicy }
+
+fn nat(n: Int) -> Nat { Nat.from_u64(u64(n)) }
+fn total_of(text: Str) -> Nat { total(policy_file.parse(text)) }
+
+test "each length's count is what listing every string finds" (small: SmallPolicy) {
+  passwords = small.passwords()
+  expected = List.filled_by(small.max_length + 1, n => nat(passwords.count(text => text.size == n)))
+  expect by_length(small.parsed()) == expected
+  expect total(small.parsed()) == nat(passwords.size)
+}
+
+test "a minimum takes away the strings that have none of its class" {
+  policy = "class all !-~\nclass digit 0-9\nmin-length 64\nmax-length 64\nat-least 1 digit"
+  expect total_of(policy) == nat(94).pow(64).checked_sub(nat(84).pow(64))
+}
+
+test "with no repeats, each later character has one choice fewer" {
+  policy = "class han 一-龥\nmin-length 30\nmax-length 30\nmax-repeat 1"
+  expect total_of(policy) == nat(20_902).mul(nat(20_901).pow(29))
+}
+
+test "strings of bits without 11 are counted by the Fibonacci numbers" {
+  policy = "class bit 01\nmin-length 98\nmax-length 98\nban 11"
+  expect total_of(policy).decimal() == "354224848179261915075"
+}
+
+test "an impossible policy has a total of 0" {
+  rules = each("min-length 4", "at-least 4 x", "at-least 2 x\nmax-repeat 1", "at-least 1 x\nban a")
+  expect total_of("class x a\nmax-length 3\n{rules}").is_zero()
+}
