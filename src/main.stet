@@ -1,9 +1,11 @@
 // The command line. Only this module reads or prints anything.
+import big { Nat }
 import cli
 import io
 import system
 import ./counting
-import ./policy { Policy }
+import ./numbering { Numbering }
+import ./policy { Objection, Policy }
 import ./policy_file
 
 // Counts exactly how many passwords a policy permits.
@@ -11,6 +13,10 @@ data Options { command: Command }
 
 type Command =
   | count(policy: cli.File)  // print how many passwords the policy permits
+  | password(policy: cli.File, number: Number)  // print the password that has this number, from 0
+  | number(policy: cli.File)  // print the number of each password on standard input
+
+type Number = Text where it.size > 0 and it.bytes.all(byte => byte.is_digit()), "has to be digits"
 
 Options is cli.Cli { command as "COMMAND" }
 
@@ -25,9 +31,62 @@ fn read_policy(file: cli.File) -> Policy {
   }
 }
 
+fn print_password(password: [Char]) {
+  var text = ""
+  for c in password { text.push_char(c) }
+  Console.print(text)
+}
+
+fn refuse_if_impossible(numbering: Numbering) {
+  if numbering.total.is_zero() { fail Failure.refused("no password meets the policy") }
+}
+
+fn look_up_password(policy: Policy, digits: Number) {
+  number = Nat.parse_decimal(digits, system.no_limit) else panic("a Number is all digits")
+  numbering = Numbering(policy)
+  refuse_if_impossible(numbering)
+  password = numbering.password(number)
+    else fail Failure.refused("the number has to be below {numbering.total}")
+  print_password(password)
+}
+
+// This never quotes the password, which may be a secret.
+fn explain(policy: Policy, objection: Objection) -> Text {
+  match objection {
+    :too_long => "it's longer than max-length {policy.max_length}"
+    :outside_alphabet => "it has a character that's in no class"
+    :broken(at) => "it breaks {policy.rules[at].text} (line {policy.rules[at].line})"
+  }
+}
+
+// Prints a line for each line of input, so that the two can be matched up.
+fn look_up_numbers(policy: Policy) {
+  numbering = Numbering(policy)
+  var invalid = 0
+  io.each_stdin_line(f: line => {
+    Console.print(number_text(numbering, line) catch objection {
+      invalid += 1
+      "invalid: {explain(policy, objection)}"
+    })
+  }) catch e {
+    fail Failure.unusable("{e.unquoted()}")
+  }
+
+  if invalid > 0 {
+    fail Failure.refused(invalid.with_noun("invalid password", "invalid passwords"))
+  }
+}
+
+fn number_text(numbering: Numbering, line: [u8]) -> Text {
+  password = line.utf8() else fail Objection.outside_alphabet
+  numbering.number_of(password.char_list()).decimal()
+}
+
 fn run(command: Command) {
   match command {
     :count(file) => Console.print(counting.total(read_policy(file)).decimal())
+    :password(file, number) => look_up_password(read_policy(file), number)
+    :number(file) => look_up_numbers(read_policy(file))
   }
 }
 

@@ -39,3 +39,31 @@ test "a policy that can't be read is reported, with the line at fault" with scen
     expect run_command("count missing") == failure(2, "missing: no such file or folder")
   })
 }
+
+test "password takes any number below the total" with scenarios {
+  with_tool(() => {
+    expect run_command("password small 0") == CommandResult { stdout: "1a\n" }
+    expect run_command("password small 5") == CommandResult { stdout: "aa1\n" }
+    expect run_command("password small 6") == failure(1, "the number has to be below 6")
+    expect run_command("password impossible 0") == failure(1, "no password meets the policy")
+    expect run_command("password small -1").exit_code == 2
+  })
+}
+
+test "number answers each line, and says why a password is invalid" with scenarios {
+  with_tool(() => {
+    expect run_command("number small", input: "1a\naa1") == CommandResult { stdout: "0\n5\n" }
+
+    answers = """
+      invalid: it breaks ban 11 (line 7)
+      1
+      invalid: it's longer than max-length 3
+      invalid: it has a character that's in no class
+      invalid: it has a character that's in no class
+
+      """
+
+    expect run_command("number small", input: concat(["a11\na1\na1a1\nb1\n", [0xff]]))
+      == CommandResult { ..failure(1, "4 invalid passwords"), stdout: answers }
+  })
+}
