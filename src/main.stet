@@ -4,6 +4,7 @@ import cli
 import io
 import system
 import ./counting
+import ./draw
 import ./numbering { Numbering }
 import ./policy { Objection, Policy }
 import ./policy_file
@@ -13,12 +14,19 @@ data Options { command: Command }
 
 type Command =
   | count(policy: cli.File)  // print how many passwords the policy permits
+  | generate(policy: cli.File, Generate)  // print random passwords, all equally likely
   | password(policy: cli.File, number: Number)  // print the password that has this number, from 0
   | number(policy: cli.File)  // print the number of each password on standard input
+
+data Generate {
+  count: Size = 1,  // how many to print
+  length: Size?,    // choose among the passwords of this length alone
+}
 
 type Number = Text where it.size > 0 and it.bytes.all(byte => byte.is_digit()), "has to be digits"
 
 Options is cli.Cli { command as "COMMAND" }
+Generate is cli.Cli { count as "-n --count N", length as "--length N" }
 
 // `refused` is an answer of no, and `unusable` means that the question couldn't be asked.
 type Failure = refused(Text) | unusable(Text)
@@ -37,14 +45,26 @@ fn print_password(password: [Char]) {
   Console.print(text)
 }
 
-fn refuse_if_impossible(numbering: Numbering) {
-  if numbering.total.is_zero() { fail Failure.refused("no password meets the policy") }
+const impossible_message = "no password meets the policy"
+
+fn generate(policy: Policy, options: Generate) {
+  numbering =
+    Numbering(if options.length is some(length) { policy.with_length(length) } else { policy })
+  if numbering.total.is_zero() {
+    at_length = if options.length is some(length) { " at length {length}" } else { "" }
+    fail Failure.refused("{impossible_message}{at_length}")
+  }
+
+  for _ in 0..options.count {
+    number = draw.below(numbering.total)
+    print_password(numbering.password(number) else panic("the number is below the total"))
+  }
 }
 
 fn look_up_password(policy: Policy, digits: Number) {
   number = Nat.parse_decimal(digits, system.no_limit) else panic("a Number is all digits")
   numbering = Numbering(policy)
-  refuse_if_impossible(numbering)
+  if numbering.total.is_zero() { fail Failure.refused(impossible_message) }
   password = numbering.password(number)
     else fail Failure.refused("the number has to be below {numbering.total}")
   print_password(password)
@@ -85,6 +105,7 @@ fn number_text(numbering: Numbering, line: [u8]) -> Text {
 fn run(command: Command) {
   match command {
     :count(file) => Console.print(counting.total(read_policy(file)).decimal())
+    :generate(file, options) => generate(read_policy(file), options)
     :password(file, number) => look_up_password(read_policy(file), number)
     :number(file) => look_up_numbers(read_policy(file))
   }

@@ -67,3 +67,34 @@ test "number answers each line, and says why a password is invalid" with scenari
       == CommandResult { ..failure(1, "4 invalid passwords"), stdout: answers }
   })
 }
+
+fn generated(arguments: Str) -> Map<Text, Int> {
+  run = run_command("generate {arguments}")
+  expect run.exit_code == 0 and run.stderr == ""
+  var times = Map<Text, Int>()
+  for password in run.stdout.lines() { times.increment(password) }
+  times
+}
+
+test "generate gives every valid password about as often, and no other" with scenarios {
+  with_tool(() => {
+    expect generated("small").values() == [1]
+    expect generated("small -n 0").is_empty()
+    expect generated("small -n 100 --length 2").keys().sorted() == ["1a", "a1"]
+
+    times = generated("small -n 3000")
+    expect times.keys().sorted() == ["1a", "1a1", "1aa", "a1", "a1a", "aa1"]
+    expect times.values().sum() == 3000
+    expect times.all((_, n) => 380 < n < 620)  // This is six standard deviations each way.
+  })
+}
+
+test "an impossible policy or length generates nothing" with scenarios {
+  with_tool(() => {
+    expect run_command("generate impossible") == failure(1, "no password meets the policy")
+    for length in [0, 1, 4] {
+      expect run_command("generate small --length {length}")
+        == failure(1, "no password meets the policy at length {length}")
+    }
+  })
+}

@@ -72,3 +72,10 @@ pub fn Policy.min_length(self) -> Size {
 
   least
 }
+
+// Returns a policy that permits just those of this one's passwords that have this length.
+pub fn Policy.with_length(self, length: Size) -> Policy {
+  var rules = copy @rules
+  rules.push(Rule { demand: :min_length(length) })
+  Policy { ..self, max_length: min(@max_length, length), rules }
+}
