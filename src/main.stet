@@ -3,16 +3,19 @@ import big { Nat }
 import cli
 import io
 import system
+import ./audit { Audit }
 import ./counting
 import ./draw
 import ./numbering { Numbering }
 import ./policy { Objection, Policy }
 import ./policy_file
+import ./report
 
 // Counts exactly how many passwords a policy permits.
 data Options { command: Command }
 
 type Command =
+  | report(policy: cli.File)  // print the totals, and what each rule costs
   | count(policy: cli.File)  // print how many passwords the policy permits
   | generate(policy: cli.File, Generate)  // print random passwords, all equally likely
   | password(policy: cli.File, number: Number)  // print the password that has this number, from 0
@@ -38,6 +41,8 @@ fn read_policy(file: cli.File) -> Policy {
     fail Failure.unusable("{place}: {mistake.message}")
   }
 }
+
+fn print_report(policy: Policy) { Console.print(report.text(policy, Audit(policy))) }
 
 fn print_password(password: [Char]) {
   var text = ""
@@ -104,6 +109,7 @@ fn number_text(numbering: Numbering, line: [u8]) -> Text {
 
 fn run(command: Command) {
   match command {
+    :report(file) => print_report(read_policy(file))
     :count(file) => Console.print(counting.total(read_policy(file)).decimal())
     :generate(file, options) => generate(read_policy(file), options)
     :password(file, number) => look_up_password(read_policy(file), number)

@@ -98,3 +98,50 @@ test "an impossible policy or length generates nothing" with scenarios {
     }
   })
 }
+
+test "report shows the totals and each rule's cost" with scenarios {
+  stdout = """
+    Characters: 2
+    Passwords: 6 (2.58 bits)
+
+    Length  Bits  Passwords
+         2  1.00  2
+         3  2.00  4
+
+    Line  Rule                    Cost  Passwords without it
+       3  min-length 1       redundant  6
+       5  at-least 1 letter  0.22 bits  7
+       6  at-least 1 digit   0.58 bits  9
+       7  ban 11             0.42 bits  8
+
+    """
+
+  with_tool(() => {
+    expect run_command("report small") == CommandResult { stdout }
+  })
+}
+
+test "report names the rule that makes a policy impossible" with scenarios {
+  stdout = """
+    Characters: 10
+    Passwords: 0
+
+    Line  Rule                    Cost  Passwords without it
+       3  at-least 4 digit  blocks all  1,091
+       4  ban 00             redundant  0
+
+    No password meets this policy. A rule marked "blocks all" is one whose removal would allow some.
+
+    """
+
+  with_tool(() => {
+    expect run_command("report impossible") == CommandResult { stdout }
+  })
+}
+
+test "report warns that two redundant rules may cover for each other" with scenarios {
+  with_tool(() => {
+    write_file("twice", "class x ab\nmax-length 2\nban a\nban a")
+    expect run_command("report twice").stdout.contains("may cover for each other")
+  })
+}

@@ -79,3 +79,11 @@ pub fn Policy.with_length(self, length: Size) -> Policy {
   rules.push(Rule { demand: :min_length(length) })
   Policy { ..self, max_length: min(@max_length, length), rules }
 }
+
+pub fn Policy.without_rule(self, at: Size) -> Policy {
+  require at < @rules.size
+
+  var rules = copy @rules
+  rules.remove(at)
+  Policy { ..self, rules }
+}
