@@ -1,6 +1,7 @@
 // Numbers a policy's passwords from 0: shortest first, and then in the order of code points.
 import big { Nat }
 import ./counting { Layer }
+import ./likeness
 import ./machine { Machine, Place }
 import ./policy { Policy }
 
@@ -14,8 +15,11 @@ pub type Numbering {
 
 pub fn Numbering.new(policy: Policy) -> Numbering {
   machine = Machine(policy)
+  likenesses = likeness.find_all(machine)
   var layers: List<Layer> = [counting.first_layer(machine)]
-  for length in 0..policy.max_length { layers.push(counting.next_layer(machine, layers[length])) }
+  for length in 0..policy.max_length {
+    layers.push(counting.next_layer(machine, likenesses, layers[length]))
+  }
 
   min_length = policy.min_length()
   counts = List.filled_by(layers.size, length => {
