@@ -7,7 +7,7 @@ test "each recount is what listing every string finds without that rule" (small:
   expect audit.findings.size == small.rules.size
   for at, finding in audit.findings {
     others = SmallPolicy { ..small, rules: small.rules[..at] + small.rules[at + 1..] }.passwords()
-    expect finding.total_without == Nat.from_u64(u64(others.size))
+    expect finding.total == Nat.from_u64(u64(others.size))
     expect finding.is_redundant == (others == passwords)
   }
 }

@@ -108,11 +108,11 @@ test "report shows the totals and each rule's cost" with scenarios {
          2  1.00  2
          3  2.00  4
 
-    Line  Rule                    Cost  Passwords without it
-       3  min-length 1       redundant  6
-       5  at-least 1 letter  0.22 bits  7
-       6  at-least 1 digit   0.58 bits  9
-       7  ban 11             0.42 bits  8
+    Line  Rule               Cost       At length 2  Passwords without it
+       3  min-length 1       redundant  nothing      6
+       5  at-least 1 letter  0.22 bits  nothing      7
+       6  at-least 1 digit   0.58 bits  0.58 bits    9
+       7  ban 11             0.42 bits  nothing      8
 
     """
 
@@ -126,9 +126,9 @@ test "report names the rule that makes a policy impossible" with scenarios {
     Characters: 10
     Passwords: 0
 
-    Line  Rule                    Cost  Passwords without it
+    Line  Rule              Cost        Passwords without it
        3  at-least 4 digit  blocks all  1,091
-       4  ban 00             redundant  0
+       4  ban 00            redundant   0
 
     No password meets this policy. A rule marked "blocks all" is one whose removal would allow some.
 

@@ -24,13 +24,24 @@ fn bits(count: Nat) -> F64 {
 
 fn exact(count: Nat) -> Text { count.decimal().with_commas() }
 
-fn cost(total: Nat, finding: Finding) -> Text {
-  if finding.is_redundant { return "redundant" }
-  if total.is_zero() { return "blocks all" }
+fn bits_lost(with_rule: Nat, without_rule: Nat) -> Text {
+  if without_rule == with_rule { return "nothing" }
+  if with_rule.is_zero() { return "blocks all" }
 
   // A rule that bars anything at all mustn't look free.
-  lost = bits(finding.total_without) - bits(total)
+  lost = bits(without_rule) - bits(with_rule)
   if lost < 0.01 { "< 0.01 bits" } else { "{lost.to_fixed(2)} bits" }
+}
+
+fn cost(audit: Audit, finding: Finding) -> Text {
+  if finding.is_redundant { "redundant" } else { bits_lost(audit.total, finding.total) }
+}
+
+// Returns the shortest length that has passwords, unless it's the only one. The longest passwords
+// make up most of a total, which hides what a rule costs people who choose short ones.
+fn shortest_of_several(audit: Audit) -> Size? {
+  if audit.by_length.count(count => not count.is_zero()) < 2 { return none }
+  try audit.by_length.find_where(count => not count.is_zero())
 }
 
 fn length_table(audit: Audit) -> Text {
@@ -45,13 +56,24 @@ fn length_table(audit: Audit) -> Text {
 }
 
 fn rule_table(policy: Policy, audit: Audit) -> Text {
-  var rows: List<List<Text>> = [["Line", "Rule", "Cost", "Passwords without it"]]
+  shortest = shortest_of_several(audit)
+  var header: List<Text> = ["Line", "Rule", "Cost"]
+  if shortest is some(length) { header.push("At length {length}") }
+  header.push("Passwords without it")
+
+  var rows: List<List<Text>> = [header]
   for at, rule in policy.rules {
     finding = audit.findings[at]
-    rows.push(["{rule.line}", rule.text, cost(audit.total, finding), exact(finding.total_without)])
+    var row: List<Text> = ["{rule.line}", rule.text, cost(audit, finding)]
+    if shortest is some(length) {
+      row.push(bits_lost(audit.by_length[length], finding.by_length[length]))
+    }
+
+    row.push(exact(finding.total))
+    rows.push(row)
   }
 
-  unicode.format_table(rows, [:right, :left, :right])
+  unicode.format_table(rows, [:right])
 }
 
 pub fn text(policy: Policy, audit: Audit) -> Text {
@@ -73,6 +95,5 @@ test "a count too large for a float still has a size in bits" {
 
 test "a tiny cost isn't shown as none" {
   total = Nat.from_u64(10).pow(40)
-  finding = Finding { total_without: total.add(Nat.from_u64(1)), is_redundant: false }
-  expect cost(total, finding) == "< 0.01 bits"
+  expect bits_lost(total, total.add(Nat.from_u64(1))) == "< 0.01 bits"
 }
