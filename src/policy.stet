@@ -1,6 +1,8 @@
 // What a policy is, and the plain test of one password against it.
 import unicode
 
+part proofs/policy
+
 // The most times in a row that a character may appear.
 pub type RunLimit = Int where it >= 1
 pub type Fragment = List<Char> where it.size > 0
@@ -28,13 +30,51 @@ pub data Policy { alphabet: Alphabet, max_length: Size, rules: List<Rule> }
 // Why a password isn't valid. `broken` holds the position of a rule in the policy.
 pub type Objection = too_long | outside_alphabet | broken(Size)
 
+// These spec functions say what the rules mean. Every claim about valid passwords rests on them.
+
+pub spec fn Policy.permits(self, password: [Char]) -> Bool {
+  password.size <= @max_length
+    and every c in password { @alphabet.has(c) }
+    and every rule in @rules { rule.demand.holds(password) }
+}
+
+pub spec fn Demand.holds(self, password: [Char]) -> Bool {
+  match self {
+    :min_length(length) => password.size >= length
+    :at_least(minimum) => password.count(c => minimum.class.has(c)) >= minimum.count
+    :max_repeat(limit) => not has_long_run(password, limit)
+    :ban(fragment) => not appears_in(fragment, password)
+    :ban_any_case(fragment) => not appears_in(caseless(fragment), caseless(password))
+  }
+}
+
+pub spec fn has_long_run(text: [Char], limit: RepeatLimit) -> Bool {
+  any last in limit.most..text.size {
+    limit.covers(text[last]) and every i in last - limit.most..last { text[i] == text[last] }
+  }
+}
+
+pub spec fn appears_in(fragment: [Char], text: [Char]) -> Bool {
+  any end in fragment.size..=text.size { text[end - fragment.size..end] == fragment }
+}
+
+pub spec fn caseless(text: [Char]) -> [Char] { text.map(c => unicode.fold_char(c)) }
+
 pub fn RepeatLimit.covers(self, c: Char) -> Bool {
+  claim result == (@class is none or (@class is some(class) and class.has(c)))
+
   if @class is some(class) { class.has(c) } else { true }
 }
 
-pub fn folded(text: [Char]) -> List<Char> { text.map(c => unicode.fold_char(c)) }
+pub fn folded(text: [Char]) -> List<Char> {
+  claim result == caseless(text)
+
+  text.map(c => unicode.fold_char(c))
+}
 
 fn contains(text: [Char], fragment: [Char]) -> Bool {
+  claim result == appears_in(fragment, text)
+
   for end in 0..=text.size {
     if text[..end].ends_with(fragment) { return true }
   }
@@ -43,10 +83,24 @@ fn contains(text: [Char], fragment: [Char]) -> Bool {
 }
 
 fn RepeatLimit.is_exceeded_by(self, password: [Char]) -> Bool {
-  password.chunks_by(c => c).any(run => run.size > @most and @covers(run[0]))
+  claim result == has_long_run(password, self)
+
+  var run = 0
+  for at, c in password {
+    invariant run == last_run(password[..at]) and not has_long_run(password[..at], self)
+
+    proof run_after_one_more(password[..at], c, self)
+    prove password[..at] + [c] == password[..at + 1]
+    run = if at > 0 and password[at - 1] == c { run + 1 } else { 1 }
+    if run > @most and @covers(c) { return true }
+  }
+
+  false
 }
 
 fn Demand.is_met_by(self, password: [Char]) -> Bool {
+  claim result == @holds(password)
+
   match self {
     :min_length(length) => password.size >= length
     :at_least(minimum) => password.count(c => minimum.class.has(c)) >= minimum.count
@@ -58,6 +112,11 @@ fn Demand.is_met_by(self, password: [Char]) -> Bool {
 
 // Returns the first thing that's wrong with the password, or none if it's valid.
 pub fn Policy.objection_to(self, password: [Char]) -> Objection? {
+  claim (result is none) == @permits(password)
+  claim if result is some(:broken(at)) {
+    at < @rules.size and not @rules[at].demand.holds(password)
+  }
+
   if password.size > @max_length { return :too_long }
   if not password.all(c => @alphabet.has(c)) { return :outside_alphabet }
   :broken(try @rules.find_where(rule => not rule.demand.is_met_by(password)))
@@ -65,6 +124,12 @@ pub fn Policy.objection_to(self, password: [Char]) -> Objection? {
 
 // The least length that meets every min-length rule.
 pub fn Policy.min_length(self) -> Size {
+  claim every rule in @rules {
+    if rule.demand is :min_length(length) { length <= result }
+  }
+
+  claim result == 0 or any rule in @rules { rule.demand == :min_length(result) }
+
   var least: Size = 0
   for rule in @rules {
     if rule.demand is :min_length(length) { least = max(least, length) }
@@ -75,6 +140,10 @@ pub fn Policy.min_length(self) -> Size {
 
 // Returns a policy that permits just those of this one's passwords that have this length.
 pub fn Policy.with_length(self, length: Size) -> Policy {
+  claim every password: List<Char> {
+    result.permits(password) == (@permits(password) and password.size == length)
+  }
+
   var rules = copy @rules
   rules.push(Rule { demand: :min_length(length) })
   Policy { ..self, max_length: min(@max_length, length), rules }
@@ -82,6 +151,8 @@ pub fn Policy.with_length(self, length: Size) -> Policy {
 
 pub fn Policy.without_rule(self, at: Size) -> Policy {
   require at < @rules.size
+  claim result.alphabet == @alphabet and result.max_length == @max_length
+  claim identical(result.rules, @rules.without(at))
 
   var rules = copy @rules
   rules.remove(at)

@@ -1,0 +1,19 @@
+// How each rule's meaning changes as a text grows by one character.
+part of policy
+
+// How many times in a row the text's last character appears at its end.
+pub spec fn last_run(text: [Char]) -> Int {
+  claim 0 <= result <= text.size and (result == 0) == (text.size == 0)
+  claim every i in text.size - result..text.size { text[i] == text[text.size - 1] }
+  claim if result < text.size { text[text.size - result - 1] != text[text.size - 1] }
+
+  if text.size == 0 { return 0 }
+  before = text[..text.size - 1]
+  if before.last() == text[text.size - 1] { last_run(before) + 1 } else { 1 }
+}
+
+pub proof fn run_after_one_more(text: [Char], c: Char, limit: RepeatLimit) {
+  claim last_run(text + [c]) == if text.last() == c { last_run(text) + 1 } else { 1 }
+  claim has_long_run(text + [c], limit)
+    == (has_long_run(text, limit) or (limit.covers(c) and last_run(text + [c]) > limit.most))
+}
