@@ -17,3 +17,15 @@ pub proof fn run_after_one_more(text: [Char], c: Char, limit: RepeatLimit) {
   claim has_long_run(text + [c], limit)
     == (has_long_run(text, limit) or (limit.covers(c) and last_run(text + [c]) > limit.most))
 }
+
+pub proof fn fragment_after_one_more(fragment: [Char], text: [Char], c: Char) {
+  claim appears_in(fragment, text + [c])
+    == (appears_in(fragment, text) or is_ending(fragment, text + [c]))
+}
+
+pub spec fn is_ending(part: [Char], text: [Char]) -> Bool {
+  part.size <= text.size and text[text.size - part.size..] == part
+}
+
+// `every prefix: Prefix` ranges over texts of any length.
+pub spec data Prefix { chars: List<Char> }
