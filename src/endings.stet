@@ -1,7 +1,12 @@
 // Tracks the last few characters of a prefix, as far as bans and repeat limits care about them.
 import unicode
 import ./fragments { Fragments }
-import ./policy { Policy, RepeatLimit, RunLimit, folded }
+import ./policy {
+  Policy, Prefix, RepeatLimit, RunLimit, caseless, folded, has_long_run, last_run,
+  run_after_one_more, appears_in, fragment_after_one_more,
+}
+
+part proofs/endings
 
 pub data Restrictions { exact: Fragments, any_case: Fragments, limits: List<RepeatLimit> }
 
@@ -12,6 +17,8 @@ pub data Traits { exact: Char?, any_case: Char?, run_limit: RunLimit? }
 pub data Ending { exact: List<Char> = [], any_case: List<Char> = [], run: Size = 0 }
 
 pub fn Restrictions.new(policy: Policy) -> Restrictions {
+  claim result.are_from(policy)
+
   exact =
     policy.rules.filter_map(rule => if rule.demand is :ban(text) { text.list() } else { none })
   any_case = policy.rules.filter_map(rule => {
@@ -27,6 +34,8 @@ pub fn Restrictions.new(policy: Policy) -> Restrictions {
 }
 
 pub fn Restrictions.traits_of(self, c: Char) -> Traits {
+  claim @has_traits(c, result)
+
   Traits {
     exact: @exact.relevant(c),
     any_case: @any_case.relevant(unicode.fold_char(c)),
@@ -36,15 +45,13 @@ pub fn Restrictions.traits_of(self, c: Char) -> Traits {
 
 // Returns the ending after one more character, or none if that breaks a restriction.
 pub fn Restrictions.after(self, ending: Ending, traits: Traits, is_repeat: Bool) -> Ending? {
-  var run = 0
-  if traits.run_limit is some(most) {
-    run = if is_repeat { ending.run + 1 } else { 1 }
-    if run > most { return none }
-  }
+  claim @is_next(ending, traits, is_repeat, result)
 
-  Ending {
-    exact: try @exact.tail_after(ending.exact, traits.exact),
-    any_case: try @any_case.tail_after(ending.any_case, traits.any_case),
-    run,
-  }
+  exact = @exact.tail_after(ending.exact, traits.exact)
+  any_case = @any_case.tail_after(ending.any_case, traits.any_case)
+  run: Size = if traits.run_limit is none { 0 } else if is_repeat { ending.run + 1 } else { 1 }
+  proof @parts_make_next(ending, traits, is_repeat, exact, any_case, run)
+
+  if traits.run_limit is some(most) and run > most { return none }
+  Ending { exact: try exact, any_case: try any_case, run }
 }
