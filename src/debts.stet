@@ -71,3 +71,17 @@ pub proof fn settled_when_all_are_met(
   claim is_settled(owed)
     == every minimum in minimums { prefix.count(c => minimum.class.has(c)) >= minimum.count }
 }
+
+pub proof fn follow(
+  owed: Owed,
+  pays: [Bool],
+  next: Owed,
+  minimums: [Minimum],
+  max_length: Int,
+  prefix: Prefix,
+  c: Char,
+) {
+  require leads_to(owed, pays, next, minimums, max_length)
+  require tracks(owed, minimums, max_length, prefix.chars), are_payments(pays, minimums, c)
+  claim tracks(next, minimums, max_length, prefix.chars + [c])
+}

@@ -6,7 +6,9 @@
 import ./automaton { Automaton, explore, intern }
 import ./debts { Owed }
 import ./endings { Ending, Restrictions, Traits }
-import ./policy { Policy }
+import ./policy { Minimum, Policy, Prefix, letters_are_in_order }
+
+part proofs/machine
 
 // Letters that every rule treats alike have the same kind.
 data Kind { pays: List<Bool>, traits: Traits }
@@ -21,7 +23,20 @@ pub type Machine {
   pub readonly kind_sizes: List<Size>,  // for each kind, how many letters have it
   pub readonly owed: Automaton<Owed>,
   pub readonly recent: Automaton<Recent?>,
+  pub readonly policy: ProofOnly<Policy>,
+  source: ProofOnly<Source>,
 }
+  claim @kind_of.size == @policy.alphabet.size
+    and every kind in @kind_of { kind < @kind_sizes.size }
+  claim every kind, size in @kind_sizes { size == @kind_of.count_of(kind) }
+  claim @owed.is_complete(@kind_sizes.size) and @recent.is_complete(@kind_sizes.size + 1)
+  claim @source.kinds.size == @kind_sizes.size
+  claim @source.is_from(@policy, @kind_of)
+  claim @source.gave_owed(@owed, @policy.max_length)
+  claim @source.gave_recent(@recent)
+
+// What a machine was built from.
+data Source { minimums: List<Minimum>, restrictions: Restrictions, kinds: List<Kind> }
 
 // Where the machine is after a prefix: a state of each half, and the last letter.
 pub data Place { owed: Size = 0, recent: Size = 0, previous: Size? = none }
@@ -32,6 +47,8 @@ fn recent_after(
   state: Recent?,
   symbol: Size,
 ) -> Recent? {
+  claim is_next_recent(restrictions, kinds, state, symbol, result)
+
   recent = try state
   is_repeat = symbol == kinds.size
   kind = if is_repeat { try recent.run_kind } else { symbol }
@@ -39,30 +56,76 @@ fn recent_after(
   Recent { ending, run_kind: if ending.run > 0 { kind } else { none } }
 }
 
-pub fn Machine.new(policy: Policy) -> Machine {
-  minimums = policy.rules.filter_map(rule => {
-    if rule.demand is :at_least(minimum) { minimum } else { none }
-  })
+fn minimums_of(policy: Policy) -> List<Minimum> {
+  claim are_minimums_of(result, policy)
 
-  restrictions = Restrictions(policy)
+  policy.rules.filter_map(rule => if rule.demand is :at_least(minimum) { minimum } else { none })
+}
+
+// Returns the kinds, and the kind of each letter.
+fn classify(
+  alphabet: [Char],
+  minimums: [Minimum],
+  restrictions: Restrictions,
+) -> (List<Kind>, List<Size>) {
+  claim result.1.size == alphabet.size
+  claim every letter, kind in result.1 {
+    kind < result.0.size and is_kind_of(result.0[kind], alphabet[letter], minimums, restrictions)
+  }
+
   var seen = Set<Kind>(), kind_of = List<Size>()
-  for c in policy.alphabet {
+  for at, c in alphabet {
+    invariant kind_of.size == at
+    invariant every letter, kind in kind_of {
+      kind < seen.size and is_kind_of(seen.keys()[kind], alphabet[letter], minimums, restrictions)
+    }
+
     kind = Kind { pays: debts.payments(minimums, c), traits: restrictions.traits_of(c) }
     kind_of.push(intern(edit seen, kind))
   }
 
-  kinds = seen.keys()
-  var kind_sizes = List<Size>.filled(kinds.size, 0)
-  for kind in kind_of { kind_sizes[kind] += 1 }
+  (seen.keys(), kind_of)
+}
 
-  first_owed = debts.at_start(minimums, policy.max_length)
-  owed = explore(first_owed, kinds.size, (state, kind) => debts.after(state, kinds[kind].pays))
-  first_recent: Recent? = Recent {}
-  recent = explore(first_recent, kinds.size + 1, (state, symbol) => {
-    recent_after(restrictions, kinds, state, symbol)
+fn tally(kind_of: [Size], kinds: Size) -> List<Size> {
+  claim result.size == kinds and every kind, size in result { size == kind_of.count_of(kind) }
+
+  var sizes = List<Size>.filled(kinds, 0)
+  for kind in kind_of { sizes[kind] += 1 }
+  sizes
+}
+
+fn explore_owed(source: Source, max_length: Size) -> Automaton<Owed> {
+  claim result.is_complete(source.kinds.size) and source.gave_owed(result, max_length)
+
+  start = debts.at_start(source.minimums, max_length)
+  explore(start, source.kinds.size, (state, kind) => debts.after(state, source.kinds[kind].pays))
+}
+
+fn explore_recent(source: Source) -> Automaton<Recent?> {
+  claim result.is_complete(source.kinds.size + 1) and source.gave_recent(result)
+
+  start: Recent? = Recent {}
+  explore(start, source.kinds.size + 1, (state, symbol) => {
+    recent_after(source.restrictions, source.kinds, state, symbol)
   })
+}
 
-  Machine { kind_of, kind_sizes, owed, recent }
+pub fn Machine.new(policy: Policy) -> Machine {
+  claim identical(result.policy, policy)
+
+  minimums = minimums_of(policy)
+  restrictions = Restrictions(policy)
+  (kinds, kind_of) = classify(policy.alphabet, minimums, restrictions)
+  source = Source { minimums, restrictions, kinds }
+  Machine {
+    kind_sizes: tally(kind_of, source.kinds.size),
+    kind_of,
+    owed: explore_owed(source, policy.max_length),
+    recent: explore_recent(source),
+    policy: proof_only(policy),
+    source: proof_only(source),
+  }
 }
 
 pub fn Machine.repeat_symbol(self) -> Size { @kind_sizes.size }

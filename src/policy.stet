@@ -122,13 +122,15 @@ pub fn Policy.objection_to(self, password: [Char]) -> Objection? {
   :broken(try @rules.find_where(rule => not rule.demand.is_met_by(password)))
 }
 
+pub spec fn Policy.allows_length(self, length: Int) -> Bool {
+  every rule in @rules {
+    if rule.demand is :min_length(least) { length >= least } else { true }
+  }
+}
+
 // The least length that meets every min-length rule.
 pub fn Policy.min_length(self) -> Size {
-  claim every rule in @rules {
-    if rule.demand is :min_length(length) { length <= result }
-  }
-
-  claim result == 0 or any rule in @rules { rule.demand == :min_length(result) }
+  claim every length: Size { @allows_length(length) == (length >= result) }
 
   var least: Size = 0
   for rule in @rules {

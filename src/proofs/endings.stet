@@ -216,3 +216,19 @@ pub proof fn Restrictions.alive_when_all_hold(
 
   prove (state is none) == @are_broken_by(prefix)
 }
+
+pub proof fn Restrictions.follow(
+  self,
+  ending: Ending,
+  traits: Traits,
+  is_repeat: Bool,
+  next: Ending?,
+  prefix: Prefix,
+  c: Char,
+) {
+  require @is_next(ending, traits, is_repeat, next),
+    @tracks(ending, prefix.chars),
+    @has_traits(c, traits)
+  require is_repeat == (ending.run > 0 and prefix.chars.last() == c)
+  claim @tracks(next, prefix.chars + [c])
+}

@@ -29,3 +29,8 @@ pub spec fn is_ending(part: [Char], text: [Char]) -> Bool {
 
 // `every prefix: Prefix` ranges over texts of any length.
 pub spec data Prefix { chars: List<Char> }
+
+pub proof fn letters_are_in_order(alphabet: Alphabet, a: Int, b: Int) {
+  require 0 <= a < alphabet.size, 0 <= b < alphabet.size
+  claim (a < b) == (alphabet[a] < alphabet[b]) and (a == b) == (alphabet[a] == alphabet[b])
+}

@@ -1,0 +1,207 @@
+// Why the machine accepts exactly the passwords that its policy permits.
+part of machine
+
+spec fn are_minimums_of(minimums: [Minimum], policy: Policy) -> Bool {
+  every rule in policy.rules {
+    if rule.demand is :at_least(minimum) {
+      any kept in minimums { identical(kept, minimum) }
+    } else {
+      true
+    }
+  }
+    and every kept in minimums {
+      any rule in policy.rules {
+        rule.demand is :at_least(minimum) and identical(kept, minimum)
+      }
+    }
+}
+
+spec fn is_kind_of(kind: Kind, c: Char, minimums: [Minimum], restrictions: Restrictions) -> Bool {
+  debts.are_payments(kind.pays, minimums, c) and restrictions.has_traits(c, kind.traits)
+}
+
+spec fn Source.is_from(self, policy: Policy, kind_of: [Size]) -> Bool {
+  opaque
+  are_minimums_of(@minimums, policy)
+    and @restrictions.are_from(policy)
+    and kind_of.size == policy.alphabet.size
+    and every letter, kind in kind_of {
+      kind < @kinds.size
+        and is_kind_of(@kinds[kind], policy.alphabet[letter], @minimums, @restrictions)
+    }
+}
+
+spec fn Source.gave_owed(self, owed: Automaton<Owed>, max_length: Int) -> Bool {
+  opaque
+  owed.is_complete(@kinds.size)
+    and debts.tracks(owed.states[0], @minimums, max_length, [])
+    and every state, row in owed.next {
+      every kind, target in row {
+        debts.leads_to(
+          owed.states[state],
+          @kinds[kind].pays,
+          owed.states[target],
+          @minimums,
+          max_length,
+        )
+      }
+    }
+}
+
+spec fn ending_of(state: Recent?) -> Ending? { (try state).ending }
+
+spec fn is_next_recent(
+  restrictions: Restrictions,
+  kinds: [Kind],
+  state: Recent?,
+  symbol: Int,
+  next: Recent?,
+) -> Bool {
+  some(recent) = state else return next is none
+  is_repeat = symbol == kinds.size
+  if is_repeat and recent.run_kind is none { return next is none }
+  kind = if is_repeat and recent.run_kind is some(last) { last } else { symbol }
+  0 <= kind < kinds.size
+    and restrictions.is_next(recent.ending, kinds[kind].traits, is_repeat, ending_of(next))
+    and if next is some(after) {
+      if after.ending.run > 0 {
+        after.run_kind is some(same) and same == kind
+      } else {
+        after.run_kind is none
+      }
+    } else {
+      true
+    }
+}
+
+spec fn Source.gave_recent(self, recent: Automaton<Recent?>) -> Bool {
+  opaque
+  recent.is_complete(@kinds.size + 1)
+    and recent.states[0] == Recent {}
+    and every state, row in recent.next {
+      every symbol, target in row {
+        is_next_recent(@restrictions, @kinds, recent.states[state], symbol, recent.states[target])
+      }
+    }
+}
+
+// Says that the place's states exist, and that any run in progress is of its last letter's kind.
+pub spec fn Machine.has_place(self, place: Place) -> Bool {
+  place.owed < @owed.states.size
+    and place.recent < @recent.states.size
+    and if @run_kind(place.recent) is some(kind) {
+      place.previous is some(letter) and letter < @kind_of.size and @kind_of[letter] == kind
+    } else {
+      true
+    }
+}
+
+// Says that this is the right place for the prefix.
+pub spec fn Machine.is_at(self, place: Place, prefix: [Char]) -> Bool {
+  opaque
+  @has_place(place)
+    and debts.tracks(@owed.states[place.owed], @source.minimums, @policy.max_length, prefix)
+    and @source.restrictions.tracks(ending_of(@recent.states[place.recent]), prefix)
+    and (if @recent.states[place.recent] is some(recent) {
+      (recent.run_kind is none) == (recent.ending.run == 0)
+    } else {
+      true
+    })
+    and (if place.previous is some(letter) {
+      letter < @kind_of.size and prefix.last() == @policy.alphabet[letter]
+    } else {
+      prefix.size == 0
+    })
+    and every c in prefix { @policy.alphabet.has(c) }
+}
+
+pub proof fn Machine.start_is_right(self) {
+  claim @has_place(Place {}) and @is_at(Place {}, [])
+
+  unfold @is_at(Place {}, [])
+  unfold @source.gave_owed(@owed, @policy.max_length)
+  unfold @source.gave_recent(@recent)
+  @source.restrictions.start_is_tracked()
+}
+
+pub proof fn Machine.step_has_place(self, place: Place, letter: Size) {
+  require @has_place(place), letter < @kind_of.size
+  claim @has_place(@step(place, letter))
+
+  unfold @source.gave_recent(@recent)
+}
+
+pub proof fn Machine.step_is_right(self, place: Place, prefix: [Char], letter: Size) {
+  require @is_at(place, prefix), letter < @kind_of.size
+  claim @has_place(place) and @is_at(@step(place, letter), prefix + [@policy.alphabet[letter]])
+
+  unfold @is_at(place, prefix)
+  @step_has_place(place, letter)
+  c = @policy.alphabet[letter]
+  kind = @kind_of[letter]
+  next = @step(place, letter)
+  prove is_kind_of(@source.kinds[kind], c, @source.minimums, @source.restrictions) by {
+    unfold @source.is_from(@policy, @kind_of)
+  }
+
+  prove debts.tracks(
+    @owed.states[next.owed],
+    @source.minimums,
+    @policy.max_length,
+    prefix + [c],
+  ) by {
+    unfold @source.gave_owed(@owed, @policy.max_length)
+    debts.follow(
+      @owed.states[place.owed],
+      @source.kinds[kind].pays,
+      @owed.states[next.owed],
+      @source.minimums,
+      @policy.max_length,
+      Prefix { chars: prefix },
+      c,
+    )
+  }
+
+  if place.previous is some(previous) { letters_are_in_order(@policy.alphabet, previous, letter) }
+  is_repeat = place.previous == letter and @run_kind(place.recent) is not none
+  symbol = if is_repeat { @kind_sizes.size } else { kind }
+  before = @recent.states[place.recent]
+  after = @recent.states[next.recent]
+  prove is_next_recent(@source.restrictions, @source.kinds, before, symbol, after) by {
+    unfold @source.gave_recent(@recent)
+  }
+
+  prove @source.restrictions.tracks(ending_of(after), prefix + [c]) by {
+    if before is some(recent) {
+      @source.restrictions.follow(
+        recent.ending,
+        @source.kinds[kind].traits,
+        is_repeat,
+        ending_of(after),
+        Prefix { chars: prefix },
+        c,
+      )
+    } else {
+      @source.restrictions.broken_stays_broken(prefix, c)
+    }
+  }
+
+  unfold @is_at(next, prefix + [c])
+}
+
+pub proof fn Machine.accepts_the_permitted(self, place: Place, prefix: [Char]) {
+  require @is_at(place, prefix), prefix.size <= @policy.max_length
+  claim @has_place(place)
+  claim @policy.permits(prefix)
+    == (@policy.allows_length(prefix.size) and @accepts(place.owed, place.recent))
+
+  unfold @is_at(place, prefix)
+  unfold @source.is_from(@policy, @kind_of)
+  debts.settled_when_all_are_met(
+    @owed.states[place.owed],
+    @source.minimums,
+    @policy.max_length,
+    prefix,
+  )
+  @source.restrictions.alive_when_all_hold(@policy, ending_of(@recent.states[place.recent]), prefix)
+}
