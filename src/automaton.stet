@@ -10,6 +10,15 @@ pub spec fn Automaton.is_complete(self, symbols: Int) -> Bool {
   }
 }
 
+// This has a value for any numbers, as a function inside a proof's sum has to.
+pub spec fn Automaton.target(self, state: Int, symbol: Int) -> Int {
+  if 0 <= state < @next.size and 0 <= symbol < @next[state].size {
+    @next[state][symbol]
+  } else {
+    -1
+  }
+}
+
 // Returns the item's position in the set, after adding it if it's new.
 pub fn intern<T: Key + Copy>(edit seen: Set<T>, take item: T) -> Size {
   claim result < seen.size and seen.keys()[result] == old item

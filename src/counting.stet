@@ -1,14 +1,18 @@
 // Counts passwords, by counting the ways to finish one from each state of the machine.
 import big { Nat }
 import ./likeness { Likeness }
-import ./machine { Machine }
-import ./policy { Policy }
+import ./machine { Machine, Place }
+import ./policy { Policy, Prefix }
+
+part proofs/counting
 
 // `layer[owed][recent]` is how many ways there are to finish with some fixed number of letters.
 pub type Layer = List<List<Nat>>
 
 // The layer for no more letters.
 pub fn first_layer(machine: Machine) -> Layer {
+  claim is_first_layer(machine, result)
+
   List.filled_by(machine.owed.states.size, owed => {
     List.filled_by(machine.recent.states.size, recent => {
       Nat.from_u64(if machine.accepts(owed, recent) { 1 } else { 0 })
@@ -19,12 +23,16 @@ pub fn first_layer(machine: Machine) -> Layer {
 // Counts the ways to finish that begin with a letter of this kind, as if it never repeated the
 // last. Such a count is called *rough*.
 fn rough_for_kind(machine: Machine, shorter: Layer, owed: Size, recent: Size, kind: Size) -> Nat {
+  claim result.value() == kind_part(machine, shorter, owed, recent, kind)
+
   each_letter = shorter[machine.owed.next[owed][kind]][machine.recent.next[recent][kind]]
   size = machine.kind_sizes[kind]
   if size == 1 { each_letter } else { each_letter.mul(Nat.from_u64(u64(size))) }
 }
 
 fn rough_from_scratch(machine: Machine, shorter: Layer, owed: Size, recent: Size) -> Nat {
+  claim result.value() == rough_sum(machine, shorter, owed, recent)
+
   var ways = Nat.zero()
   for kind in 0..machine.kind_sizes.size {
     ways = ways.add(rough_for_kind(machine, shorter, owed, recent, kind))
@@ -35,25 +43,58 @@ fn rough_from_scratch(machine: Machine, shorter: Layer, owed: Size, recent: Size
 
 // Takes a count that has `before` as a part, and puts `after` in that part's place.
 fn exchanged(whole: Nat, before: Nat, after: Nat) -> Nat {
+  claim result.value() == whole.value() - before.value() + after.value()
+
   whole.add(after).checked_sub(before) else panic("a part is no more than the whole")
+}
+
+// `earlier` is the rough count of the state that this one is like.
+fn rough_from_likeness(
+  machine: Machine,
+  shorter: Layer,
+  owed: Size,
+  recent: Size,
+  like: Likeness,
+  earlier: Nat,
+) -> Nat {
+  proved require likeness.is_right(machine, recent, like)
+  proved require earlier.value() == rough_sum(machine, shorter, owed, like.earlier)
+  claim result.value() == rough_sum(machine, shorter, owed, recent)
+
+  var ways = copy earlier
+  for at, kind in like.differing {
+    invariant ways.value()
+      == earlier.value() + like.differing[..at].sum(
+        done => kind_part(machine, shorter, owed, recent, done)
+          - kind_part(machine, shorter, owed, like.earlier, done)
+      )
+
+    before = rough_for_kind(machine, shorter, owed, like.earlier, kind)
+    ways = exchanged(ways, before, rough_for_kind(machine, shorter, owed, recent, kind))
+  }
+
+  proof only_differences_matter(machine, shorter, owed, recent, like)
+  ways
 }
 
 // Returns the rough count for each state of the `recent` half.
 fn rough_row(machine: Machine, likenesses: [Likeness?], shorter: Layer, owed: Size) -> List<Nat> {
+  proved require likeness.are_right(machine, likenesses)
+  claim result.size == likenesses.size
+  claim every recent, ways in result { ways.value() == rough_sum(machine, shorter, owed, recent) }
+
   var row = List<Nat>()
   for recent, entry in likenesses {
-    some(like) = entry else {
-      row.push(rough_from_scratch(machine, shorter, owed, recent))
-      continue
-    }
+    invariant row.size == recent
+      and every done, ways in row { ways.value() == rough_sum(machine, shorter, owed, done) }
 
-    var ways = copy row[like.earlier]
-    for kind in like.differing {
-      before = rough_for_kind(machine, shorter, owed, like.earlier, kind)
-      ways = exchanged(ways, before, rough_for_kind(machine, shorter, owed, recent, kind))
-    }
-
-    row.push(ways)
+    row.push(
+      if entry is some(like) {
+        rough_from_likeness(machine, shorter, owed, recent, like, row[like.earlier])
+      } else {
+        rough_from_scratch(machine, shorter, owed, recent)
+      }
+    )
   }
 
   row
@@ -61,28 +102,53 @@ fn rough_row(machine: Machine, likenesses: [Likeness?], shorter: Layer, owed: Si
 
 // One of the letters in `rough` does repeat the last, so this moves it to where it really leads.
 fn with_repeat(machine: Machine, shorter: Layer, owed: Size, recent: Size, rough: Nat) -> Nat {
+  claim result.value() == rough.value() + repeat_change(machine, shorter, owed, recent)
+
   kind = machine.run_kind(recent) else return rough
   after = shorter[machine.owed.next[owed][kind]]
   next = machine.recent.next[recent]
   exchanged(rough, after[next[kind]], after[next[machine.repeat_symbol()]])
 }
 
+fn next_row(machine: Machine, likenesses: [Likeness?], shorter: Layer, owed: Size) -> List<Nat> {
+  proved require likeness.are_right(machine, likenesses)
+  claim result.size == machine.recent.states.size
+  claim every recent, ways in result { ways.value() == exact_sum(machine, shorter, owed, recent) }
+
+  rough = rough_row(machine, likenesses, shorter, owed)
+  List.filled_by(rough.size, recent => with_repeat(machine, shorter, owed, recent, rough[recent]))
+}
+
 // The layer for one more letter than `shorter`.
 pub fn next_layer(machine: Machine, likenesses: [Likeness?], shorter: Layer) -> Layer {
-  List.filled_by(machine.owed.states.size, owed => {
-    rough = rough_row(machine, likenesses, shorter, owed)
-    List.filled_by(rough.size, recent => with_repeat(machine, shorter, owed, recent, rough[recent]))
-  })
+  proved require likeness.are_right(machine, likenesses)
+  claim is_next_layer(machine, shorter, result)
+
+  List.filled_by(machine.owed.states.size, owed => next_row(machine, likenesses, shorter, owed))
 }
 
 // How many passwords the policy permits of each length, from 0 to its greatest.
 pub fn by_length(policy: Policy) -> List<Nat> {
+  claim result.size == policy.max_length + 1
+  claim every length, count in result { count.value() == policy.completions([], length) }
+
   machine = Machine(policy)
   likenesses = likeness.find_all(machine)
   min_length = policy.min_length()
   var layer = first_layer(machine), counts = List<Nat>()
-  for length in 0..=policy.max_length {
-    if length > 0 { layer = next_layer(machine, likenesses, layer) }
+  proof first_layer_is_right(machine, layer)
+  for length in 0..policy.max_length + 1 {
+    invariant counts.size == length and is_right(machine, layer, max(length - 1, 0))
+    invariant every done, count in counts { count.value() == policy.completions([], done) }
+
+    if length > 0 {
+      spec shorter = layer
+      layer = next_layer(machine, likenesses, layer)
+      proof next_layer_is_right(machine, shorter, layer, length - 1)
+    }
+
+    proof machine.start_is_right()
+    proof read_layer(machine, layer, length, Place {}, Prefix { chars: [] })
     counts.push(if length >= min_length { layer[0][0] } else { Nat.zero() })
   }
 
@@ -90,10 +156,18 @@ pub fn by_length(policy: Policy) -> List<Nat> {
 }
 
 pub fn sum(counts: [Nat]) -> Nat {
+  claim result.value() == counts.sum(count => count.value())
+
   var so_far = Nat.zero()
   for count in counts { so_far = so_far.add(count) }
   so_far
 }
 
 // How many passwords the policy permits.
-pub fn total(policy: Policy) -> Nat { sum(by_length(policy)) }
+pub fn total(policy: Policy) -> Nat {
+  claim result.value() == policy.count()
+
+  counts = by_length(policy)
+  proof counts_add_up(policy, counts, counts.size)
+  sum(counts)
+}

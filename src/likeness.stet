@@ -5,6 +5,19 @@ import ./machine { Machine }
 // A state of the machine's `recent` half leads where `earlier` does, but for these kinds.
 pub data Likeness { earlier: Size, differing: List<Size> }
 
+pub spec fn is_right(machine: Machine, state: Int, entry: Likeness?) -> Bool {
+  some(like) = entry else return true
+  recent = machine.recent
+  like.earlier < state < recent.states.size
+    and like.differing == range_list(0, machine.kind_sizes.size)
+      .filter(kind => recent.target(state, kind) != recent.target(like.earlier, kind))
+}
+
+pub spec fn are_right(machine: Machine, entries: [Likeness?]) -> Bool {
+  entries.size == machine.recent.states.size
+    and every state, entry in entries { is_right(machine, state, entry) }
+}
+
 // Guesses a similar state for each: the one for the same prefix without its first letter. A poor
 // guess only costs time.
 fn guesses(machine: Machine) -> List<Size> {
@@ -26,6 +39,9 @@ fn guesses(machine: Machine) -> List<Size> {
 }
 
 fn likeness(machine: Machine, state: Size, earlier: Size) -> Likeness? {
+  require state < machine.recent.states.size
+  claim is_right(machine, state, result)
+
   if earlier >= state { return none }
 
   next = machine.recent.next
@@ -39,6 +55,8 @@ fn likeness(machine: Machine, state: Size, earlier: Size) -> Likeness? {
 
 // There's an entry for each state of the `recent` half.
 pub fn find_all(machine: Machine) -> List<Likeness?> {
+  claim are_right(machine, result)
+
   similar = guesses(machine)
-  List.filled_by(similar.size, state => likeness(machine, state, similar[state]))
+  List.filled_by(machine.recent.states.size, state => likeness(machine, state, similar[state]))
 }

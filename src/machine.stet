@@ -28,7 +28,7 @@ pub type Machine {
 }
   claim @kind_of.size == @policy.alphabet.size
     and every kind in @kind_of { kind < @kind_sizes.size }
-  claim every kind, size in @kind_sizes { size == @kind_of.count_of(kind) }
+  claim every kind, size in @kind_sizes { size == @kind_of.count(other => other == kind) }
   claim @owed.is_complete(@kind_sizes.size) and @recent.is_complete(@kind_sizes.size + 1)
   claim @source.kinds.size == @kind_sizes.size
   claim @source.is_from(@policy, @kind_of)
@@ -88,7 +88,8 @@ fn classify(
 }
 
 fn tally(kind_of: [Size], kinds: Size) -> List<Size> {
-  claim result.size == kinds and every kind, size in result { size == kind_of.count_of(kind) }
+  claim result.size == kinds
+    and every kind, size in result { size == kind_of.count(other => other == kind) }
 
   var sizes = List<Size>.filled(kinds, 0)
   for kind in kind_of { sizes[kind] += 1 }

@@ -38,6 +38,24 @@ pub spec fn Policy.permits(self, password: [Char]) -> Bool {
     and every rule in @rules { rule.demand.holds(password) }
 }
 
+// Tries every way to add `left` more characters to the prefix, and counts the valid passwords.
+pub spec fn Policy.completions(self, prefix: [Char], left: Int) -> Int {
+  decreases left
+  claim result >= 0
+
+  if left <= 0 {
+    return if @permits(prefix) { 1 } else { 0 }
+  }
+
+  range_list(0, @alphabet.size).sum(at => @completions(prefix + [@alphabet[at]], left - 1))
+}
+
+pub spec fn Policy.count_shorter_than(self, length: Int) -> Int {
+  range_list(0, length).sum(size => @completions([], size))
+}
+
+pub spec fn Policy.count(self) -> Int { @count_shorter_than(@max_length + 1) }
+
 pub spec fn Demand.holds(self, password: [Char]) -> Bool {
   match self {
     :min_length(length) => password.size >= length
