@@ -127,6 +127,17 @@ pub fn next_layer(machine: Machine, likenesses: [Likeness?], shorter: Layer) -> 
   List.filled_by(machine.owed.states.size, owed => next_row(machine, likenesses, shorter, owed))
 }
 
+// How many passwords have this length, given the layer for that many letters.
+pub fn read_count(machine: Machine, policy: Policy, layer: Layer, length: Size) -> Nat {
+  proved require identical(machine.policy, policy), length <= policy.max_length
+  proved require is_right(machine, layer, length)
+  claim result.value() == policy.completions([], length)
+
+  proof machine.start_is_right()
+  proof read_layer(machine, layer, length, Place {}, Prefix { chars: [] })
+  if length >= policy.min_length() { layer[0][0] } else { Nat.zero() }
+}
+
 // How many passwords the policy permits of each length, from 0 to its greatest.
 pub fn by_length(policy: Policy) -> List<Nat> {
   claim result.size == policy.max_length + 1
@@ -134,7 +145,6 @@ pub fn by_length(policy: Policy) -> List<Nat> {
 
   machine = Machine(policy)
   likenesses = likeness.find_all(machine)
-  min_length = policy.min_length()
   var layer = first_layer(machine), counts = List<Nat>()
   proof first_layer_is_right(machine, layer)
   for length in 0..policy.max_length + 1 {
@@ -147,9 +157,7 @@ pub fn by_length(policy: Policy) -> List<Nat> {
       proof next_layer_is_right(machine, shorter, layer, length - 1)
     }
 
-    proof machine.start_is_right()
-    proof read_layer(machine, layer, length, Place {}, Prefix { chars: [] })
-    counts.push(if length >= min_length { layer[0][0] } else { Nat.zero() })
+    counts.push(read_count(machine, policy, layer, length))
   }
 
   counts

@@ -3,7 +3,9 @@ import big { Nat }
 import ./counting { Layer }
 import ./likeness
 import ./machine { Machine, Place }
-import ./policy { Policy }
+import ./policy { Policy, Prefix, letters_are_in_order }
+
+part proofs/numbering
 
 pub type Numbering {
   pub readonly policy: Policy,
@@ -12,44 +14,102 @@ pub type Numbering {
   layers: List<Layer>,  // for each number of letters that's left
   counts: List<Nat>,    // of the passwords of each length
 }
+  claim @total.value() == @policy.count()
+  claim identical(@machine.policy, @policy)
+  claim @layers.size == @policy.max_length + 1 and @counts.size == @layers.size
+  claim every left, layer in @layers { counting.is_right(@machine, layer, left) }
+  claim every length, count in @counts { count.value() == @policy.completions([], length) }
 
-pub fn Numbering.new(policy: Policy) -> Numbering {
-  machine = Machine(policy)
+fn all_layers(machine: Machine, max_length: Size) -> List<Layer> {
+  claim result.size == max_length + 1
+  claim every left, layer in result { counting.is_right(machine, layer, left) }
+
   likenesses = likeness.find_all(machine)
   var layers: List<Layer> = [counting.first_layer(machine)]
-  for length in 0..policy.max_length {
-    layers.push(counting.next_layer(machine, likenesses, layers[length]))
+  proof counting.first_layer_is_right(machine, layers[0])
+  for length in 0..max_length {
+    invariant layers.size == length + 1
+      and every left, layer in layers { counting.is_right(machine, layer, left) }
+
+    longer = counting.next_layer(machine, likenesses, layers[length])
+    proof counting.next_layer_is_right(machine, layers[length], longer, length)
+    layers.push(longer)
   }
 
-  min_length = policy.min_length()
-  counts = List.filled_by(layers.size, length => {
-    if length >= min_length { layers[length][0][0] } else { Nat.zero() }
-  })
+  layers
+}
 
+pub fn Numbering.new(policy: Policy) -> Numbering {
+  claim identical(result.policy, policy)
+
+  machine = Machine(policy)
+  layers = all_layers(machine, policy.max_length)
+  counts = List.filled_by(
+    layers.size,
+    length => counting.read_count(machine, policy, layers[length], length),
+  )
+  proof counting.counts_add_up(policy, counts, counts.size)
   Numbering { policy, total: counting.sum(counts), machine, layers, counts }
 }
 
-// How many ways there are to go on from `place` with this letter, and then `left` more.
-fn Numbering.ways_after(self, place: Place, letter: Size, left: Size) -> read Nat {
+// How many ways there are to go on from `place` with this letter, and then `left` more. `prefix` is
+// what led to the place.
+fn Numbering.ways_after(self, place: Place, prefix: [Char], letter: Size, left: Size) -> read Nat {
+  proved require @can_go_on(place, prefix, left), letter < @policy.alphabet.size
+  claim result.value() == @policy.completions(prefix + [@policy.alphabet[letter]], left)
+
   next = @machine.step(place, letter)
+  proof @machine.step_is_right(place, prefix, letter)
+  proof counting.read_layer(@machine, @layers[left], left, next, Prefix {
+    chars: prefix + [@policy.alphabet[letter]],
+  })
+
   @layers[left][next.owed][next.recent]
 }
 
 // Each letter has a block of numbers, one for each way to finish after it. This returns the letter
 // whose block holds `number`, and how far into that block it is.
-fn Numbering.next_letter(self, place: Place, left: Size, take number: Nat) -> (Size, Nat) {
-  var rest = number
+fn Numbering.next_letter(
+  self,
+  place: Place,
+  prefix: [Char],
+  left: Size,
+  number: Nat,
+) -> (Size, Nat) {
+  proved require @can_go_on(place, prefix, left),
+    number.value() < @policy.completions(prefix, left + 1)
+  claim result.0 < @policy.alphabet.size
+  claim number.value() == block_start(@policy, prefix, left, result.0) + result.1.value()
+  claim result.1.value() < @policy.completions(prefix + [@policy.alphabet[result.0]], left)
+
+  var rest = copy number
   for letter in 0..@policy.alphabet.size {
-    rest = rest.checked_sub(@ways_after(place, letter, left)) else return (letter, rest)
+    invariant number.value() == block_start(@policy, prefix, left, letter) + rest.value()
+
+    rest = rest.checked_sub(@ways_after(place, prefix, letter, left)) else return (letter, rest)
   }
 
+  proof blocks_fill_the_count(@policy, prefix, left)
+  prove false  // The panic below can't happen.
   panic("the number is below the count of ways to finish")
 }
 
-fn Numbering.password_of_length(self, length: Size, take number: Nat) -> List<Char> {
-  var password = List<Char>(), place = Place {}, rest = number
+fn Numbering.password_of_length(self, length: Size, number: Nat) -> List<Char> {
+  proved require length <= @policy.max_length, @policy.allows_length(length)
+  proved require number.value() < @policy.completions([], length)
+  claim result.size == length and @policy.permits(result)
+  claim first_number(@policy, result, length) == number.value()
+
+  var password = List<Char>(), place = Place {}, rest = copy number
+  proof @machine.start_is_right()
   for done in 0..length {
-    (letter, within) = @next_letter(place, length - done - 1, rest)
+    invariant password.size == done and @machine.is_at(place, password)
+    invariant number.value() == first_number(@policy, password, length) + rest.value()
+    invariant rest.value() < @policy.completions(password, length - done)
+
+    (letter, within) = @next_letter(place, password, length - done - 1, rest)
+    proof @machine.step_is_right(place, password, letter)
+    proof first_number_after_one_more(@policy, password, length, letter)
     password.push(@policy.alphabet[letter])
     place = @machine.step(place, letter)
     rest = within
@@ -60,8 +120,16 @@ fn Numbering.password_of_length(self, length: Size, take number: Nat) -> List<Ch
 
 // Returns the password that has this number, or none if the number isn't below the total.
 pub fn Numbering.password(self, number: Nat) -> List<Char>? {
+  claim (result is not none) == (number.value() < @policy.count())
+  claim if result is some(password) {
+    @policy.permits(password) and rank(@policy, password) == number.value()
+  }
+
   var rest = copy number
   for length, count in @counts {
+    invariant number.value() == @policy.count_shorter_than(length) + rest.value()
+
+    proof @length_has_a_block(length)
     rest = rest.checked_sub(count) else return @password_of_length(length, rest)
   }
 
@@ -70,17 +138,69 @@ pub fn Numbering.password(self, number: Nat) -> List<Char>? {
 
 // Returns the password's number, or fails with the policy's objection to it.
 pub fn Numbering.number_of(self, password: [Char]) -> Nat {
+  claim succeeds == @policy.permits(password)
+  claim if succeeds {
+    result.value() == rank(@policy, password) and result.value() < @policy.count()
+  }
+
   if @policy.objection_to(password) is some(objection) { fail objection }
 
   var number = counting.sum(@counts[..password.size]), place = Place {}
+  proof counting.counts_add_up(@policy, @counts, password.size)
+  proof @machine.start_is_right()
   for done, c in password {
-    letter = @policy.alphabet.find(c) else panic("a valid password keeps to the alphabet")
-    for earlier in 0..letter {
-      number = number.add(@ways_after(place, earlier, password.size - done - 1))
-    }
+    invariant @machine.is_at(place, password[..done])
+    invariant number.value()
+      == @policy.count_shorter_than(password.size)
+        + first_number(@policy, password[..done], password.size)
 
+    letter = @policy.alphabet.find(c) else panic("a valid password keeps to the alphabet")
+    number = number.add(@numbers_before(place, password[..done], letter, password.size - done - 1))
+    proof @machine.step_is_right(place, password[..done], letter)
+    proof first_number_after_one_more(@policy, password[..done], password.size, letter)
+    prove password[..done] + [@policy.alphabet[letter]] == password[..done + 1]
     place = @machine.step(place, letter)
   }
 
+  proof rank_is_in_its_length(@policy, password)
+  proof shorter_counts_grow(@policy, password.size + 1, @policy.max_length + 1)
   number
+}
+
+// How many numbers the blocks of the earlier letters hold.
+fn Numbering.numbers_before(self, place: Place, prefix: [Char], letter: Size, left: Size) -> Nat {
+  proved require @can_go_on(place, prefix, left), letter < @policy.alphabet.size
+  claim result.value() == block_start(@policy, prefix, left, letter)
+
+  var count = Nat.zero()
+  for earlier in 0..letter {
+    invariant count.value() == block_start(@policy, prefix, left, earlier)
+
+    count = count.add(@ways_after(place, prefix, earlier, left))
+  }
+
+  count
+}
+
+pub proof fn Numbering.different_numbers_give_different_passwords(self, a: Nat, b: Nat) {
+  claim if @password(a) returns some(first) {
+    if @password(b) returns some(second) { (first == second) == (a == b) }
+  }
+
+  a.equals_by_value(b)
+}
+
+pub proof fn Numbering.no_valid_password_is_left_out(self, password: List<Char>) {
+  require @policy.permits(password)
+  claim if @number_of(password) returns number {
+    if @password(number) returns found { found == password }
+  }
+
+  prove every other: List<Char> {
+    if @policy.permits(other) and rank(@policy, other) == rank(@policy, password) {
+      other == password
+    }
+  } by {
+    same_rank_same_password(@policy, other, password)
+  }
 }
