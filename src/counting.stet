@@ -138,10 +138,14 @@ pub fn read_count(machine: Machine, policy: Policy, layer: Layer, length: Size) 
   if length >= policy.min_length() { layer[0][0] } else { Nat.zero() }
 }
 
+pub spec fn are_counts_of(policy: Policy, counts: [Nat]) -> Bool {
+  counts.size == policy.max_length + 1
+    and every length, count in counts { count.value() == policy.completions([], length) }
+}
+
 // How many passwords the policy permits of each length, from 0 to its greatest.
 pub fn by_length(policy: Policy) -> List<Nat> {
-  claim result.size == policy.max_length + 1
-  claim every length, count in result { count.value() == policy.completions([], length) }
+  claim are_counts_of(policy, result)
 
   machine = Machine(policy)
   likenesses = likeness.find_all(machine)

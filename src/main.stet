@@ -53,6 +53,13 @@ fn print_password(password: [Char]) {
 const impossible_message = "no password meets the policy"
 
 fn generate(policy: Policy, options: Generate) {
+  // So a policy that permits nothing generates nothing.
+  claim before print_password(password) {
+    policy.permits(password) and (options.length is none or options.length == password.size)
+  }
+
+  claim if succeeds { print_password.calls.size == options.count }
+
   numbering =
     Numbering(if options.length is some(length) { policy.with_length(length) } else { policy })
   if numbering.total.is_zero() {

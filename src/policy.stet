@@ -171,8 +171,7 @@ pub fn Policy.with_length(self, length: Size) -> Policy {
 
 pub fn Policy.without_rule(self, at: Size) -> Policy {
   require at < @rules.size
-  claim result.alphabet == @alphabet and result.max_length == @max_length
-  claim identical(result.rules, @rules.without(at))
+  claim identical(result, Policy { ..self, rules: @rules.without(at) })
 
   var rules = copy @rules
   rules.remove(at)
