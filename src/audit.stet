@@ -30,7 +30,6 @@ fn recount(policy: Policy, total_with_rule: Nat, at: Size) -> Finding {
 
   relaxed = policy.without_rule(at)
   by_length = counting.by_length(relaxed)
-  proof counting.counts_add_up(relaxed, by_length, by_length.size)
   total = counting.sum(by_length)
   Finding { is_redundant: total.compare(total_with_rule) == 0, by_length, total }
 }
@@ -41,7 +40,6 @@ pub fn Audit.new(policy: Policy) -> Audit {
   claim every at, finding in result.findings { finding.is_right(policy, at) }
 
   by_length = counting.by_length(policy)
-  proof counting.counts_add_up(policy, by_length, by_length.size)
   total = counting.sum(by_length)
   findings = parallel.filled_by(policy.rules.size, at => recount(policy, total, at))
   Audit { by_length, total, findings }
@@ -59,7 +57,6 @@ pub proof fn dropping_a_redundant_rule_is_safe(
   spec relaxed = Policy { ..policy, rules: policy.rules.without(at) }
   claim relaxed.permits(password) == policy.permits(password)
 
-  prove is_relaxed(policy, relaxed)
   if relaxed.permits(password) and not policy.permits(password) {
     gains_at_prefix(policy, relaxed, password, 0)
     gains_in_all(policy, relaxed, password.size, policy.max_length + 1)

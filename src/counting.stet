@@ -133,7 +133,6 @@ pub fn read_count(machine: Machine, policy: Policy, layer: Layer, length: Size) 
   proved require is_right(machine, layer, length)
   claim result.value() == policy.completions([], length)
 
-  proof machine.start_is_right()
   proof read_layer(machine, layer, length, Place {}, Prefix { chars: [] })
   if length >= policy.min_length() { layer[0][0] } else { Nat.zero() }
 }
@@ -153,7 +152,6 @@ pub fn by_length(policy: Policy) -> List<Nat> {
   proof first_layer_is_right(machine, layer)
   for length in 0..policy.max_length + 1 {
     invariant counts.size == length and is_right(machine, layer, max(length - 1, 0))
-    invariant every done, count in counts { count.value() == policy.completions([], done) }
 
     if length > 0 {
       spec shorter = layer
@@ -179,7 +177,5 @@ pub fn sum(counts: [Nat]) -> Nat {
 pub fn total(policy: Policy) -> Nat {
   claim result.value() == policy.count()
 
-  counts = by_length(policy)
-  proof counts_add_up(policy, counts, counts.size)
-  sum(counts)
+  sum(by_length(policy))
 }

@@ -1,10 +1,7 @@
 // Tracks the last few characters of a prefix, as far as bans and repeat limits care about them.
 import unicode
 import ./fragments { Fragments }
-import ./policy {
-  Policy, Prefix, RepeatLimit, RunLimit, caseless, folded, has_long_run, last_run,
-  run_after_one_more, appears_in, fragment_after_one_more,
-}
+import ./policy { Policy, Prefix, RepeatLimit, RunLimit, caseless, folded, has_long_run, last_run }
 
 part proofs/endings
 

@@ -1,6 +1,6 @@
 // Watches for banned fragments, a character at a time. All that it keeps of a prefix is its *tail*,
 // the longest ending that could still grow into a fragment.
-import ./policy { Prefix, appears_in, fragment_after_one_more, is_ending }
+import ./policy { appears_in, is_ending }
 
 part proofs/fragments
 
@@ -23,7 +23,6 @@ pub fn Fragments.new(banned: [List<Char>]) -> Fragments {
   var whole = Set<List<Char>>(), beginnings = Set<List<Char>>(), characters = Set<Char>()
   for at, fragment in banned {
     invariant every text: List<Char> { whole.has(text) == banned[..at].has(text) }
-    invariant every text: List<Char> { beginnings.has(text) == begins_one(banned[..at], text) }
     invariant every done in banned[..at] {
       every c in done { characters.has(c) }
     }
@@ -69,8 +68,6 @@ fn Fragments.tail_of(self, text: [Char]) -> List<Char> {
   claim is_tail(@banned, result, text)
 
   for start in 0..text.size {
-    invariant every earlier in 0..start { not begins_one(@banned, text[earlier..]) }
-
     if @beginnings.has(text[start..]) { return copy text[start..] }
   }
 

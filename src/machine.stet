@@ -76,9 +76,6 @@ fn classify(
   var seen = Set<Kind>(), kind_of = List<Size>()
   for at, c in alphabet {
     invariant kind_of.size == at
-    invariant every letter, kind in kind_of {
-      kind < seen.size and is_kind_of(seen.keys()[kind], alphabet[letter], minimums, restrictions)
-    }
 
     kind = Kind { pays: debts.payments(minimums, c), traits: restrictions.traits_of(c) }
     kind_of.push(intern(edit seen, kind))

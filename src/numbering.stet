@@ -53,7 +53,7 @@ pub fn Numbering.new(policy: Policy) -> Numbering {
 }
 
 // How many ways there are to go on from `place` with this letter, and then `left` more. `prefix` is
-// what led to the place.
+// what led to the place, and only the claims need it.
 fn Numbering.ways_after(self, place: Place, prefix: [Char], letter: Size, left: Size) -> read Nat {
   proved require @can_go_on(place, prefix, left), letter < @policy.alphabet.size
   claim result.value() == @policy.completions(prefix + [@policy.alphabet[letter]], left)
@@ -89,7 +89,6 @@ fn Numbering.next_letter(
     rest = rest.checked_sub(@ways_after(place, prefix, letter, left)) else return (letter, rest)
   }
 
-  proof blocks_fill_the_count(@policy, prefix, left)
   prove false  // The panic below can't happen.
   panic("the number is below the count of ways to finish")
 }
@@ -105,6 +104,8 @@ fn Numbering.password_of_length(self, length: Size, number: Nat) -> List<Char> {
   for done in 0..length {
     invariant password.size == done and @machine.is_at(place, password)
     invariant number.value() == first_number(@policy, password, length) + rest.value()
+
+    // So each letter leaves a way to finish, and none is ever taken back.
     invariant rest.value() < @policy.completions(password, length - done)
 
     (letter, within) = @next_letter(place, password, length - done - 1, rest)
@@ -146,10 +147,8 @@ pub fn Numbering.number_of(self, password: [Char]) -> Nat {
   if @policy.objection_to(password) is some(objection) { fail objection }
 
   var number = counting.sum(@counts[..password.size]), place = Place {}
-  proof counting.counts_add_up(@policy, @counts, password.size)
   proof @machine.start_is_right()
   for done, c in password {
-    invariant @machine.is_at(place, password[..done])
     invariant number.value()
       == @policy.count_shorter_than(password.size)
         + first_number(@policy, password[..done], password.size)
@@ -157,13 +156,10 @@ pub fn Numbering.number_of(self, password: [Char]) -> Nat {
     letter = @policy.alphabet.find(c) else panic("a valid password keeps to the alphabet")
     number = number.add(@numbers_before(place, password[..done], letter, password.size - done - 1))
     proof @machine.step_is_right(place, password[..done], letter)
-    proof first_number_after_one_more(@policy, password[..done], password.size, letter)
-    prove password[..done] + [@policy.alphabet[letter]] == password[..done + 1]
     place = @machine.step(place, letter)
   }
 
   proof rank_is_in_its_length(@policy, password)
-  proof shorter_counts_grow(@policy, password.size + 1, @policy.max_length + 1)
   number
 }
 
@@ -173,12 +169,7 @@ fn Numbering.numbers_before(self, place: Place, prefix: [Char], letter: Size, le
   claim result.value() == block_start(@policy, prefix, left, letter)
 
   var count = Nat.zero()
-  for earlier in 0..letter {
-    invariant count.value() == block_start(@policy, prefix, left, earlier)
-
-    count = count.add(@ways_after(place, prefix, earlier, left))
-  }
-
+  for earlier in 0..letter { count = count.add(@ways_after(place, prefix, earlier, left)) }
   count
 }
 

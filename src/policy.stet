@@ -107,8 +107,6 @@ fn RepeatLimit.is_exceeded_by(self, password: [Char]) -> Bool {
   for at, c in password {
     invariant run == last_run(password[..at]) and not has_long_run(password[..at], self)
 
-    proof run_after_one_more(password[..at], c, self)
-    prove password[..at] + [c] == password[..at + 1]
     run = if at > 0 and password[at - 1] == c { run + 1 } else { 1 }
     if run > @most and @covers(c) { return true }
   }

@@ -22,9 +22,6 @@ proof fn never_loses(policy: Policy, relaxed: Policy, prefix: [Char], left: Int)
       never_loses(policy, relaxed, prefix + [policy.alphabet[at]], left - 1)
     }
   }
-
-  unfold policy.completions(prefix, left)
-  unfold relaxed.completions(prefix, left)
 }
 
 // A password that only the relaxed policy permits shows in the count for each of its prefixes.
@@ -39,11 +36,8 @@ proof fn gains_at_prefix(policy: Policy, relaxed: Policy, password: [Char], size
     prefix = password[..size]
     left = password.size - size - 1
     letter = policy.alphabet.find(password[size]) else 0
-    prove prefix + [policy.alphabet[letter]] == password[..size + 1]
     gains_at_prefix(policy, relaxed, password, size + 1)
     gains_in_letters(policy, relaxed, prefix, left, letter, policy.alphabet.size)
-    unfold policy.completions(prefix, left + 1)
-    unfold relaxed.completions(prefix, left + 1)
   }
 }
 

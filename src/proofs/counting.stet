@@ -85,8 +85,6 @@ pub proof fn read_layer(machine: Machine, layer: Layer, left: Int, place: Place,
   require is_right(machine, layer, left), machine.is_at(place, prefix.chars)
   require prefix.chars.size + left <= machine.policy.max_length
   claim is_right_at(machine, layer, left, place, prefix.chars)
-
-  unfold is_right(machine, layer, left)
 }
 
 proof fn only_differences_matter(
@@ -194,7 +192,6 @@ pub proof fn first_layer_is_right(machine: Machine, layer: Layer) {
   require is_first_layer(machine, layer)
   claim is_right(machine, layer, 0)
 
-  unfold is_right(machine, layer, 0)
   prove every place: Place, prefix: Prefix {
     if machine.is_at(place, prefix.chars) and prefix.chars.size <= machine.policy.max_length {
       is_right_at(machine, layer, 0, place, prefix.chars)
@@ -218,26 +215,24 @@ proof fn next_layer_is_right_at(
 
   policy = machine.policy
   is_allowed = policy.allows_length(prefix.size + left + 1)
-  machine.accepts_the_permitted(place, prefix)
   sum_by_letters(machine, shorter, place)
   prove every letter in 0..policy.alphabet.size {
     policy.completions(prefix + [policy.alphabet[letter]], left)
       == if is_allowed { letter_part(machine, shorter, place, letter) } else { 0 }
   } by {
     machine.step_is_right(place, prefix, letter)
+
+    // The shorter layer is already right for the prefix with one more letter.
     read_layer(machine, shorter, left, machine.step(place, letter), Prefix {
       chars: prefix + [policy.alphabet[letter]],
     })
   }
-
-  unfold policy.completions(prefix, left + 1)
 }
 
 pub proof fn next_layer_is_right(machine: Machine, shorter: Layer, layer: Layer, left: Int) {
   require left >= 0, is_right(machine, shorter, left), is_next_layer(machine, shorter, layer)
   claim is_right(machine, layer, left + 1)
 
-  unfold is_right(machine, layer, left + 1)
   prove every place: Place, prefix: Prefix {
     if machine.is_at(place, prefix.chars)
         and prefix.chars.size + left + 1 <= machine.policy.max_length {

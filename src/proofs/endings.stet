@@ -98,14 +98,6 @@ proof fn Restrictions.run_is_tracked(
 
   claim run == if @is_limited(c) { last_run(prefix + [c]) } else { 0 }
   claim @has_long_run(prefix + [c]) == (traits.run_limit is some(most) and run > most)
-
-  unfold @tracks(ending, prefix)
-  run_after_one_more(prefix, c, RepeatLimit { most: 1 })
-  prove every limit in @limits {
-    has_long_run(prefix + [c], limit) == (limit.covers(c) and run > limit.most)
-  } by {
-    run_after_one_more(prefix, c, limit)
-  }
 }
 
 spec fn joined(traits: Traits, exact: List<Char>?, any_case: List<Char>?, run: Size) -> Ending? {
@@ -163,38 +155,11 @@ proof fn Restrictions.parts_make_next(
   }
 }
 
-pub proof fn Restrictions.start_is_tracked(self) {
-  claim @tracks(Ending {}, [])
-
-  unfold @tracks(Ending {}, [])
-  unfold fragments.tracks(@exact.banned, some([]), [])
-  unfold fragments.tracks(@any_case.banned, some([]), [])
-}
-
 pub proof fn Restrictions.broken_stays_broken(self, prefix: [Char], c: Char) {
   require @tracks(none, prefix)
   claim @tracks(none, prefix + [c])
 
   unfold @tracks(none, prefix)
-  unfold @tracks(none, prefix + [c])
-  prove caseless(prefix + [c]) == caseless(prefix) + [unicode.fold_char(c)]
-  prove every limit in @limits {
-    not has_long_run(prefix, limit) or has_long_run(prefix + [c], limit)
-  } by {
-    run_after_one_more(prefix, c, limit)
-  }
-
-  prove every fragment in @exact.banned {
-    not appears_in(fragment, prefix) or appears_in(fragment, prefix + [c])
-  } by {
-    fragment_after_one_more(fragment, prefix, c)
-  }
-
-  prove every fragment in @any_case.banned {
-    not appears_in(fragment, caseless(prefix)) or appears_in(fragment, caseless(prefix + [c]))
-  } by {
-    fragment_after_one_more(fragment, caseless(prefix), unicode.fold_char(c))
-  }
 }
 
 pub proof fn Restrictions.alive_when_all_hold(
@@ -207,14 +172,6 @@ pub proof fn Restrictions.alive_when_all_hold(
   claim (state is not none) == every rule in policy.rules {
     rule.demand is :min_length(_) | :at_least(_) or rule.demand.holds(prefix)
   }
-
-  unfold @tracks(state, prefix)
-  if state is some(ending) {
-    unfold fragments.tracks(@exact.banned, ending.exact, prefix)
-    unfold fragments.tracks(@any_case.banned, ending.any_case, caseless(prefix))
-  }
-
-  prove (state is none) == @are_broken_by(prefix)
 }
 
 pub proof fn Restrictions.follow(

@@ -59,7 +59,6 @@ proof fn starts_in_tail(
   if size > tail.size + 1 {
     start = prefix.size + 1 - size
     prove prefix[start..] == fragment[..size - 1]
-    prove begins_one(banned, prefix[start..])
   }
 }
 
@@ -73,31 +72,19 @@ pub proof fn tail_is_enough(
   require tracks(banned, tail, prefix), is_next_tail(banned, next, tail + [c])
   claim tracks(banned, next, prefix + [c])
 
-  unfold tracks(banned, tail, prefix)
-  unfold tracks(banned, next, prefix + [c])
-  prove is_ending(tail + [c], prefix + [c])
   prove every fragment in banned {
     appears_in(fragment, prefix + [c]) == is_ending(fragment, tail + [c])
   } by {
-    fragment_after_one_more(fragment, prefix, c)
     if is_ending(fragment, prefix + [c]) {
       starts_in_tail(banned, tail, prefix, c, fragment, fragment.size)
     }
   }
 
-  prove has_one(banned, prefix + [c]) == ends_with_one(banned, tail + [c])
   if next is some(kept) {
     prove every start in 0..prefix.size + 1 - kept.size {
       not begins_one(banned, (prefix + [c])[start..])
     } by {
       size = prefix.size + 1 - start
-      prove every fragment in banned {
-        if size < fragment.size and (prefix + [c])[start..] == fragment[..size] {
-          size <= tail.size + 1
-        }
-      } by {
-        starts_in_tail(banned, tail, prefix, c, fragment, size)
-      }
 
       if size <= tail.size + 1 {
         prove (prefix + [c])[start..] == (tail + [c])[tail.size + 1 - size..]

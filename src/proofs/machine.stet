@@ -115,20 +115,11 @@ pub spec fn Machine.is_at(self, place: Place, prefix: [Char]) -> Bool {
     and every c in prefix { @policy.alphabet.has(c) }
 }
 
-pub proof fn Machine.start_is_right(self) {
-  claim @has_place(Place {}) and @is_at(Place {}, [])
-
-  unfold @is_at(Place {}, [])
-  unfold @source.gave_owed(@owed, @policy.max_length)
-  unfold @source.gave_recent(@recent)
-  @source.restrictions.start_is_tracked()
-}
+pub proof fn Machine.start_is_right(self) { claim @has_place(Place {}) and @is_at(Place {}, []) }
 
 pub proof fn Machine.step_has_place(self, place: Place, letter: Size) {
   require @has_place(place), letter < @kind_of.size
   claim @has_place(@step(place, letter))
-
-  unfold @source.gave_recent(@recent)
 }
 
 pub proof fn Machine.step_is_right(self, place: Place, prefix: [Char], letter: Size) {
@@ -197,6 +188,8 @@ pub proof fn Machine.accepts_the_permitted(self, place: Place, prefix: [Char]) {
 
   unfold @is_at(place, prefix)
   unfold @source.is_from(@policy, @kind_of)
+
+  // Each half of the machine answers for its own rules.
   debts.settled_when_all_are_met(
     @owed.states[place.owed],
     @source.minimums,

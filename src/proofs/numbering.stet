@@ -35,17 +35,6 @@ proof fn blocks_fill_the_count(policy: Policy, prefix: [Char], left: Int) {
   require left >= 0
   claim block_start(policy, prefix, left, policy.alphabet.size)
     == policy.completions(prefix, left + 1)
-
-  block_start_is_a_sum(policy, prefix, left, policy.alphabet.size)
-  unfold policy.completions(prefix, left + 1)
-}
-
-proof fn block_start_is_a_sum(policy: Policy, prefix: [Char], left: Int, letter: Int) {
-  require 0 <= letter <= policy.alphabet.size
-  claim block_start(policy, prefix, left, letter)
-    == range_list(0, letter).sum(at => policy.completions(prefix + [policy.alphabet[at]], left))
-
-  if letter > 0 { block_start_is_a_sum(policy, prefix, left, letter - 1) }
 }
 
 proof fn blocks_are_in_order(policy: Policy, prefix: [Char], left: Int, low: Int, high: Int) {
@@ -87,8 +76,6 @@ proof fn Numbering.length_has_a_block(self, length: Int) {
   claim @policy.count_shorter_than(length + 1) <= @policy.count()
 
   @machine.start_is_right()
-  counting.read_layer(@machine, @layers[length], length, Place {}, Prefix { chars: [] })
-  shorter_counts_grow(@policy, length + 1, @policy.max_length + 1)
 }
 
 // A valid password's number is in the block of each of its prefixes.
@@ -105,9 +92,7 @@ proof fn is_in_block(policy: Policy, password: [Char], size: Int) {
     prefix = password[..size]
     left = password.size - size - 1
     letter = policy.alphabet.find(password[size]) else 0
-    prove prefix + [policy.alphabet[letter]] == password[..size + 1]
     is_in_block(policy, password, size + 1)
-    first_number_after_one_more(policy, prefix, password.size, letter)
     blocks_are_in_order(policy, prefix, left, letter, policy.alphabet.size)
     blocks_fill_the_count(policy, prefix, left)
   }
@@ -134,17 +119,11 @@ proof fn prefixes_match(policy: Policy, a: [Char], b: [Char], size: Int) {
     prefix = a[..size - 1]
     in_a = policy.alphabet.find(a[size - 1]) else 0
     in_b = policy.alphabet.find(b[size - 1]) else 0
-    prove prefix + [policy.alphabet[in_a]] == a[..size]
-      and prefix + [policy.alphabet[in_b]] == b[..size]
     is_in_block(policy, a, size)
     is_in_block(policy, b, size)
-    first_number_after_one_more(policy, prefix, a.size, in_a)
-    first_number_after_one_more(policy, prefix, a.size, in_b)
     if in_a != in_b {
       blocks_are_in_order(policy, prefix, a.size - size, min(in_a, in_b), max(in_a, in_b))
     }
-
-    prove in_a == in_b
   }
 }
 

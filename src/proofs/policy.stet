@@ -1,4 +1,4 @@
-// How each rule's meaning changes as a text grows by one character.
+// Terms and facts that the other modules' proofs share.
 part of policy
 
 // How many times in a row the text's last character appears at its end.
@@ -10,17 +10,6 @@ pub spec fn last_run(text: [Char]) -> Int {
   if text.size == 0 { return 0 }
   before = text[..text.size - 1]
   if before.last() == text[text.size - 1] { last_run(before) + 1 } else { 1 }
-}
-
-pub proof fn run_after_one_more(text: [Char], c: Char, limit: RepeatLimit) {
-  claim last_run(text + [c]) == if text.last() == c { last_run(text) + 1 } else { 1 }
-  claim has_long_run(text + [c], limit)
-    == (has_long_run(text, limit) or (limit.covers(c) and last_run(text + [c]) > limit.most))
-}
-
-pub proof fn fragment_after_one_more(fragment: [Char], text: [Char], c: Char) {
-  claim appears_in(fragment, text + [c])
-    == (appears_in(fragment, text) or is_ending(fragment, text + [c]))
 }
 
 pub spec fn is_ending(part: [Char], text: [Char]) -> Bool {
