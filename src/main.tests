@@ -130,7 +130,7 @@ test "report names the rule that makes a policy impossible" with scenarios {
        3  at-least 4 digit  blocks all  1,091
        4  ban 00            redundant   0
 
-    No password meets this policy. A rule marked "blocks all" is one whose removal would allow some.
+    No password meets this policy. Removing any rule marked "blocks all" would allow some.
 
     """
 
@@ -143,5 +143,12 @@ test "report warns that two redundant rules may cover for each other" with scena
   with_tool(() => {
     write_file("twice", "class x ab\nmax-length 2\nban a\nban a")
     expect run_command("report twice").stdout.contains("may cover for each other")
+  })
+}
+
+test "report says when no single rule makes a policy impossible" with scenarios {
+  with_tool(() => {
+    write_file("twice", "class x ab\nmax-length 2\nmin-length 3\nat-least 3 x")
+    expect run_command("report twice").stdout.contains("removing just one rule wouldn't change")
   })
 }

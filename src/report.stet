@@ -4,10 +4,6 @@ import unicode
 import ./audit { Audit, Finding }
 import ./policy { Policy }
 
-const impossible_note = """
-  No password meets this policy. A rule marked "blocks all" is one whose removal would allow some.
-  """
-
 const redundant_note = """
   Removing any one redundant rule changes nothing. Two of them may cover for each other, so count
   again after each removal.
@@ -76,6 +72,14 @@ fn rule_table(policy: Policy, audit: Audit) -> Text {
   unicode.format_table(rows, [:right])
 }
 
+fn impossible_note(audit: Audit) -> Str {
+  if audit.findings.all(finding => finding.is_redundant) {
+    "No password meets this policy, and removing just one rule wouldn't change that."
+  } else {
+    `No password meets this policy. Removing any rule marked "blocks all" would allow some.`
+  }
+}
+
 pub fn text(policy: Policy, audit: Audit) -> Text {
   var out = "Characters: {policy.alphabet.size.with_commas()}\nPasswords: {exact(audit.total)}"
   if not audit.total.is_zero() {
@@ -83,7 +87,7 @@ pub fn text(policy: Policy, audit: Audit) -> Text {
   }
 
   if not policy.rules.is_empty() { out += "\n\n{rule_table(policy, audit).trim_end()}" }
-  if audit.total.is_zero() { out += "\n\n{impossible_note}" }
+  if audit.total.is_zero() { out += "\n\n{impossible_note(audit)}" }
   if audit.findings.count(finding => finding.is_redundant) > 1 { out += "\n\n{redundant_note}" }
   out
 }
