@@ -56,6 +56,10 @@ fn Draft.class(self, name: Str) -> Set<Char> {
 
 fn Draft.add_class(edit self, operands: [Str]) {
   [name, _, ..] = operands else fail misuse(:class)
+  if name.char_list() is [_, '-', _] {
+    fail BadLine { message: "a class needs a name before its first range" }
+  }
+
   if @classes.has(name) {
     fail BadLine { message: "there's already a class named \"{name}\"" }
   }

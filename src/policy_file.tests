@@ -45,6 +45,7 @@ fn complaint(line: Str) -> Text {
 
 test complaint {
   "class y"                          => "expected class NAME CHARACTERS..."
+  "class a-z A-Z"                    => "a class needs a name before its first range"
   "class x d"                        => "there's already a class named \"x\""
   "class y z-a"                      => "a range has to go from the lower character to the higher"
   "max-length 4"                     => "there's already a max-length"
