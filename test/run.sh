@@ -1,12 +1,12 @@
 #!/bin/sh
-# Runs the built program, $PROGRAM, on a policy of a realistic size. It starts in an empty folder.
+# Runs the built program, $PROGRAM, on policies of realistic sizes. It starts in an empty folder.
 set -eu
 
 expect_equal() {
   [ "$1" = "$2" ] || { echo "expected '$2', but got '$1'"; exit 1; }
 }
 
-cat > policy <<'END'
+cat > one-digit <<'END'
 class printable !-~
 class digit 0-9
 min-length 12
@@ -15,4 +15,44 @@ at-least 1 digit
 END
 
 # This is 94^12 - 84^12.
-expect_equal "$("$PROGRAM" count policy)" 352510007796977240903680
+expect_equal "$("$PROGRAM" count one-digit)" 352510007796977240903680
+
+cat > rules <<'END'
+class lower a-z
+class upper A-Z
+class digit 0-9
+class non-letter !-@ [-` {-~
+min-length 8
+at-least 1 lower
+at-least 1 upper
+at-least 1 digit
+at-least 1 non-letter
+max-repeat 2
+ban 1234
+ban-any-case password
+ban-any-case qwerty
+END
+
+# A separate program, which tracked every character by itself, gave this total.
+{ cat rules; echo "max-length 10"; } > office
+expect_equal "$("$PROGRAM" count office)" 33318165854518087076
+
+# Of these 109 rules, two are redundant: a digit is a non-letter, and max-repeat already bars 111.
+{ cat rules; echo "max-length 64"; seq -f 'ban-any-case x%gq' 100 199; } > large
+"$PROGRAM" report large > report
+redundant=$(sed -n 's/^ *[0-9]*  \(.*[^ ]\)   *redundant .*/\1/p' report | tr '\n' ';')
+expect_equal "$redundant" "at-least 1 non-letter;ban-any-case x111q;"
+
+# grep is the judge of what's generated. Short passwords are the likeliest to break a minimum.
+export LC_ALL=C
+"$PROGRAM" generate large -n 5000 --length 8 > passwords
+"$PROGRAM" generate large -n 1000 >> passwords
+valid=$(grep -x '[!-~]\{8,64\}' passwords | grep '[a-z]' | grep '[A-Z]' | grep '[0-9]' \
+  | grep -v -e '\(.\)\1\1' -e 1234 | grep -c -i -v -e password -e qwerty -e 'x1[0-9][0-9]q')
+expect_equal "$valid" 6000
+
+# Two runs share no seed, and a password's number leads back to it.
+password=$("$PROGRAM" generate large)
+if grep -qxF -- "$password" passwords; then echo "a password was generated twice"; exit 1; fi
+number=$(printf '%s\n' "$password" | "$PROGRAM" number large)
+expect_equal "$("$PROGRAM" password large "$number")" "$password"
