@@ -18,3 +18,22 @@
 5. Every permitted password is as likely to be generated as any other.
 6. An impossible policy generates nothing.
 7. A policy line that can't be understood is refused, and never skipped or guessed at.
+
+## Other rules that a user would notice
+- The empty password is valid, and counted, unless a rule bars it.
+- A character is a Unicode code point, with no normalization. `ban-any-case` uses simple case
+  folding, so `ß` doesn't match `ss`.
+- A policy can't name a control character, or any other that's unsafe to print, even inside a range.
+- A class has to be defined above the rules that name it, and its name can't look like a range.
+- A dash inside a class's word is refused unless the word is one range, so `a-zA-Z` is an error.
+- A word that starts with `#` is refused unless it begins a comment line.
+- `max-repeat 0` is refused, since other tools read it as no limit.
+- A fragment may have characters that are in no class. It then bans nothing.
+- Rules that contradict each other aren't an error. `count` and `report` give a total of 0 and exit
+  with 0, and a rule is still called redundant if the total is 0 without it too.
+- Rules are removed one at a time, so two that cover for each other are both called redundant. The
+  report warns of that whenever it flags more than one.
+- The report leaves out lengths that have no passwords, and shows the cost at the shortest length
+  only if several lengths have some.
+- `number` reads passwords from standard input, to keep them out of the shell's history. It prints
+  one line for each, which for an invalid one gives the first thing wrong and never the password.
