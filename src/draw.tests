@@ -22,3 +22,27 @@ test "all possible random bytes give each number equally often" with Random = Ev
 
   expect times[0] > 0 and times.all(n => n == times[0])
 }
+
+fn nat(n: Int) -> Nat { Nat.from_u64(u64(n)) }
+
+// The bound is 3/4 of a power of two, so taking a remainder would give the first third half of all.
+test "draws below a wide bound fill its thirds evenly, and each of their bits varies" {
+  low_bits = each(31, 63, 64, 418, 4000)
+  third = nat(1).shl(low_bits)
+  draws = List.filled_by(900, _ => below(third.mul(nat(3))))
+
+  // Each limit is six standard deviations from the mean.
+  for nth in 0..3 {
+    expect 215 < draws.count(draw => draw.shr(low_bits) == nat(nth)) < 385
+  }
+
+  for bit in 0..low_bits { expect 360 < draws.count(draw => draw.has_bit(bit)) < 540 }
+}
+
+test "a draw that's too large is dropped whole, and the next one is used as it is" {
+  bound = nat(10).pow(40)
+  last = bound.checked_sub(nat(1)) else panic("the bound isn't 0")
+  Random.bytes.answer_next(bound.bytes())
+  Random.bytes.answer_next(last.bytes())
+  expect below(bound) == last
+}

@@ -6,6 +6,10 @@ expect_equal() {
   [ "$1" = "$2" ] || { echo "expected '$2', but got '$1'"; exit 1; }
 }
 
+expect_between() {
+  [ "$1" -le "$2" ] && [ "$2" -le "$3" ] || { echo "expected $1 to $3, but got $2"; exit 1; }
+}
+
 cat > one-digit <<'END'
 class printable !-~
 class digit 0-9
@@ -37,6 +41,18 @@ END
 { cat rules; echo "max-length 10"; } > office
 expect_equal "$("$PROGRAM" count office)" 33318165854518087076
 
+# With the system's own random bytes, each length and each range of characters gets its share. Of
+# the passwords, 0.95% have 9 characters, and 27% have a small letter in a given place. Each limit
+# is at least six standard deviations away.
+export LC_ALL=C
+"$PROGRAM" generate office -n 20000 > passwords
+expect_between 105 "$(grep -cx '.\{9\}' passwords)" 280
+expect_equal "$(sort -u passwords | wc -l)" 20000
+for place in 1 2 3 4 5 6 7 8; do
+  expect_equal "$(cut -c "$place" passwords | sort -u | wc -l)" 94
+  expect_between 4950 "$(cut -c "$place" passwords | grep -c '[a-z]')" 5800
+done
+
 # Of these 109 rules, two are redundant: a digit is a non-letter, and max-repeat already bars 111.
 { cat rules; echo "max-length 64"; seq -f 'ban-any-case x%gq' 100 199; } > large
 "$PROGRAM" report large > report
@@ -44,7 +60,6 @@ redundant=$(sed -n 's/^ *[0-9]*  \(.*[^ ]\)   *redundant .*/\1/p' report | tr '\
 expect_equal "$redundant" "at-least 1 non-letter;ban-any-case x111q;"
 
 # grep is the judge of what's generated. Short passwords are the likeliest to break a minimum.
-export LC_ALL=C
 "$PROGRAM" generate large -n 5000 --length 8 > passwords
 "$PROGRAM" generate large -n 1000 >> passwords
 valid=$(grep -x '[!-~]\{8,64\}' passwords | grep '[a-z]' | grep '[A-Z]' | grep '[0-9]' \
