@@ -6,7 +6,7 @@ import system
 import ./audit { Audit }
 import ./counting
 import ./draw
-import ./numbering { Numbering }
+import ./numbering { Numbering, rank }
 import ./policy { Objection, Policy }
 import ./policy_file
 import ./report
@@ -44,24 +44,51 @@ fn read_policy(file: cli.File) -> Policy {
 
 fn print_report(policy: Policy) { Console.print(report.text(policy, Audit(policy))) }
 
-fn print_password(password: [Char]) {
+fn password_text(password: [Char]) -> Text {
+  claim result.char_list() == password
+
   var text = ""
-  for c in password { text.push_char(c) }
-  Console.print(text)
+  for at, c in password {
+    invariant text.char_list() == password[..at]
+
+    proof utf8_chars_join(text, "{c}")
+    text.push_char(c)
+  }
+
+  text
 }
 
 const impossible_message = "no password meets the policy"
 
+// The policy that `generate` chooses from.
+fn choices(policy: Policy, options: Generate) -> Policy {
+  claim every password: List<Char> {
+    result.permits(password)
+      == (policy.permits(password) and (options.length is none or options.length == password.size))
+  }
+
+  if options.length is some(length) { policy.with_length(length) } else { policy }
+}
+
 fn generate(policy: Policy, options: Generate) {
   // So a policy that permits nothing generates nothing.
-  claim before print_password(password) {
+  claim before Console.print(line) {
+    password = line.char_list()
     policy.permits(password) and (options.length is none or options.length == password.size)
   }
 
-  claim if succeeds { print_password.calls.size == options.count }
+  // Each line is the password of a number that was drawn for it alone, from all that there are.
+  claim before Console.print(line) {
+    last draw.below(bound) returned number
+      and bound.value() == choices(policy, options).count()
+      and rank(choices(policy, options), line.char_list()) == number.value()
+      and draw.below.calls.size == Console.print.calls.size + 1
+  }
 
-  numbering =
-    Numbering(if options.length is some(length) { policy.with_length(length) } else { policy })
+  claim succeeds == (choices(policy, options).count() > 0)
+  claim Console.print.calls.size == if succeeds { options.count } else { 0 }
+
+  numbering = Numbering(choices(policy, options))
   if numbering.total.is_zero() {
     at_length = if options.length is some(length) { " at length {length}" } else { "" }
     fail Failure.refused("{impossible_message}{at_length}")
@@ -69,7 +96,8 @@ fn generate(policy: Policy, options: Generate) {
 
   for _ in 0..options.count {
     number = draw.below(numbering.total)
-    print_password(numbering.password(number) else panic("the number is below the total"))
+    password = numbering.password(number) else panic("the number is below the total")
+    Console.print(password_text(password))
   }
 }
 
@@ -79,7 +107,7 @@ fn look_up_password(policy: Policy, digits: Number) {
   if numbering.total.is_zero() { fail Failure.refused(impossible_message) }
   password = numbering.password(number)
     else fail Failure.refused("the number has to be below {numbering.total}")
-  print_password(password)
+  Console.print(password_text(password))
 }
 
 // This never quotes the password, which may be a secret.

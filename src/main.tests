@@ -89,6 +89,22 @@ test "generate gives every valid password about as often, and no other" with sce
   })
 }
 
+test "a password is printed as it is, with its spaces and its characters of any width"
+    with scenarios {
+  symbols: List<Text> = [" ", "\"", "\\", "é", "\u{301}", "語", "🔑"]
+  passwords = [""] + symbols + symbols.flat_map(first => symbols.map(second => "{first}{second}"))
+  with_tool(() => {
+    write_file("wide", "class x \\s \" \\\\ é \u{301} 語 🔑\nmax-length 2")
+    for number, password in passwords {
+      expect run_command("password wide {number}") == CommandResult { stdout: "{password}\n" }
+      expect run_command("number wide", input: "{password}\n")
+        == CommandResult { stdout: "{number}\n" }
+    }
+
+    expect generated("wide -n 2000").keys().sorted() == passwords.sorted()
+  })
+}
+
 test "an impossible policy or length generates nothing" with scenarios {
   with_tool(() => {
     expect run_command("generate impossible") == failure(1, "no password meets the policy")
