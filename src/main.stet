@@ -35,6 +35,13 @@ Generate is cli.Cli { count as "-n --count N", length as "--length N" }
 type Failure = refused(Text) | unusable(Text)
 
 fn read_policy(file: cli.File) -> Policy {
+  claim if succeeds {
+    last cli.File.path(file) returned path
+      and last io.read_text(path) returned text
+      and last policy_file.parse(text) returned parsed
+      and identical(parsed, result)
+  }
+
   text = io.read_text(file.path()) catch e { fail Failure.unusable("{e.unquoted()}") }
   policy_file.parse(text) catch mistake {
     place = if mistake.line is some(line) { "{file.text()}:{line}" } else { "{file.text()}" }
@@ -42,7 +49,21 @@ fn read_policy(file: cli.File) -> Policy {
   }
 }
 
-fn print_report(policy: Policy) { Console.print(report.text(policy, Audit(policy))) }
+fn print_report(policy: Policy) {
+  claim before Console.print(text) {
+    last Audit.new(policy) returned audit and last report.text(policy, audit) returned text
+  }
+
+  claim Console.print.calls.size == 1
+
+  Console.print(report.text(policy, Audit(policy)))
+}
+
+fn print_count(policy: Policy) {
+  claim io.printed() == decimal(policy.count()) + ['\n']
+
+  Console.print(counting.total(policy).decimal())
+}
 
 fn password_text(password: [Char]) -> Text {
   claim result.char_list() == password
@@ -102,6 +123,14 @@ fn generate(policy: Policy, options: Generate) {
 }
 
 fn look_up_password(policy: Policy, digits: Number) {
+  claim before Console.print(line) {
+    policy.permits(line.char_list())
+      and rank(policy, line.char_list()) == value_of_digits(digits, 10)
+  }
+
+  claim succeeds == (value_of_digits(digits, 10) < policy.count())
+  claim Console.print.calls.size == if succeeds { 1 } else { 0 }
+
   number = Nat.parse_decimal(digits, system.no_limit) else panic("a Number is all digits")
   numbering = Numbering(policy)
   if numbering.total.is_zero() { fail Failure.refused(impossible_message) }
@@ -119,17 +148,64 @@ fn explain(policy: Policy, objection: Objection) -> Text {
   }
 }
 
+spec fn is_valid(policy: Policy, line: [u8]) -> Bool {
+  line.utf8() is some(text) and policy.permits(text.char_list())
+}
+
+spec fn is_answer(policy: Policy, line: [u8], answer: [u8]) -> Bool {
+  if line.utf8() is some(text) and policy.permits(text.char_list()) {
+    answer == decimal(rank(policy, text.char_list()))
+  } else {
+    answer.starts_with("invalid: ")
+  }
+}
+
+// Prints the line's number or what's wrong with it, and returns true if it's a valid password.
+fn answer_line(numbering: Numbering, line: [u8]) -> Bool {
+  claim before Console.print(answer) { is_answer(numbering.policy, line, answer) }
+  claim Console.print.calls.size == 1
+  claim result == is_valid(numbering.policy, line)
+
+  number = number_text(numbering, line) catch objection {
+    Console.print("invalid: {explain(numbering.policy, objection)}")
+    return false
+  }
+
+  Console.print(number)
+  true
+}
+
+spec fn has_read_invalid(policy: Policy) -> Bool {
+  any io.Reader.read_line returned some(line) { not is_valid(policy, line) }
+}
+
 // Prints a line for each line of input, so that the two can be matched up.
 fn look_up_numbers(policy: Policy) {
+  claim before Console.print(answer) {
+    last io.Reader.read_line returned some(line) and is_answer(policy, line, answer)
+  }
+
+  // Reads and answers take turns.
+  claim before io.Reader.read_line { Console.print.calls.size == io.Reader.read_line.calls.size }
+  claim before Console.print {
+    Console.print.calls.size + 1 == io.Reader.read_line.calls.size
+  }
+
+  // It succeeds just when all of the input could be read, and every line was valid.
+  claim if io.Reader.read_line never failed {
+    last io.Reader.read_line returned none and succeeds == not has_read_invalid(policy)
+  }
+
+  claim if succeeds { io.Reader.read_line never failed }
+
   numbering = Numbering(policy)
-  var invalid = 0
-  io.each_stdin_line(f: line => {
-    Console.print(number_text(numbering, line) catch objection {
-      invalid += 1
-      "invalid: {explain(policy, objection)}"
-    })
-  }) catch e {
-    fail Failure.unusable("{e.unquoted()}")
+  var input = io.stdin(), invalid = 0
+  loop {
+    invariant invalid >= 0 and (invalid > 0) == has_read_invalid(policy)
+
+    next = input.read_line() catch e { fail Failure.unusable("{e.unquoted()}") }
+    line = next else break
+    if not answer_line(numbering, line) { invalid += 1 }
   }
 
   if invalid > 0 {
@@ -142,10 +218,48 @@ fn number_text(numbering: Numbering, line: [u8]) -> Text {
   numbering.number_of(password.char_list()).decimal()
 }
 
+spec fn is_read_from(file: cli.File, policy: Policy) -> Bool {
+  any read_policy(named) returned read { named == file and identical(read, policy) }
+}
+
 fn run(command: Command) {
+  // Each command gets the policy and the operands that were given.
+  claim before print_report(policy) { command is :report(file) and is_read_from(file, policy) }
+  claim before print_count(policy) { command is :count(file) and is_read_from(file, policy) }
+  claim before generate(policy, options) {
+    command is :generate(file, given) and is_read_from(file, policy) and options == given
+  }
+
+  claim before look_up_password(policy, number) {
+    command is :password(file, given) and is_read_from(file, policy) and number == given
+  }
+
+  claim before look_up_numbers(policy) { command is :number(file) and is_read_from(file, policy) }
+
+  // Nothing else prints, and the run succeeds just when its one command does.
+  claim never uses Stdout except [
+    print_report,
+    print_count,
+    generate,
+    look_up_password,
+    look_up_numbers,
+  ]
+  claim print_report.calls.size
+      + print_count.calls.size
+      + generate.calls.size
+      + look_up_password.calls.size
+      + look_up_numbers.calls.size
+    <= 1
+  claim succeeds
+    == (print_report returned _
+      or print_count returned _
+      or generate returned _
+      or look_up_password returned _
+      or look_up_numbers returned _)
+
   match command {
     :report(file) => print_report(read_policy(file))
-    :count(file) => Console.print(counting.total(read_policy(file)).decimal())
+    :count(file) => print_count(read_policy(file))
     :generate(file, options) => generate(read_policy(file), options)
     :password(file, number) => look_up_password(read_policy(file), number)
     :number(file) => look_up_numbers(read_policy(file))
@@ -157,6 +271,14 @@ fn complain(exit_code: u8, message: Str) -> u8 {
 }
 
 fn main() -> u8 {
+  claim before run(command) {
+    any cli.read<Options>(_, _, _, _, _) returned options { options.command == command }
+  }
+
+  claim run.calls.size <= 1
+  claim never uses Stdout except [run, cli.read, cli.report]
+  claim if cli.read<Options> returned _ { (result == 0) == (run returned _) }
+
   options = cli.read<Options>("passcount") catch e { return cli.report(e) }
   run(options.command) catch failure {
     return match failure {

@@ -1,5 +1,6 @@
 // These tests run the real main on a simulated machine.
 import server/scenarios { CommandResult, run_command, write_file }
+import ./small_policies { SmallPolicy }
 
 // This permits 1a, a1, 1a1, 1aa, a1a and aa1.
 const small = """
@@ -65,6 +66,53 @@ test "number answers each line, and says why a password is invalid" with scenari
 
     expect run_command("number small", input: concat(["a11\na1\na1a1\nb1\n", [0xff]]))
       == CommandResult { ..failure(1, "4 invalid passwords"), stdout: answers }
+  })
+}
+
+test "number takes Windows line endings, a blank line, or no input" with scenarios {
+  with_tool(() => {
+    expect run_command("number small") == CommandResult {}
+    expect run_command("number small", input: "\u{feff}1a\r\naa1\r\n")
+      == CommandResult { stdout: "0\n5\n" }
+
+    stdout = "invalid: it breaks min-length 1 (line 3)\n0\n"
+    expect run_command("number small", input: "\n1a\n")
+      == CommandResult { ..failure(1, "1 invalid password"), stdout }
+  })
+}
+
+test "count, password and number print what listing every string finds" (
+  model: SmallPolicy,
+  pick: u16,
+) with scenarios {
+  strings = model.strings()
+  passwords = model.passwords()
+  with_tool(() => {
+    write_file("model", model.file())
+    expect run_command("count model") == CommandResult { stdout: "{passwords.size}\n" }
+
+    number = Int(pick) % (passwords.size + 1)
+    found = run_command("password model {number}")
+    if passwords.get(number) is some(password) {
+      expect found == CommandResult { stdout: "{password}\n" }
+    } else {
+      expect found.exit_code == 1 and found.stdout == ""
+    }
+
+    run = run_command("number model", input: strings.map(text => "{text}\n").join(""))
+    expect run.exit_code == if passwords == strings { 0 } else { 1 }
+    expect run.stdout.lines().map(answer => "{answer.cut(':').0}")
+      == strings.map(text => if passwords.find(text) is some(at) { "{at}" } else { "invalid" })
+  })
+}
+
+test "a number of any size is read and printed exactly" with scenarios {
+  with_tool(() => {
+    write_file("digits", "class digit 0-9\nmin-length 60\nmax-length 60")
+    number = "9876543210".repeat(6)
+    expect run_command("count digits") == CommandResult { stdout: "1{"0".repeat(60)}\n" }
+    expect run_command("password digits 00{number}") == CommandResult { stdout: "{number}\n" }
+    expect run_command("number digits", input: number) == CommandResult { stdout: "{number}\n" }
   })
 }
 

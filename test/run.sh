@@ -71,3 +71,8 @@ password=$("$PROGRAM" generate large)
 if grep -qxF -- "$password" passwords; then echo "a password was generated twice"; exit 1; fi
 number=$(printf '%s\n' "$password" | "$PROGRAM" number large)
 expect_equal "$("$PROGRAM" password large "$number")" "$password"
+
+# Standard input may be a file as well as a pipe. One that can't be read isn't taken for empty.
+printf '%s\n' "$password" > input
+expect_equal "$("$PROGRAM" number large < input)" "$number"
+expect_equal "$("$PROGRAM" number large < . 2> /dev/null || echo "exit $?")" "exit 2"
