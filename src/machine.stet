@@ -3,7 +3,7 @@
 //
 // The machine has two halves, for what's owed and for the ending. It stays small, even for a huge
 // alphabet, because it only tells apart *kinds* of letter, and whether a letter repeats the last.
-import ./automaton { Automaton, explore, intern }
+import ./automaton { Automaton, Steps, explore, intern }
 import ./debts { Owed }
 import ./endings { Ending, Restrictions, Traits }
 import ./policy { Minimum, Policy, Prefix, letters_are_in_order }
@@ -93,20 +93,42 @@ fn tally(kind_of: [Size], kinds: Size) -> List<Size> {
   sizes
 }
 
+data OwedSteps { kinds: [Kind] }
+
+OwedSteps is Steps<Owed> {
+  spec fn is_step(self, state: Owed, kind: Size, next: Owed) -> Bool {
+    kind < @kinds.size and every minimums: List<Minimum>, max_length: Size {
+      debts.leads_to(state, @kinds[kind].pays, next, minimums, max_length)
+    }
+  }
+
+  fn step(self, state: Owed, kind: Size) -> Owed { debts.after(state, @kinds[kind].pays) }
+}
+
 fn explore_owed(source: Source, max_length: Size) -> Automaton<Owed> {
   claim result.is_complete(source.kinds.size) and source.gave_owed(result, max_length)
 
   start = debts.at_start(source.minimums, max_length)
-  explore(start, source.kinds.size, (state, kind) => debts.after(state, source.kinds[kind].pays))
+  explore(start, source.kinds.size, OwedSteps { kinds: source.kinds })
+}
+
+data RecentSteps { source: read Source }
+
+RecentSteps is Steps<Recent?> {
+  spec fn is_step(self, state: Recent?, symbol: Size, next: Recent?) -> Bool {
+    is_next_recent(@source.restrictions, @source.kinds, state, symbol, next)
+  }
+
+  fn step(self, state: Recent?, symbol: Size) -> Recent? {
+    recent_after(@source.restrictions, @source.kinds, state, symbol)
+  }
 }
 
 fn explore_recent(source: Source) -> Automaton<Recent?> {
   claim result.is_complete(source.kinds.size + 1) and source.gave_recent(result)
 
   start: Recent? = Recent {}
-  explore(start, source.kinds.size + 1, (state, symbol) => {
-    recent_after(source.restrictions, source.kinds, state, symbol)
-  })
+  explore(start, source.kinds.size + 1, RecentSteps { source })
 }
 
 pub fn Machine.new(policy: Policy) -> Machine {
@@ -129,9 +151,17 @@ pub fn Machine.new(policy: Policy) -> Machine {
 pub fn Machine.repeat_symbol(self) -> Size { @kind_sizes.size }
 
 // Returns the kind of the last letter, if repeating that letter has to be told apart.
-pub fn Machine.run_kind(self, recent: Size) -> Size? { (try @recent.states[recent]).run_kind }
+pub fn Machine.run_kind(self, recent: Size) -> Size? {
+  require recent < @recent.states.size
+  claim never panics
+
+  (try @recent.states[recent]).run_kind
+}
 
 pub fn Machine.step(self, place: Place, letter: Size) -> Place {
+  require place.owed < @owed.states.size, place.recent < @recent.states.size, letter < @kind_of.size
+  claim never panics
+
   kind = @kind_of[letter]
   is_repeat = place.previous == letter and @run_kind(place.recent) is not none
   Place {

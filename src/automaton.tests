@@ -1,0 +1,16 @@
+// Symbol 1 moves a clock's hand on by four hours, and symbol 0 leaves it.
+type Hand {}
+
+Hand is Steps<Int> {
+  spec fn is_step(self, hour: Int, symbol: Size, next: Int) -> Bool {
+    next == (hour + 4 * symbol) % 12
+  }
+
+  fn step(self, hour: Int, symbol: Size) -> Int { (hour + 4 * symbol) % 12 }
+}
+
+test "finds each reachable state once" {
+  clock = explore(0, 2, Hand {})
+  expect clock.states == [0, 4, 8]
+  expect clock.next == [[0, 1], [1, 2], [2, 0]]
+}
