@@ -277,7 +277,7 @@ fn main() -> u8 {
 
   claim run.calls.size <= 1
   claim never uses Stdout except [run, cli.read, cli.report]
-  claim if cli.read<Options> returned _ { (result == 0) == (run returned _) }
+  claim cli.read<Options> failed _ or (run called and (result == 0) == (run returned _))
 
   options = cli.read<Options>("passcount") catch e { return cli.report(e) }
   run(options.command) catch failure {
