@@ -9,6 +9,9 @@
 - **Does "without trial and error" cover the random number too?** No password is ever made and then
   thrown away. But random bits can't give an exactly even number below most totals in a fixed count
   of draws, so bits that come to the total or more are drawn again.
+- **How long may a password be?** The spec gives no limit, but memory grows with the square of the
+  length, and `max-length 1000000` used up a whole machine's. So a `max-length` above 10,000 is
+  refused. That number is `greatest_max_length` in src/policy_file.stet, and no proof depends on it.
 
 ## Rules that must always hold
 1. The total is exactly the number of passwords that my policy permits, however large it is.

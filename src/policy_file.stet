@@ -2,6 +2,10 @@
 import ./characters
 import ./policy { Demand, Fragment, Minimum, Policy, RepeatLimit, Rule, RunLimit }
 
+// The counts take memory in proportion to the square of the length. At this one, every command
+// handles a plain policy in seconds, and at a hundred times it they'd need hundreds of gigabytes.
+const greatest_max_length = 10_000
+
 // `line` is none if the mistake is something that the whole file lacks.
 pub data Mistake { line: Int? = none, message: Text }
 
@@ -72,7 +76,12 @@ fn Draft.add_class(edit self, operands: [Str]) {
 fn Draft.set_max_length(edit self, operands: [Str]) {
   [length] = operands else fail misuse(:max_length)
   if @max_length is not none { fail BadLine { message: "there's already a max-length" } }
-  @max_length = number(length)
+  max_length = number(length)
+  if max_length > greatest_max_length {
+    fail BadLine { message: "max-length can be at most {greatest_max_length}" }
+  }
+
+  @max_length = max_length
 }
 
 fn Draft.demand(self, keyword: Keyword, operands: [Str]) -> Demand {

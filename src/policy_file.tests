@@ -69,6 +69,14 @@ test "a policy needs a class and a greatest length" {
   expect parse("class x a") fails Mistake { line: none, message: "a policy needs a max-length" }
 }
 
+test "max-length has a limit, so that a slip of the finger can't use up the machine's memory" {
+  expect parse("class a a-z\nmax-length 10000").max_length == 10_000
+  expect parse("class a a-z\nmax-length {each(10_001, 1_000_000)}") fails Mistake {
+    line: 2,
+    message: "max-length can be at most 10000",
+  }
+}
+
 test "a damaged file is read or refused, with no panic" (position: u16, new_byte: u8?) {
   var input = copy every_kind_of_line.bytes
   index = Int(position) % input.size

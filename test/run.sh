@@ -76,3 +76,14 @@ expect_equal "$("$PROGRAM" password large "$number")" "$password"
 printf '%s\n' "$password" > input
 expect_equal "$("$PROGRAM" number large < input)" "$number"
 expect_equal "$("$PROGRAM" number large < . 2> /dev/null || echo "exit $?")" "exit 2"
+
+# Every command works at the greatest length that's allowed. The total is 10,001 ones, and the last
+# password is all nines.
+printf 'class digit 0-9\nmax-length 10000\n' > longest
+expect_equal "$("$PROGRAM" count longest)" "$(printf '%010001d' 0 | tr 0 1)"
+expect_equal "$("$PROGRAM" report longest | grep -c '^ *[0-9]')" 10001
+expect_equal "$("$PROGRAM" generate longest --length 10000 | grep -x '[0-9]*' | wc -c)" 10001
+password=$(printf '%010000d' 0 | tr 0 9)
+number=$(printf '%010000d' 0 | tr 0 1)0
+expect_equal "$("$PROGRAM" password longest "$number")" "$password"
+expect_equal "$(echo "$password" | "$PROGRAM" number longest)" "$number"
