@@ -30,6 +30,8 @@
 - A class has to be defined above the rules that name it, and its name can't look like a range.
 - A dash inside a class's word is refused unless the word is one range, so `a-zA-Z` is an error.
 - A word that starts with `#` is refused unless it begins a comment line.
+- A line ends with LF or CR LF. Any other line break inside it, such as a lone CR, is refused, even
+  in a comment.
 - `max-repeat 0` is refused, since other tools read it as no limit.
 - A fragment may have characters that are in no class. It then bans nothing.
 - Rules that contradict each other aren't an error. `count` and `report` give a total of 0 and exit

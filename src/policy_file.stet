@@ -98,7 +98,14 @@ fn Draft.demand(self, keyword: Keyword, operands: [Str]) -> Demand {
   }
 }
 
+fn is_line_break(c: Char) -> Bool { c is '\n'..='\r' | '\u{85}' | '\u{2028}' | '\u{2029}' }
+
 fn Draft.add_line(edit self, line: Int, text: Str) {
+  // Otherwise a rule that looks like a line of its own could be read as part of a comment or class.
+  if text.trim().char_list().any(is_line_break) {
+    fail BadLine { message: "a line has to end with LF or CR LF" }
+  }
+
   words = text.words().list()
   if words.is_empty() or words[0].starts_with("#") { return }
 

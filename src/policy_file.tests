@@ -64,6 +64,13 @@ test "an unknown keyword or a comment at the end of a line is refused" {
   expect complaint("class y 0-9 # digits").starts_with("a comment needs a line of its own")
 }
 
+test "a rule that follows a stray line break isn't swallowed by a comment or a class" {
+  start = each("# no a", "class y b")
+  line_break = each("\r", "\u{b}", "\u{c}", "\u{85}", "\u{2028}", "\u{2029}")
+  expect complaint("{start}{line_break}ban a") == "a line has to end with LF or CR LF"
+  expect complaint(each("\u{c}", "ban a\r\r\n", "ban\ta")) == "accepted"
+}
+
 test "a policy needs a class and a greatest length" {
   expect parse("") fails Mistake { line: none, message: "a policy needs a class" }
   expect parse("class x a") fails Mistake { line: none, message: "a policy needs a max-length" }
