@@ -27,6 +27,7 @@
 - A character is a Unicode code point, with no normalization. `ban-any-case` uses simple case
   folding, so `ß` doesn't match `ss`.
 - A policy can't name a control character, or any other that's unsafe to print, even inside a range.
+  That includes the byte-order mark, which is dropped from the start of a file or of standard input.
 - A class has to be defined above the rules that name it, and its name can't look like a range.
 - A dash inside a class's word is refused unless the word is one range, so `a-zA-Z` is an error.
 - A word that starts with `#` is refused unless it begins a comment line.

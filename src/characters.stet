@@ -12,8 +12,12 @@ data Written { char: Char, is_escaped: Bool = false }
 
 fn Written.is_dash(self) -> Bool { @char == '-' and not @is_escaped }
 
+// A byte-order mark is dropped from the start of standard input, so `number` would misread a
+// password that began with one.
+const byte_order_mark: Char = '\u{feff}'
+
 fn printable(c: Char) -> Char {
-  if c.is_unsafe_to_print() { fail Problem.unprintable }
+  if c.is_unsafe_to_print() or c == byte_order_mark { fail Problem.unprintable }
   c
 }
 
@@ -86,5 +90,5 @@ test "a word that could be misread is refused" {
   expect range_or_list(each("a-zA-Z", "()-_")) fails :unclear_dash
   expect range_or_list("z-a") fails :backward_range
   expect range_or_list(each(`\n`, `a\`)) fails :unknown_escape
-  expect range_or_list(each("a\u{1b}", "~-¡")) fails :unprintable
+  expect range_or_list(each("a\u{1b}", "~-¡", "a\u{feff}", "\u{fefe}-\u{ff00}")) fails :unprintable
 }
