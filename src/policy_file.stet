@@ -28,7 +28,46 @@ type Draft {
   rules: List<Rule> = [],
 }
 
+// These spec functions say what a line means, apart from the characters of a class or a fragment.
+
+spec fn is_remark(words: [List<u8>]) -> Bool { words.size == 0 or words[0].starts_with("#") }
+spec fn is_class(words: [List<u8>]) -> Bool { words.size >= 3 and words[0] == "class" }
+
+spec fn gives_max_length(words: [List<u8>], max_length: Int) -> Bool {
+  words.size == 2 and words[0] == "max-length" and parsed_int(words[1]) == max_length
+}
+
+spec fn gives_demand(words: [List<u8>], demand: Demand) -> Bool {
+  match demand {
+    :min_length(length) =>
+      words.size == 2 and words[0] == "min-length" and parsed_int(words[1]) == length
+    :at_least(minimum) =>
+      words.size == 3 and words[0] == "at-least" and parsed_int(words[1]) == minimum.count
+    :max_repeat(limit) => words.size == (if limit.class is none { 2 } else { 3 })
+      and words[0] == "max-repeat"
+      and parsed_int(words[1]) == limit.most
+    :ban(_) => words.size == 2 and words[0] == "ban"
+    :ban_any_case(_) => words.size == 2 and words[0] == "ban-any-case"
+  }
+}
+
+// Says that the line is blank, a comment or a class, or else has its effect on the policy.
+spec fn is_heeded(line: Int, text: Str, max_length: Size?, rules: [Rule]) -> Bool {
+  words = text.word_list()
+  is_remark(words)
+    or is_class(words)
+    or (max_length is some(length) and gives_max_length(words, length))
+    or any rule in rules { rule.line == line and gives_demand(words, rule.demand) }
+}
+
+// Says that the rule is what the line that it names says.
+spec fn is_written_in(rule: Rule, lines: [Str]) -> Bool {
+  1 <= rule.line <= lines.size and gives_demand(lines[rule.line - 1].word_list(), rule.demand)
+}
+
 fn keyword_of(word: Str) -> Keyword {
+  claim if succeeds { result.word == word }
+
   if Keyword.all.first_where(keyword => keyword.word == word) is some(found) { return found }
   known = Keyword.all.map(keyword => "{keyword.word}").join(", ")
   fail BadLine { message: "\"{word}\" isn't one of {known}" }
@@ -39,6 +78,8 @@ fn misuse(keyword: Keyword) -> BadLine {
 }
 
 fn number(word: Str) -> Size {
+  claim if succeeds { parsed_int(word) == result }
+
   if not word.bytes.all(byte => byte.is_digit()) {
     fail BadLine { message: "\"{word}\" isn't a whole number" }
   }
@@ -101,6 +142,14 @@ fn Draft.demand(self, keyword: Keyword, operands: [Str]) -> Demand {
 fn is_line_break(c: Char) -> Bool { c is '\n'..='\r' | '\u{85}' | '\u{2028}' | '\u{2029}' }
 
 fn Draft.add_line(edit self, line: Int, text: Str) {
+  claim if succeeds { is_heeded(line, text, @max_length, @rules) }
+  claim old @max_length is none or @max_length == old @max_length
+  claim identical(@rules, old @rules)
+    or (@rules.last() is some(rule)
+      and identical(@rules, old @rules + [rule])
+      and rule.line == line
+      and gives_demand(text.word_list(), rule.demand))
+
   // Otherwise a rule that looks like a line of its own could be read as part of a comment or class.
   if text.trim().char_list().any(is_line_break) {
     fail BadLine { message: "a line has to end with LF or CR LF" }
@@ -132,8 +181,26 @@ fn Draft.finish(take self) -> Policy {
 }
 
 pub fn parse(text: Str) -> Policy {
+  // No line is skipped, and no rule is made up.
+  claim if succeeds {
+    every index, line in text.lines() {
+      is_heeded(index + 1, line, result.max_length, result.rules)
+    }
+  }
+
+  claim if succeeds {
+    every rule in result.rules { is_written_in(rule, text.lines()) }
+  }
+
+  lines = text.lines()  // This drops a byte-order mark.
   var draft = Draft {}
-  for index, line_text in text.trim_prefix("\u{feff}").lines() {
+  for index, line_text in lines {
+    invariant every done, line in lines[..index] {
+      is_heeded(done + 1, line, draft.max_length, draft.rules)
+    }
+
+    invariant every rule in draft.rules { is_written_in(rule, lines) }
+
     line = index + 1
     draft.add_line(line, line_text) catch e {
       fail match e {
