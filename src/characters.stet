@@ -16,6 +16,11 @@ fn Written.is_dash(self) -> Bool { @char == '-' and not @is_escaped }
 // password that began with one.
 const byte_order_mark: Char = '\u{feff}'
 
+// Says that the character can be printed on a line, and read back from one.
+pub spec fn fits_on_a_line(c: Char) -> Bool {
+  c is not '\n' | '\r' | '\u{feff}' and not c.is_unsafe_to_print()
+}
+
 fn printable(c: Char) -> Char {
   if c.is_unsafe_to_print() or c == byte_order_mark { fail Problem.unprintable }
   c
@@ -30,6 +35,10 @@ fn unescaped(c: Char) -> Char {
 }
 
 fn read_word(word: Str) -> List<Written> {
+  claim if succeeds {
+    every written in result { fits_on_a_line(written.char) }
+  }
+
   var written = List<Written>(), follows_backslash = false
   for c in word.chars {
     if follows_backslash {
@@ -47,6 +56,10 @@ fn read_word(word: Str) -> List<Written> {
 }
 
 fn range(first: Char, last: Char) -> List<Char> {
+  claim if succeeds {
+    every c in result { fits_on_a_line(c) }
+  }
+
   if first > last { fail Problem.backward_range }
 
   // `Char.of` leaves out the surrogates, which are code points but not characters.
@@ -64,6 +77,10 @@ pub fn literal(word: Str) -> List<Char> { read_word(word).map(written => written
 // Returns the members of a range such as a-z, or else the word's own characters. Any other dash
 // inside a word is refused, since a-zA-Z and ()-_ would each be misread by one of its two meanings.
 pub fn range_or_list(word: Str) -> List<Char> {
+  claim if succeeds {
+    every c in result { fits_on_a_line(c) }
+  }
+
   written = read_word(word)
   if written is [first, middle, last] and middle.is_dash() { return range(first.char, last.char) }
   for at in 1..written.size - 1 {
@@ -91,4 +108,17 @@ test "a word that could be misread is refused" {
   expect range_or_list("z-a") fails :backward_range
   expect range_or_list(each(`\n`, `a\`)) fails :unknown_escape
   expect range_or_list(each("a\u{1b}", "~-¡", "a\u{feff}", "\u{fefe}-\u{ff00}")) fails :unprintable
+}
+
+test "any characters read back from a word that escapes them, or else are refused" (
+  chars: List<Char>,
+) {
+  word = chars
+    .map(c => if c == ' ' { `\s` } else if c is '-' | '#' | '\\' { "\\{c}" } else { "{c}" })
+    .join("")
+  if chars.any(c => c.is_unsafe_to_print() or c == '\u{feff}') {
+    expect literal(word) fails :unprintable
+  } else {
+    expect literal(word) == chars and range_or_list(word) == chars
+  }
 }

@@ -27,6 +27,9 @@ type Draft {
   max_length: Size? = none,
   rules: List<Rule> = [],
 }
+  claim every _, members in @classes {
+    every c in members { characters.fits_on_a_line(c) }
+  }
 
 // These spec functions say what a line means, apart from the characters of a class or a fragment.
 
@@ -172,11 +175,20 @@ fn Draft.add_line(edit self, line: Int, text: Str) {
 }
 
 fn Draft.finish(take self) -> Policy {
+  claim if succeeds {
+    every c in result.alphabet { characters.fits_on_a_line(c) }
+  }
+
   if @classes.is_empty() { fail Mistake { message: "a policy needs a class" } }
   max_length = @max_length else fail Mistake { message: "a policy needs a max-length" }
 
   var alphabet = Set<Char>()
-  for _, members in @classes { alphabet.add_all(members) }
+  for _, members in @classes {
+    invariant every c in alphabet { characters.fits_on_a_line(c) }
+
+    alphabet.add_all(members)
+  }
+
   Policy { alphabet: alphabet.keys().sorted(), max_length, rules: @rules }
 }
 
@@ -190,6 +202,11 @@ pub fn parse(text: Str) -> Policy {
 
   claim if succeeds {
     every rule in result.rules { is_written_in(rule, text.lines()) }
+  }
+
+  // So a password takes one line of output, and can't control a terminal.
+  claim if succeeds {
+    every c in result.alphabet { characters.fits_on_a_line(c) }
   }
 
   lines = text.lines()  // This drops a byte-order mark.
