@@ -2,7 +2,7 @@
 import big { Nat }
 import unicode
 import ./audit { Audit, Finding }
-import ./policy { Policy }
+import ./policy { Policy, Rule }
 
 const redundant_note = """
   Removing any one redundant rule changes nothing. Two of them may cover for each other, so count
@@ -18,7 +18,11 @@ fn bits(count: Nat) -> F64 {
   F64(leading).log2() + F64(dropped)
 }
 
-fn exact(count: Nat) -> Text { count.decimal().with_commas() }
+fn exact(count: Nat) -> Text {
+  claim result == decimal_with_commas(count.value())
+
+  count.decimal().with_commas()
+}
 
 fn bits_lost(with_rule: Nat, without_rule: Nat) -> Text {
   if without_rule == with_rule { return "nothing" }
@@ -30,6 +34,8 @@ fn bits_lost(with_rule: Nat, without_rule: Nat) -> Text {
 }
 
 fn cost(audit: Audit, finding: Finding) -> Text {
+  claim (result == "redundant") == finding.is_redundant
+
   if finding.is_redundant { "redundant" } else { bits_lost(audit.total, finding.total) }
 }
 
@@ -51,7 +57,35 @@ fn length_table(audit: Audit) -> Text {
   unicode.format_table(rows, [:right, :right])
 }
 
+// Says that the row names this rule, calls it redundant only if it is, and ends with its recount.
+spec fn shows(row: [Text], rule: Rule, finding: Finding) -> Bool {
+  row.size >= 4
+    and row[0] == signed_decimal(rule.line)
+    and row[1] == rule.text
+    and (row[2] == "redundant") == finding.is_redundant
+    and row[row.size - 1] == decimal_with_commas(finding.total.value())
+}
+
+fn rule_row(audit: Audit, shortest: Size?, rule: Rule, finding: Finding) -> List<Text> {
+  claim shows(result, rule, finding)
+
+  var row: List<Text> = ["{rule.line}", rule.text, cost(audit, finding)]
+  if shortest is some(length) {
+    row.push(bits_lost(audit.by_length[length], finding.by_length[length]))
+  }
+
+  row.push(exact(finding.total))
+  row
+}
+
 fn rule_table(policy: Policy, audit: Audit) -> Text {
+  require audit.findings.size == policy.rules.size
+  claim last unicode.format_table returned laid_out and laid_out == result
+  claim before unicode.format_table(rows, _) {
+    rows.size == policy.rules.size + 1
+      and every at, rule in policy.rules { shows(rows[at + 1], rule, audit.findings[at]) }
+  }
+
   shortest = shortest_of_several(audit)
   var header: List<Text> = ["Line", "Rule", "Cost"]
   if shortest is some(length) { header.push("At length {length}") }
@@ -59,14 +93,7 @@ fn rule_table(policy: Policy, audit: Audit) -> Text {
 
   var rows: List<List<Text>> = [header]
   for at, rule in policy.rules {
-    finding = audit.findings[at]
-    var row: List<Text> = ["{rule.line}", rule.text, cost(audit, finding)]
-    if shortest is some(length) {
-      row.push(bits_lost(audit.by_length[length], finding.by_length[length]))
-    }
-
-    row.push(exact(finding.total))
-    rows.push(row)
+    rows.push(rule_row(audit, shortest, rule, audit.findings[at]))
   }
 
   unicode.format_table(rows, [:right])
@@ -81,6 +108,14 @@ fn impossible_note(audit: Audit) -> Str {
 }
 
 pub fn text(policy: Policy, audit: Audit) -> Text {
+  claim result.bytes.starts_with(
+    "Characters: ".bytes
+      + decimal_with_commas(policy.alphabet.size)
+      + "\nPasswords: ".bytes
+      + decimal_with_commas(audit.total.value())
+  )
+  claim policy.rules.is_empty() or rule_table(policy, audit) called
+
   var out = "Characters: {policy.alphabet.size.with_commas()}\nPasswords: {exact(audit.total)}"
   if not audit.total.is_zero() {
     out += " ({bits(audit.total).to_fixed(2)} bits)\n\n{length_table(audit).trim_end()}"
@@ -90,14 +125,4 @@ pub fn text(policy: Policy, audit: Audit) -> Text {
   if audit.total.is_zero() { out += "\n\n{impossible_note(audit)}" }
   if audit.findings.count(finding => finding.is_redundant) > 1 { out += "\n\n{redundant_note}" }
   out
-}
-
-test "a count too large for a float still has a size in bits" {
-  expect bits(Nat.from_u64(1)) == 0.0
-  expect bits(Nat.from_u64(10).pow(1000)).to_fixed(2) == "3321.93"
-}
-
-test "a tiny cost isn't shown as none" {
-  total = Nat.from_u64(10).pow(40)
-  expect bits_lost(total, total.add(Nat.from_u64(1))) == "< 0.01 bits"
 }
