@@ -195,3 +195,27 @@ pub proof fn Numbering.no_valid_password_is_left_out(self, password: List<Char>)
     same_rank_same_password(@policy, other, password)
   }
 }
+
+// Of two valid passwords, the shorter has the lower number.
+pub proof fn shorter_comes_first(policy: Policy, a: List<Char>, b: List<Char>) {
+  require policy.permits(a), policy.permits(b), a.size < b.size
+  claim rank(policy, a) < rank(policy, b)
+
+  rank_is_in_its_length(policy, a)
+  rank_is_in_its_length(policy, b)
+  shorter_counts_grow(policy, a.size + 1, b.size)
+}
+
+// If they're as long as each other, the first character in which they differ decides.
+pub proof fn lower_character_comes_first(policy: Policy, a: List<Char>, b: List<Char>, at: Size) {
+  require policy.permits(a), policy.permits(b), at < a.size == b.size
+  require a[..at] == b[..at], a[at] < b[at]
+  claim rank(policy, a) < rank(policy, b)
+
+  in_a = policy.alphabet.find(a[at]) else 0
+  in_b = policy.alphabet.find(b[at]) else 0
+  letters_are_in_order(policy.alphabet, in_a, in_b)
+  is_in_block(policy, a, at + 1)
+  is_in_block(policy, b, at + 1)
+  blocks_are_in_order(policy, a[..at], a.size - at - 1, in_a, in_b)
+}
