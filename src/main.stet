@@ -236,7 +236,7 @@ fn run(command: Command) {
 
   claim before look_up_numbers(policy) { command is :number(file) and is_read_from(file, policy) }
 
-  // Nothing else prints, and the run succeeds just when its one command does.
+  // Nothing else prints. If the policy can be read, one command runs, and decides the outcome.
   claim never uses Stdout except [
     print_report,
     print_count,
@@ -249,7 +249,7 @@ fn run(command: Command) {
       + generate.calls.size
       + look_up_password.calls.size
       + look_up_numbers.calls.size
-    <= 1
+    == if read_policy failed _ { 0 } else { 1 }
   claim succeeds
     == (print_report returned _
       or print_count returned _
