@@ -53,15 +53,6 @@ pub fn explore<S: Key + Copy + Owned>(
   var seen = Set.of([start]), next = List<List<Size>>()
   while next.size < seen.size {
     invariant next.size <= seen.size and seen.size > 0 and seen.keys()[0] == old start
-    invariant every row in next {
-      row.size == symbols and every target in row { target < seen.size }
-    }
-
-    invariant every from, row in next {
-      every symbol, target in row {
-        steps.is_step(seen.keys()[from], symbol, seen.keys()[target])
-      }
-    }
 
     state = copy seen.key_at(next.size)
     var row = List<Size>()

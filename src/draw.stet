@@ -53,7 +53,7 @@ pub proof fn no_number_is_favored(bits: Size, a: Nat, b: Nat) {
   claim ways_to_draw(bits, a.value()) == ways_to_draw(bits, b.value()) > 0
 
   ways_are_spare_bits(bits, a.value())
-  ways_are_spare_bits(bits, b.value())
+  ways_are_spare_bits(bits, b.value())  // The count doesn't depend on the number.
 }
 
 spec fn ways_to_draw(bits: Size, number: Int) -> Int {

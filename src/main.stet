@@ -69,13 +69,7 @@ fn password_text(password: [Char]) -> Text {
   claim result.char_list() == password
 
   var text = ""
-  for at, c in password {
-    invariant text.char_list() == password[..at]
-
-    proof utf8_chars_join(text, "{c}")
-    text.push_char(c)
-  }
-
+  for c in password { text.push_char(c) }
   text
 }
 

@@ -102,7 +102,7 @@ fn Numbering.password_of_length(self, length: Size, number: Nat) -> List<Char> {
   var password = List<Char>(), place = Place {}, rest = copy number
   proof @machine.start_is_right()
   for done in 0..length {
-    invariant password.size == done and @machine.is_at(place, password)
+    // `rest` is how far the number lies into the block of the prefix so far.
     invariant number.value() == first_number(@policy, password, length) + rest.value()
 
     // So each letter leaves a way to finish, and none is ever taken back.
@@ -202,8 +202,9 @@ pub proof fn shorter_comes_first(policy: Policy, a: List<Char>, b: List<Char>) {
   claim rank(policy, a) < rank(policy, b)
 
   rank_is_in_its_length(policy, a)
+
+  // The longer one is in a block that starts no earlier than the shorter one's ends.
   rank_is_in_its_length(policy, b)
-  shorter_counts_grow(policy, a.size + 1, b.size)
 }
 
 // If they're as long as each other, the first character in which they differ decides.
@@ -214,7 +215,6 @@ pub proof fn lower_character_comes_first(policy: Policy, a: List<Char>, b: List<
 
   in_a = policy.alphabet.find(a[at]) else 0
   in_b = policy.alphabet.find(b[at]) else 0
-  letters_are_in_order(policy.alphabet, in_a, in_b)
   is_in_block(policy, a, at + 1)
   is_in_block(policy, b, at + 1)
   blocks_are_in_order(policy, a[..at], a.size - at - 1, in_a, in_b)

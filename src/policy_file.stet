@@ -216,6 +216,7 @@ pub fn parse(text: Str) -> Policy {
       is_heeded(done + 1, line, draft.max_length, draft.rules)
     }
 
+    // Each rule so far came from its own line.
     invariant every rule in draft.rules { is_written_in(rule, lines) }
 
     line = index + 1

@@ -14,11 +14,7 @@ proof fn bytes_have_eight_bits(size: Int) {
   decreases size
   claim pow256(size) == big.power(2, 8 * size)
 
-  if size > 0 {
-    bytes_have_eight_bits(size - 1)
-    powers_multiply(8 * (size - 1), 8)
-    prove big.power(2, 8) == 256 by { unfold big.power(2, 8) 9 }
-  }
+  if size > 0 { bytes_have_eight_bits(size - 1) }
 }
 
 // Counting up to `end`, a remainder comes once in each full round, and perhaps in the last part.

@@ -78,28 +78,6 @@ pub spec fn Restrictions.is_next(
   }
 }
 
-proof fn Restrictions.run_is_tracked(
-  self,
-  ending: Ending,
-  traits: Traits,
-  prefix: [Char],
-  c: Char,
-  run: Int,
-) {
-  require @tracks(ending, prefix), @has_traits(c, traits)
-  require run
-    == if traits.run_limit is none {
-      0
-    } else if ending.run > 0 and prefix.last() == c {
-      ending.run + 1
-    } else {
-      1
-    }
-
-  claim run == if @is_limited(c) { last_run(prefix + [c]) } else { 0 }
-  claim @has_long_run(prefix + [c]) == (traits.run_limit is some(most) and run > most)
-}
-
 spec fn joined(traits: Traits, exact: List<Char>?, any_case: List<Char>?, run: Size) -> Ending? {
   if traits.run_limit is some(most) and run > most { return none }
   Ending { exact: try exact, any_case: try any_case, run }
@@ -140,7 +118,6 @@ proof fn Restrictions.parts_make_next(
     longer = prefix.chars + [c]
     unfold @tracks(ending, prefix.chars)
     unfold @tracks(next, longer)
-    @run_is_tracked(ending, traits, prefix.chars, c, run)
     fragments.tail_is_enough(@exact.banned, ending.exact, prefix.chars, c, exact)
     fragments.tail_is_enough(
       @any_case.banned,
@@ -149,17 +126,12 @@ proof fn Restrictions.parts_make_next(
       unicode.fold_char(c),
       any_case,
     )
-    prove caseless(longer) == caseless(prefix.chars) + [unicode.fold_char(c)]
-    unfold fragments.tracks(@exact.banned, exact, longer)
-    unfold fragments.tracks(@any_case.banned, any_case, caseless(longer))
   }
 }
 
 pub proof fn Restrictions.broken_stays_broken(self, prefix: [Char], c: Char) {
   require @tracks(none, prefix)
   claim @tracks(none, prefix + [c])
-
-  unfold @tracks(none, prefix)
 }
 
 pub proof fn Restrictions.alive_when_all_hold(

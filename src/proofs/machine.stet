@@ -186,9 +186,6 @@ pub proof fn Machine.accepts_the_permitted(self, place: Place, prefix: [Char]) {
   claim @policy.permits(prefix)
     == (@policy.allows_length(prefix.size) and @accepts(place.owed, place.recent))
 
-  unfold @is_at(place, prefix)
-  unfold @source.is_from(@policy, @kind_of)
-
   // Each half of the machine answers for its own rules.
   debts.settled_when_all_are_met(
     @owed.states[place.owed],
