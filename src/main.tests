@@ -41,6 +41,24 @@ test "a policy that can't be read is reported, with the line at fault" with scen
   })
 }
 
+test "characters where a class's name belongs aren't left out of the count" with scenarios {
+  line = each("class a-zA-Z 0-9", `class \s-~ é`, "class !?$ 0-9", "class letter\u{a0}a-z A-Z")
+  with_tool(() => {
+    write_file("unnamed", "{line}\nmax-length 2")
+    run = run_command("count unnamed")
+    expect run.exit_code == 2 and run.stdout == ""
+    expect run.stderr.starts_with("passcount: unnamed:1: a class needs a name")
+  })
+}
+
+test "a class's name can't carry a command to the terminal" with scenarios {
+  with_tool(() => {
+    write_file("escape", "class x\u{1b}[2J a-z\nmax-length 2\nat-least 1 x\u{1b}[2J")
+    run = run_command("number escape", input: "\n")
+    expect run.exit_code == 2 and run.stdout == "" and not run.stderr.contains("\u{1b}")
+  })
+}
+
 test "password takes any number below the total" with scenarios {
   with_tool(() => {
     expect run_command("password small 0") == CommandResult { stdout: "1a\n" }
