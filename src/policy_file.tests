@@ -71,6 +71,40 @@ test "a rule that follows a stray line break isn't swallowed by a comment or a c
   expect complaint(each("\u{c}", "ban a\r\r\n", "ban\ta")) == "accepted"
 }
 
+// What a class's first word may be made of, when somebody has forgotten the name.
+table Piece    | text: Str | is_symbol: Bool {
+  letters      | "xyz"     | false
+  accented     | "é"       | false
+  digits       | "012"     | false
+  symbols      | "!?"      | true
+  space        | `\s`      | true
+  hard_space   | "\u{a0}"  | true
+  letter_range | "a-z"     | false
+  greek_range  | "α-ω"     | false
+  digit_range  | "0-9"     | false
+}
+
+test "a class's first word is its name only if it reads as one" (first: Piece, rest: List<Piece>) {
+  word = "{first.text}{rest.map(piece => "{piece.text}").join("")}"
+  reads_as_name = first is :letters | :accented and not rest.any(piece => piece.is_symbol)
+  expect (complaint("class {word} A-Z") == "accepted") == reads_as_name
+}
+
+test "a name may be in any script, and have digits, dashes and underscores" {
+  name = each("y", "non-letter", "latin-1", "top_row", "größe", "e\u{301}", "漢字", "हिन्दी")
+  expect complaint("class {name} d-f\nat-least 1 {name}") == "accepted"
+}
+
+// `number` and `report` print a rule as it was written.
+test "wherever a character is put in a file, each rule is safe to print" (drawn: Char) {
+  c = each(drawn, '\u{1b}', '\u{9b}', '\u{202e}')
+  for word in every_kind_of_line.words() {
+    // A class's name is changed everywhere, so that the rules still find it.
+    policy = parse(every_kind_of_line.replace(word, "{word}{c}")) catch _ { continue }
+    expect policy.rules.all(rule => not rule.text.char_list().any(Char.is_unsafe_to_print))
+  }
+}
+
 test "a policy needs a class and a greatest length" {
   expect parse("") fails Mistake { line: none, message: "a policy needs a class" }
   expect parse("class x a") fails Mistake { line: none, message: "a policy needs a max-length" }
