@@ -28,7 +28,8 @@
   folding, so `ß` doesn't match `ss`.
 - A policy can't name a control character, or any other that's unsafe to print, even inside a range.
   That includes the byte-order mark, which is dropped from the start of a file or of standard input.
-- A class has to be defined above the rules that name it, and its name can't look like a range.
+- A class has to be defined above the rules that name it. Its name can't begin like a range, so
+  `a-zA-Z` and `x-ray` are both refused as names.
 - A dash inside a class's word is refused unless the word is one range, so `a-zA-Z` is an error.
 - A word that starts with `#` is refused unless it begins a comment line.
 - A line ends with LF or CR LF. Any other line break inside it, such as a lone CR, is refused, even

@@ -1,4 +1,5 @@
 // Reads a policy file, whose format is in README.md.
+import unicode
 import ./characters
 import ./policy { Demand, Fragment, Minimum, Policy, RepeatLimit, Rule, RunLimit }
 
@@ -102,12 +103,27 @@ fn Draft.class(self, name: Str) -> Set<Char> {
   @classes.get(name) else fail BadLine { message: "no class above this line is named \"{name}\"" }
 }
 
-fn Draft.add_class(edit self, operands: [Str]) {
-  [name, _, ..] = operands else fail misuse(:class)
-  if name.char_list() is [_, '-', _] {
+fn fits_in_a_name(c: Char) -> Bool {
+  unicode.is_letter(c)
+    or unicode.is_digit(c)
+    or unicode.category(c) is :nonspacing_mark | :spacing_mark
+    or c is '-' | '_'
+}
+
+// If the name has been forgotten, to take the first word for one would lose its characters.
+fn check_name(name: [Char]) {
+  if name is [_, '-', _, ..] {
     fail BadLine { message: "a class needs a name before its first range" }
   }
 
+  if not (unicode.is_letter(name[0]) and name.all(fits_in_a_name)) {
+    fail BadLine { message: "a class needs a name first: a letter, then letters, digits, - or _" }
+  }
+}
+
+fn Draft.add_class(edit self, operands: [Str]) {
+  [name, _, ..] = operands else fail misuse(:class)
+  check_name(name.char_list())
   if @classes.has(name) {
     fail BadLine { message: "there's already a class named \"{name}\"" }
   }
