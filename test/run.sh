@@ -87,3 +87,10 @@ password=$(printf '%010000d' 0 | tr 0 9)
 number=$(printf '%010000d' 0 | tr 0 1)0
 expect_equal "$("$PROGRAM" password longest "$number")" "$password"
 expect_equal "$(echo "$password" | "$PROGRAM" number longest)" "$number"
+
+# A short password is quick to look up, however long the others may be. So is a length that's too
+# great. Each takes a few milliseconds, and counting every length would take minutes.
+{ cat rules; echo "max-length 10000"; } > roomy
+expect_equal "$(timeout 5 "$PROGRAM" password roomy 1000000)" '!!"!1RDo'
+expect_equal "$(echo '!!"!1RDo' | timeout 5 "$PROGRAM" number roomy)" 1000000
+expect_equal "$(timeout 5 "$PROGRAM" generate roomy --length 10001 2> /dev/null || echo $?)" 1
