@@ -85,6 +85,9 @@ fn choices(policy: Policy, options: Generate) -> Policy {
   if options.length is some(length) { policy.with_length(length) } else { policy }
 }
 
+// Nearly all of the time and memory goes on the layers of counts, of which each length has one.
+spec fn counted_no_further_than(length: Int) -> Bool { counting.next_layer.calls.size <= length }
+
 fn generate(policy: Policy, options: Generate) {
   // So a policy that permits nothing generates nothing.
   claim before Console.print(line) {
@@ -102,6 +105,9 @@ fn generate(policy: Policy, options: Generate) {
 
   claim succeeds == (choices(policy, options).count() > 0)
   claim Console.print.calls.size == if succeeds { options.count } else { 0 }
+  claim if options.length is some(length) {
+    counted_no_further_than(if length <= policy.max_length { length } else { 0 })
+  }
 
   numbering = Numbering(choices(policy, options))
   if numbering.total.is_zero() {
@@ -124,6 +130,7 @@ fn look_up_password(policy: Policy, digits: Number) {
 
   claim succeeds == (value_of_digits(digits, 10) < policy.count())
   claim Console.print.calls.size == if succeeds { 1 } else { 0 }
+  claim before Console.print(line) { counted_no_further_than(line.char_list().size) }
 
   number = Nat.parse_decimal(digits, system.no_limit) else panic("a Number is all digits")
   numbering = Numbering(policy)
@@ -173,6 +180,14 @@ spec fn has_read_invalid(policy: Policy) -> Bool {
   any io.Reader.read_line returned some(line) { not is_valid(policy, line) }
 }
 
+spec fn counted_no_further_than_needed(policy: Policy) -> Bool {
+  counted_no_further_than(0) or any io.Reader.read_line returned some(line) {
+    line.utf8() is some(text)
+      and policy.permits(text.char_list())
+      and counted_no_further_than(text.char_list().size)
+  }
+}
+
 // Prints a line for each line of input, so that the two can be matched up.
 fn look_up_numbers(policy: Policy) {
   claim before Console.print(answer) {
@@ -191,6 +206,7 @@ fn look_up_numbers(policy: Policy) {
   }
 
   claim if succeeds { io.Reader.read_line never failed }
+  claim counted_no_further_than_needed(policy)
 
   numbering = Numbering(policy)
   var input = io.stdin(), invalid = 0
