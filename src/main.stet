@@ -86,7 +86,9 @@ fn choices(policy: Policy, options: Generate) -> Policy {
 }
 
 // Nearly all of the time and memory goes on the layers of counts, of which each length has one.
-spec fn counted_no_further_than(length: Int) -> Bool { counting.next_layer.calls.size <= length }
+spec fn counted_no_further_than(length: Int) -> Bool {
+  Numbering.count_one_further.calls.size <= length
+}
 
 fn generate(policy: Policy, options: Generate) {
   // So a policy that permits nothing generates nothing.
@@ -109,14 +111,15 @@ fn generate(policy: Policy, options: Generate) {
     counted_no_further_than(if length <= policy.max_length { length } else { 0 })
   }
 
-  numbering = Numbering(choices(policy, options))
-  if numbering.total.is_zero() {
+  var numbering = Numbering(choices(policy, options))
+  total = numbering.total()
+  if total.is_zero() {
     at_length = if options.length is some(length) { " at length {length}" } else { "" }
     fail Failure.refused("{impossible_message}{at_length}")
   }
 
   for _ in 0..options.count {
-    number = draw.below(numbering.total)
+    number = draw.below(total)
     password = numbering.password(number) else panic("the number is below the total")
     Console.print(password_text(password))
   }
@@ -133,10 +136,13 @@ fn look_up_password(policy: Policy, digits: Number) {
   claim before Console.print(line) { counted_no_further_than(line.char_list().size) }
 
   number = Nat.parse_decimal(digits, system.no_limit) else panic("a Number is all digits")
-  numbering = Numbering(policy)
-  if numbering.total.is_zero() { fail Failure.refused(impossible_message) }
-  password = numbering.password(number)
-    else fail Failure.refused("the number has to be below {numbering.total}")
+  var numbering = Numbering(policy)
+  password = numbering.password(number) else {
+    total = numbering.total()
+    if total.is_zero() { fail Failure.refused(impossible_message) }
+    fail Failure.refused("the number has to be below {total}")
+  }
+
   Console.print(password_text(password))
 }
 
@@ -153,6 +159,15 @@ spec fn is_valid(policy: Policy, line: [u8]) -> Bool {
   line.utf8() is some(text) and policy.permits(text.char_list())
 }
 
+// An invalid line needs no counting.
+spec fn valid_length(policy: Policy, line: [u8]) -> Int {
+  if line.utf8() is some(text) and policy.permits(text.char_list()) {
+    text.char_list().size
+  } else {
+    0
+  }
+}
+
 spec fn is_answer(policy: Policy, line: [u8], answer: [u8]) -> Bool {
   if line.utf8() is some(text) and policy.permits(text.char_list()) {
     answer == decimal(rank(policy, text.char_list()))
@@ -162,12 +177,15 @@ spec fn is_answer(policy: Policy, line: [u8], answer: [u8]) -> Bool {
 }
 
 // Prints the line's number or what's wrong with it, and returns true if it's a valid password.
-fn answer_line(numbering: Numbering, line: [u8]) -> Bool {
-  claim before Console.print(answer) { is_answer(numbering.policy, line, answer) }
+fn answer_line(edit numbering: Numbering, line: [u8]) -> Bool {
+  claim before Console.print(answer) { is_answer(old numbering.policy, line, answer) }
   claim Console.print.calls.size == 1
   claim result == is_valid(numbering.policy, line)
+  claim identical(numbering.policy, old numbering.policy)
+  claim numbering.reach() == max(old numbering.reach(), valid_length(numbering.policy, line))
+  claim Numbering.count_one_further.calls.size == numbering.reach() - old numbering.reach()
 
-  number = number_text(numbering, line) catch objection {
+  number = number_text(edit numbering, line) catch objection {
     Console.print("invalid: {explain(numbering.policy, objection)}")
     return false
   }
@@ -180,12 +198,10 @@ spec fn has_read_invalid(policy: Policy) -> Bool {
   any io.Reader.read_line returned some(line) { not is_valid(policy, line) }
 }
 
-spec fn counted_no_further_than_needed(policy: Policy) -> Bool {
-  counted_no_further_than(0) or any io.Reader.read_line returned some(line) {
-    line.utf8() is some(text)
-      and policy.permits(text.char_list())
-      and counted_no_further_than(text.char_list().size)
-  }
+// Says that some line so far called for counting this far.
+spec fn has_needed(policy: Policy, length: Int) -> Bool {
+  length == 0
+    or any io.Reader.read_line returned some(line) { valid_length(policy, line) >= length }
 }
 
 // Prints a line for each line of input, so that the two can be matched up.
@@ -206,16 +222,18 @@ fn look_up_numbers(policy: Policy) {
   }
 
   claim if succeeds { io.Reader.read_line never failed }
-  claim counted_no_further_than_needed(policy)
+  claim has_needed(policy, Numbering.count_one_further.calls.size)
 
-  numbering = Numbering(policy)
-  var input = io.stdin(), invalid = 0
+  var numbering = Numbering(policy), input = io.stdin(), invalid = 0
   loop {
     invariant invalid >= 0 and (invalid > 0) == has_read_invalid(policy)
+    invariant Console.print.calls.size == io.Reader.read_line.calls.size
+    invariant identical(numbering.policy, policy) and has_needed(policy, numbering.reach())
+    invariant Numbering.count_one_further.calls.size == numbering.reach()
 
     next = input.read_line() catch e { fail Failure.unusable("{e.unquoted()}") }
     line = next else break
-    if not answer_line(numbering, line) { invalid += 1 }
+    if not answer_line(edit numbering, line) { invalid += 1 }
   }
 
   if invalid > 0 {
@@ -223,7 +241,7 @@ fn look_up_numbers(policy: Policy) {
   }
 }
 
-fn number_text(numbering: Numbering, line: [u8]) -> Text {
+fn number_text(edit numbering: Numbering, line: [u8]) -> Text {
   password = line.utf8() else fail Objection.outside_alphabet
   numbering.number_of(password.char_list()).decimal()
 }
@@ -245,6 +263,13 @@ fn run(command: Command) {
   }
 
   claim before look_up_numbers(policy) { command is :number(file) and is_read_from(file, policy) }
+
+  // So the commands that limit how far they count have no other way to make a layer.
+  claim never uses counting.next_layer except [
+    print_report,
+    print_count,
+    Numbering.count_one_further,
+  ]
 
   // Nothing else prints. If the policy can be read, one command runs, and decides the outcome.
   claim never uses Stdout except [

@@ -1,55 +1,72 @@
 // Numbers a policy's passwords from 0: shortest first, and then in the order of code points.
 import big { Nat }
 import ./counting { Layer }
-import ./likeness
+import ./likeness { Likeness }
 import ./machine { Machine, Place }
 import ./policy { Policy, Prefix, letters_are_in_order }
 
 part proofs/numbering
 
+// The layers take nearly all of the time and memory, so each is only made once it's needed.
 pub type Numbering {
   pub readonly policy: Policy,
-  pub readonly total: Nat,
   machine: Machine,
+  likenesses: List<Likeness?>,
   layers: List<Layer>,  // for each number of letters that's left
   counts: List<Nat>,    // of the passwords of each length
 }
-  claim @total.value() == @policy.count()
-  claim identical(@machine.policy, @policy)
-  claim @layers.size == @policy.max_length + 1 and @counts.size == @layers.size
+  claim identical(@machine.policy, @policy) and likeness.are_right(@machine, @likenesses)
+  claim 1 <= @layers.size <= @policy.max_length + 1 and @counts.size == @layers.size
   claim every left, layer in @layers { counting.is_right(@machine, layer, left) }
   claim every length, count in @counts { count.value() == @policy.completions([], length) }
 
-fn all_layers(machine: Machine, max_length: Size) -> List<Layer> {
-  claim result.size == max_length + 1
-  claim every left, layer in result { counting.is_right(machine, layer, left) }
-
-  likenesses = likeness.find_all(machine)
-  var layers: List<Layer> = [counting.first_layer(machine)]
-  proof counting.first_layer_is_right(machine, layers[0])
-  for length in 0..max_length {
-    invariant layers.size == length + 1
-      and every left, layer in layers { counting.is_right(machine, layer, left) }
-
-    longer = counting.next_layer(machine, likenesses, layers[length])
-    proof counting.next_layer_is_right(machine, layers[length], longer, length)
-    layers.push(longer)
-  }
-
-  layers
-}
+// The greatest length that has been counted so far.
+pub spec fn Numbering.reach(self) -> Int { @layers.size - 1 }
 
 pub fn Numbering.new(policy: Policy) -> Numbering {
-  claim identical(result.policy, policy)
+  claim identical(result.policy, policy) and result.reach() == 0
 
   machine = Machine(policy)
-  layers = all_layers(machine, policy.max_length)
-  counts = List.filled_by(
-    layers.size,
-    length => counting.read_count(machine, policy, layers[length], length),
-  )
-  proof counting.counts_add_up(policy, counts, counts.size)
-  Numbering { policy, total: counting.sum(counts), machine, layers, counts }
+  layer = counting.first_layer(machine)
+  proof counting.first_layer_is_right(machine, layer)
+  count = counting.read_count(machine, policy, layer, 0)
+  Numbering {
+    policy,
+    likenesses: likeness.find_all(machine),
+    machine,
+    layers: [layer],
+    counts: [count],
+  }
+}
+
+fn Numbering.count_one_further(edit self) {
+  proved require @reach() < @policy.max_length
+  claim identical(@policy, old @policy) and @reach() == old @reach() + 1
+
+  length = @layers.size
+  longer = counting.next_layer(@machine, @likenesses, @layers[length - 1])
+  proof counting.next_layer_is_right(@machine, @layers[length - 1], longer, length - 1)
+  @counts.push(counting.read_count(@machine, @policy, longer, length))
+  @layers.push(longer)
+}
+
+fn Numbering.count_up_to(edit self, length: Size) {
+  proved require length <= @policy.max_length
+  claim identical(@policy, old @policy) and @reach() == max(old @reach(), length)
+  claim Numbering.count_one_further.calls.size == @reach() - old @reach()
+
+  while @layers.size <= length { @count_one_further() }
+}
+
+// How many passwords the policy permits.
+pub fn Numbering.total(edit self) -> Nat {
+  claim result.value() == @policy.count()
+  claim identical(@policy, old @policy) and @reach() == @policy.max_length
+  claim Numbering.count_one_further.calls.size == @reach() - old @reach()
+
+  @count_up_to(@policy.max_length)
+  proof counting.counts_add_up(@policy, @counts, @counts.size)
+  counting.sum(@counts)
 }
 
 // How many ways there are to go on from `place` with this letter, and then `left` more. `prefix` is
@@ -94,7 +111,7 @@ fn Numbering.next_letter(
 }
 
 fn Numbering.password_of_length(self, length: Size, number: Nat) -> List<Char> {
-  proved require length <= @policy.max_length, @policy.allows_length(length)
+  proved require length <= @reach(), @policy.allows_length(length)
   proved require number.value() < @policy.completions([], length)
   claim result.size == length and @policy.permits(result)
   claim first_number(@policy, result, length) == number.value()
@@ -120,32 +137,45 @@ fn Numbering.password_of_length(self, length: Size, number: Nat) -> List<Char> {
 }
 
 // Returns the password that has this number, or none if the number isn't below the total.
-pub fn Numbering.password(self, number: Nat) -> List<Char>? {
+pub fn Numbering.password(edit self, number: Nat) -> List<Char>? {
   claim (result is not none) == (number.value() < @policy.count())
   claim if result is some(password) {
     @policy.permits(password) and rank(@policy, password) == number.value()
   }
 
-  var rest = copy number
-  for length, count in @counts {
-    invariant number.value() == @policy.count_shorter_than(length) + rest.value()
+  claim identical(@policy, old @policy)
+  claim @reach()
+    == max(old @reach(), if result is some(found) { found.size } else { @policy.max_length })
+  claim Numbering.count_one_further.calls.size == @reach() - old @reach()
 
+  var rest = copy number
+  for length in 0..@policy.max_length + 1 {
+    invariant number.value() == @policy.count_shorter_than(length) + rest.value()
+    invariant identical(@policy, old @policy) and @reach() == max(old @reach(), length - 1)
+    invariant Numbering.count_one_further.calls.size == @reach() - old @reach()
+
+    @count_up_to(length)
     proof @length_has_a_block(length)
-    rest = rest.checked_sub(count) else return @password_of_length(length, rest)
+    rest = rest.checked_sub(@counts[length]) else return @password_of_length(length, rest)
   }
 
   none
 }
 
 // Returns the password's number, or fails with the policy's objection to it.
-pub fn Numbering.number_of(self, password: [Char]) -> Nat {
+pub fn Numbering.number_of(edit self, password: [Char]) -> Nat {
   claim succeeds == @policy.permits(password)
   claim if succeeds {
     result.value() == rank(@policy, password) and result.value() < @policy.count()
   }
 
+  claim identical(@policy, old @policy)
+  claim @reach() == max(old @reach(), if succeeds { password.size } else { 0 })
+  claim Numbering.count_one_further.calls.size == @reach() - old @reach()
+
   if @policy.objection_to(password) is some(objection) { fail objection }
 
+  @count_up_to(password.size)
   var number = counting.sum(@counts[..password.size]), place = Place {}
   proof @machine.start_is_right()
   for done, c in password {
@@ -173,27 +203,25 @@ fn Numbering.numbers_before(self, place: Place, prefix: [Char], letter: Size, le
   count
 }
 
-pub proof fn Numbering.different_numbers_give_different_passwords(self, a: Nat, b: Nat) {
-  claim if @password(a) returns some(first) {
-    if @password(b) returns some(second) { (first == second) == (a == b) }
-  }
+// These two are only here for their claims. A lemma can't make calls that edit the numbering.
 
-  a.equals_by_value(b)
+pub fn Numbering.different_numbers_give_different_passwords(edit self, a: Nat, b: Nat) -> Bool {
+  claim result
+
+  first = @password(a) else return true
+  second = @password(b) else return true
+  proof a.equals_by_value(b)
+  prove if a == b { first == second } by { same_rank_same_password(@policy, first, second) }
+  (first == second) == (a == b)
 }
 
-pub proof fn Numbering.no_valid_password_is_left_out(self, password: List<Char>) {
-  require @policy.permits(password)
-  claim if @number_of(password) returns number {
-    if @password(number) returns found { found == password }
-  }
+pub fn Numbering.no_valid_password_is_left_out(edit self, password: [Char]) -> Bool {
+  claim result == @policy.permits(password)
 
-  prove every other: List<Char> {
-    if @policy.permits(other) and rank(@policy, other) == rank(@policy, password) {
-      other == password
-    }
-  } by {
-    same_rank_same_password(@policy, other, password)
-  }
+  number = @number_of(password) catch _ { return false }
+  found = @password(number) else return false
+  proof same_rank_same_password(@policy, found, password)
+  found == password
 }
 
 // Of two valid passwords, the shorter has the lower number.

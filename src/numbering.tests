@@ -4,20 +4,37 @@ import ./small_policies { SmallPolicy }
 fn nat(n: Int) -> Nat { Nat.from_u64(u64(n)) }
 
 test "the numbers below the total list the valid passwords, in order" (small: SmallPolicy) {
-  numbering = Numbering(small.parsed())
+  var numbering = Numbering(small.parsed())
   passwords = small.passwords()
-  expect numbering.total == nat(passwords.size)
   for number, text in passwords { expect numbering.password(nat(number)) == text.char_list() }
-  expect numbering.password(numbering.total) is none
+  expect numbering.password(nat(passwords.size)) is none
+  expect numbering.total() == nat(passwords.size)
 }
 
 test "every valid password has its number, and no other string has one" (small: SmallPolicy) {
-  numbering = Numbering(small.parsed())
+  var numbering = Numbering(small.parsed())
   var next = 0
   for text in small.strings() {
     number: Nat? = numbering.number_of(text.char_list()) catch _ { none }
     expect number == if small.permits(text) { nat(next) } else { none }
     if small.permits(text) { next += 1 }
+  }
+}
+
+test "an answer doesn't depend on what was looked up before it" (
+  small: SmallPolicy,
+  lookups: List<(u16, Bool)>,
+) {
+  var numbering = Numbering(small.parsed())
+  passwords = small.passwords()
+  for (pick, is_by_number) in lookups {
+    number = Int(pick) % (passwords.size + 1)
+    password = passwords.get(number).map(text => text.char_list())
+    if password is some(known) and not is_by_number {
+      expect numbering.number_of(known) == nat(number)
+    } else {
+      expect numbering.password(nat(number)) == password
+    }
   }
 }
 
@@ -36,12 +53,13 @@ const office = """
   """
 
 test "numbers beyond 64 bits go to passwords and back" {
-  numbering = Numbering(policy_file.parse(office))
-  last = numbering.total.checked_sub(nat(1)) else panic("there are passwords")
+  var numbering = Numbering(policy_file.parse(office))
+  last = numbering.total().checked_sub(nat(1)) else panic("there are passwords")
   expect numbering.password(nat(0)) == "002002Aa".char_list()
   expect numbering.password(last) == "zzxzzxzzxzzxzzxzzxzzxZ99".char_list()
   for halvings in 0..last.bit_length() {
     number = last.shr(halvings)
-    expect numbering.number_of(numbering.password(number) else panic("it's in range")) == number
+    password = numbering.password(number) else panic("it's in range")
+    expect numbering.number_of(password) == number
   }
 }

@@ -164,7 +164,9 @@ pub fn Policy.with_length(self, length: Size) -> Policy {
 
   var rules = copy @rules
   rules.push(Rule { demand: :min_length(length) })
-  Policy { ..self, max_length: min(@max_length, length), rules }
+
+  // If the length is too great, nothing is permitted, and there's no need to count the others.
+  Policy { ..self, max_length: if length <= @max_length { length } else { 0 }, rules }
 }
 
 pub fn Policy.without_rule(self, at: Size) -> Policy {

@@ -25,10 +25,11 @@ pub spec fn rank(policy: Policy, password: [Char]) -> Int {
   policy.count_shorter_than(password.size) + first_number(policy, password, password.size)
 }
 
-// Says that the prefix leads to the place, and has an allowed length after `left + 1` more letters.
+// Says that the prefix leads to the place, and that `left + 1` more letters give it a length that's
+// allowed, and has been counted.
 spec fn Numbering.can_go_on(self, place: Place, prefix: [Char], left: Int) -> Bool {
   length = prefix.size + left + 1
-  @machine.is_at(place, prefix) and length <= @policy.max_length and @policy.allows_length(length)
+  @machine.is_at(place, prefix) and length <= @reach() and @policy.allows_length(length)
 }
 
 proof fn blocks_fill_the_count(policy: Policy, prefix: [Char], left: Int) {
@@ -69,7 +70,7 @@ proof fn shorter_counts_grow(policy: Policy, low: Int, high: Int) {
 }
 
 proof fn Numbering.length_has_a_block(self, length: Int) {
-  require 0 <= length <= @policy.max_length
+  require 0 <= length <= @reach()
   claim @policy.allows_length(length) or @policy.completions([], length) == 0
   claim @policy.count_shorter_than(length + 1)
     == @policy.count_shorter_than(length) + @policy.completions([], length)
