@@ -172,7 +172,7 @@ spec fn is_answer(policy: Policy, line: [u8], answer: [u8]) -> Bool {
   if line.utf8() is some(text) and policy.permits(text.char_list()) {
     answer == decimal(rank(policy, text.char_list()))
   } else {
-    answer.starts_with("invalid: ")
+    answer.starts_with("invalid: ") and not answer.has('\n')
   }
 }
 
@@ -270,6 +270,9 @@ fn run(command: Command) {
     print_count,
     Numbering.count_one_further,
   ]
+
+  // The commands' claims are about `Console.print`, so they have no other way to print.
+  claim never uses Stdout except [Console.print]
 
   // Nothing else prints. If the policy can be read, one command runs, and decides the outcome.
   claim never uses Stdout except [

@@ -19,8 +19,10 @@ pub type Demand =
   | ban(Fragment)
   | ban_any_case(Fragment)
 
+pub type OneLine = Text where not it.has('\n')
+
 // `line` and `text` say where and how the administrator wrote the rule.
-pub data Rule { demand: Demand, line: Int = 0, text: Text = "" }
+pub data Rule { demand: Demand, line: Int = 0, text: OneLine = "" }
 
 // Characters in ascending order, with none twice.
 pub type Alphabet = List<Char> where every i in 1..it.size { it[i - 1] < it[i] }

@@ -108,12 +108,13 @@ fn impossible_note(audit: Audit) -> Str {
 }
 
 pub fn text(policy: Policy, audit: Audit) -> Text {
-  claim result.bytes.starts_with(
-    "Characters: ".bytes
-      + decimal_with_commas(policy.alphabet.size)
-      + "\nPasswords: ".bytes
-      + decimal_with_commas(audit.total.value())
-  )
+  // The total is the whole of its figure, so no more digits follow it.
+  spec heading = "Characters: ".bytes
+    + decimal_with_commas(policy.alphabet.size)
+    + "\nPasswords: ".bytes
+    + decimal_with_commas(audit.total.value())
+  claim result.bytes.starts_with(heading)
+  claim result.size == heading.size or result.bytes[heading.size] is ' ' | '\n'
   claim policy.rules.is_empty() or rule_table(policy, audit) called
 
   var out = "Characters: {policy.alphabet.size.with_commas()}\nPasswords: {exact(audit.total)}"
