@@ -71,6 +71,40 @@ test "a rule that follows a stray line break isn't swallowed by a comment or a c
   expect complaint(each("\u{c}", "ban a\r\r\n", "ban\ta")) == "accepted"
 }
 
+table Word | text: Str | members: Str {
+  single   | "q"       | "q"
+  list     | "z!é"     | "z!é"
+  range    | "a-e"     | "abcde"
+  overlap  | "d-g"     | "defg"
+  escapes  | `\s\-\#`  | " -#"
+  dash     | "_-"      | "_-"
+}
+
+type Words = List<Word> where it.size > 0
+
+fn members_of(words: [Word]) -> Set<Char> {
+  Set.of(words.flat_map(word => word.members.char_list()))
+}
+
+test "a class has the characters of all its words, and a rule gets the class that it names" (
+  classes: List<Words>,
+) {
+  var text = "class first q\nmax-length 1\n", demands = List<Demand>()
+  for at, words in classes {
+    text += "class c{at} {words.map(word => "{word.text}").join(" ")}\n"
+  }
+
+  for at, words in classes {
+    text += "at-least 1 c{at}\nmax-repeat 1 c{at}\n"
+    demands.push(:at_least(Minimum { count: 1, class: members_of(words) }))
+    demands.push(:max_repeat(RepeatLimit { most: 1, class: members_of(words) }))
+  }
+
+  policy = parse(text)
+  expect policy.rules.map(rule => rule.demand) == demands
+  expect Set.of(policy.alphabet) == members_of(classes.flat_map(words => words) + [Word.single])
+}
+
 // What a class's first word may be made of, when somebody has forgotten the name.
 table Piece    | text: Str | is_symbol: Bool {
   letters      | "xyz"     | false
