@@ -115,9 +115,7 @@ proof fn Restrictions.parts_make_next(
       @tracks(next, prefix.chars + [c])
     }
   } by {
-    longer = prefix.chars + [c]
     unfold @tracks(ending, prefix.chars)
-    unfold @tracks(next, longer)
     fragments.tail_is_enough(@exact.banned, ending.exact, prefix.chars, c, exact)
     fragments.tail_is_enough(
       @any_case.banned,
