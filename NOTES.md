@@ -12,6 +12,22 @@
 - **How long may a password be?** The spec gives no limit, but memory grows with the square of the
   length, and `max-length 1000000` used up a whole machine's. So a `max-length` above 10,000 is
   refused. That number is `greatest_max_length` in src/policy_file.stet, and no proof depends on it.
+- **Should `generate` be slow, or refuse, where it now runs out of memory?** Without `--length` it
+  keeps a table for every length, which README.md's Size shows can be gigabytes. It could keep fewer
+  and work the rest out again for each password, or refuse above some size.
+- **How many bans and minimums should it cope with?** `report` recounts for each rule, as the spec
+  says, so a list of 1,000 common passwords takes many minutes. One row for the whole list would
+  take seconds, but couldn't flag a single ban. Large minimums are slow in every command: with four
+  of 30, `count` takes minutes and gigabytes. Nothing warns of either.
+- **Should a character that's easily misread be refused?** Each is taken as written. So a no-break or
+  zero-width space that's pasted after `ban pass` leaves `pass` permitted, with the ban called
+  redundant, and one in a class's list joins the alphabet. `a–z` with an en dash is three characters.
+  To refuse them would also bar a policy that means them.
+- **Should a class's name be marked, as by a colon?** In `class abc ABC`, `abc` is taken for the name,
+  so if the name was forgotten, those letters aren't counted. Only the report's `Characters` shows it.
+- **Should a ban match other spellings of the same text?** It matches code points, with simple case
+  folding. So `ban-any-case şi` permits the Turkish `Şİ`, and `ban é` permits `e` with a combining
+  accent, if the classes have those.
 
 ## Rules that must always hold
 1. The total is exactly the number of passwords that my policy permits, however large it is.
