@@ -59,6 +59,21 @@ test "a class's name can't carry a command to the terminal" with scenarios {
   })
 }
 
+test "a pasted dash or space is refused, and doesn't change the policy" with scenarios {
+  (command, text, line, code) = each(
+    ("count", "class lower a\u{2013}z\nmin-length 8\nmax-length 8\n", 1, "2013"),
+    ("number", "class lower a-z\nmin-length 4\nmax-length 4\nban pass\u{a0}\n", 4, "00A0"),
+    ("generate", "class symbol !?\u{200b}\nmin-length 2\nmax-length 2\n", 1, "200B"),
+  )
+
+  advice = "retype or remove it, or write \\u\{{code}} if it's meant"
+  with_tool(() => {
+    write_file("pasted", text)
+    expect run_command("{command} pasted", input: "pass\n")
+      == failure(2, "pasted:{line}: U+{code} is easily misread: {advice}")
+  })
+}
+
 test "password takes any number below the total" with scenarios {
   with_tool(() => {
     expect run_command("password small 0") == CommandResult { stdout: "1a\n" }
