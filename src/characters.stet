@@ -1,4 +1,5 @@
 // Reads the words of a policy file that stand for characters.
+import unicode
 
 pub table Problem | message: Str {
   unknown_escape  | `a backslash has to begin \s (a space), \-, \# or \\`
@@ -19,6 +20,15 @@ const byte_order_mark: Char = '\u{feff}'
 // Says that the character can be printed on a line, and read back from one.
 pub spec fn fits_on_a_line(c: Char) -> Bool {
   c is not '\n' | '\r' | '\u{feff}' and not c.is_unsafe_to_print()
+}
+
+// Says that the word has nothing that's invisible, or that passes for an ASCII space or dash.
+pub spec fn is_plain_to_see(word: [u8]) -> Bool {
+  word.utf8() is some(text) and every c in text.char_list() {
+    Int(c) < 128
+      or (c != '\u{2212}'
+        and unicode.category(c) is not :space_separator | :format | :dash_punctuation)
+  }
 }
 
 fn printable(c: Char) -> Char {

@@ -69,6 +69,16 @@ spec fn is_written_in(rule: Rule, lines: [Str]) -> Bool {
   1 <= rule.line <= lines.size and gives_demand(lines[rule.line - 1].word_list(), rule.demand)
 }
 
+// Says that the line's class or fragment, if it has one, holds nothing that's easily misread.
+spec fn is_as_it_looks(words: [List<u8>]) -> Bool {
+  every at, word in words {
+    if (at >= 2 and words[0] == "class")
+        or (at >= 1 and (words[0] == "ban" or words[0] == "ban-any-case")) {
+      characters.is_plain_to_see(word)
+    }
+  }
+}
+
 fn keyword_of(word: Str) -> Keyword {
   claim if succeeds { result.word == word }
 
@@ -218,6 +228,11 @@ pub fn parse(text: Str) -> Policy {
 
   claim if succeeds {
     every rule in result.rules { is_written_in(rule, text.lines()) }
+  }
+
+  // So text that's pasted from a document can't change the policy unseen.
+  claim if succeeds {
+    every line in text.lines() { is_as_it_looks(line.word_list()) }
   }
 
   // So a password takes one line of output, and can't control a terminal.

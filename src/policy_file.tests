@@ -139,6 +139,45 @@ test "wherever a character is put in a file, each rule is safe to print" (drawn:
   }
 }
 
+fn easily_misread() -> List<Char> {
+  var found: List<Char> = ['\u{2212}']
+  for code in 0x80..=0x10ffff {
+    c = Char.of(u32(code)) else continue
+    if unicode.category(c).label is "Zs" | "Cf" | "Pd" { found.push(c) }
+  }
+
+  found
+}
+
+// Lines with a ? in each place where a character can stand.
+const places: List<Text> = [
+  "class y ?",
+  "class y ?ab",
+  "class y a?z",
+  "class y a-z ab?",
+  "class y ?-?",
+  "ban ?",
+  "ban pass?",
+  `ban-any-case ?a\s`,
+]
+
+test "every easily misread character is refused by name, in any class or fragment" {
+  for c in easily_misread() {
+    code = Int(c).hex(4).upper_ascii()
+    can_be_meant = not c.is_unsafe_to_print() and c != '\u{feff}'
+    for place in places + ["class y a-?", "class y ?-a", "class y a-z?", `ban a\?`] {
+      message = complaint(place.replace("?", "{c}"))
+      expect message.starts_with("U+{code} is easily misread")
+      expect message.contains("write \\u\{{code}}") == can_be_meant
+    }
+  }
+}
+
+test "a comment may hold an easily misread character, and a range may pass over one" {
+  for c in easily_misread() { expect complaint("# a{c}z {c}") == "accepted" }
+  expect parse("class x ¬-®\nmax-length 1").alphabet == "¬\u{ad}®".char_list()
+}
+
 test "a policy needs a class and a greatest length" {
   expect parse("") fails Mistake { line: none, message: "a policy needs a class" }
   expect parse("class x a") fails Mistake { line: none, message: "a policy needs a max-length" }
