@@ -4,10 +4,6 @@
 - **Should `generate` be slow, or refuse, where it now runs out of memory?** Without `--length` it
   keeps a table for every length, which README.md's Size shows can be gigabytes. It could keep fewer
   and work the rest out again for each password, or refuse above some size.
-- **Should a character that's easily misread be refused?** Each is taken as written. So a no-break or
-  zero-width space that's pasted after `ban pass` leaves `pass` permitted, with the ban called
-  redundant, and one in a class's list joins the alphabet. `a–z` with an en dash is three characters.
-  To refuse them would also bar a policy that means them.
 
 ## Rules that must always hold
 1. The total is exactly the number of passwords that my policy permits, however large it is.
@@ -17,6 +13,7 @@
 5. Every permitted password is as likely to be generated as any other.
 6. An impossible policy generates nothing.
 7. A policy line that can't be understood is refused, and never skipped or guessed at.
+8. No accepted policy has an easily misread character written directly in a class or a fragment.
 
 ## Other rules that a user would notice
 - The empty password is valid, and counted, unless a rule bars it.

@@ -8,6 +8,20 @@ pub table Problem | message: Str {
   unprintable     | "a password can't hold a control character, or any other that's unsafe to print"
 }
 
+// An easily misread character that was written directly.
+pub data Misread { char: Char }
+
+pub fn Misread.message(self) -> Text {
+  code = Int(@char).hex(4).upper_ascii()
+  advice: Text = if is_printable(@char) {
+    "retype or remove it, or write \\u\{{code}} if it's meant"
+  } else {
+    "remove it, as {Problem.unprintable.message}"
+  }
+
+  "U+{code} is easily misread: {advice}"
+}
+
 // A character as it was written. One that was escaped never has a special meaning.
 data Written { char: Char, is_escaped: Bool = false }
 
@@ -17,6 +31,9 @@ fn Written.is_dash(self) -> Bool { @char == '-' and not @is_escaped }
 // password that began with one.
 const byte_order_mark: Char = '\u{feff}'
 
+// Unicode files this as a symbol, though it looks like a dash.
+const minus_sign: Char = '\u{2212}'
+
 // Says that the character can be printed on a line, and read back from one.
 pub spec fn fits_on_a_line(c: Char) -> Bool {
   c is not '\n' | '\r' | '\u{feff}' and not c.is_unsafe_to_print()
@@ -24,6 +41,7 @@ pub spec fn fits_on_a_line(c: Char) -> Bool {
 
 // Says that the word has nothing that's invisible, or that passes for an ASCII space or dash.
 pub spec fn is_plain_to_see(word: [u8]) -> Bool {
+  opaque
   word.utf8() is some(text) and every c in text.char_list() {
     Int(c) < 128
       or (c != '\u{2212}'
@@ -31,8 +49,17 @@ pub spec fn is_plain_to_see(word: [u8]) -> Bool {
   }
 }
 
+fn is_easily_misread(c: Char) -> Bool {
+  match unicode.category(c) {
+    :space_separator | :format | :dash_punctuation => c > '\u{7f}'
+    else => c == minus_sign
+  }
+}
+
+fn is_printable(c: Char) -> Bool { not c.is_unsafe_to_print() and c != byte_order_mark }
+
 fn printable(c: Char) -> Char {
-  if c.is_unsafe_to_print() or c == byte_order_mark { fail Problem.unprintable }
+  if not is_printable(c) { fail Problem.unprintable }
   c
 }
 
@@ -48,6 +75,10 @@ fn read_word(word: Str) -> List<Written> {
   claim if succeeds {
     every written in result { fits_on_a_line(written.char) }
   }
+
+  claim if succeeds { is_plain_to_see(word) }
+
+  if word.char_list().first_where(is_easily_misread) is some(char) { fail Misread { char } }
 
   var written = List<Written>(), follows_backslash = false
   for c in word.chars {
@@ -91,6 +122,8 @@ pub fn range_or_list(word: Str) -> List<Char> {
     every c in result { fits_on_a_line(c) }
   }
 
+  claim if succeeds { is_plain_to_see(word) }
+
   written = read_word(word)
   if written is [first, middle, last] and middle.is_dash() { return range(first.char, last.char) }
   for at in 1..written.size - 1 {
@@ -117,7 +150,8 @@ test "a word that could be misread is refused" {
   expect range_or_list(each("a-zA-Z", "()-_")) fails :unclear_dash
   expect range_or_list("z-a") fails :backward_range
   expect range_or_list(each(`\n`, `a\`)) fails :unknown_escape
-  expect range_or_list(each("a\u{1b}", "~-¡", "a\u{feff}", "\u{fefe}-\u{ff00}")) fails :unprintable
+  expect range_or_list(each("a\u{1b}", "~-¡", "\u{fefe}-\u{ff00}")) fails :unprintable
+  expect range_or_list("a\u{feff}") fails Misread { char: '\u{feff}' }
 }
 
 test "any characters read back from a word that escapes them, or else are refused" (
@@ -126,7 +160,9 @@ test "any characters read back from a word that escapes them, or else are refuse
   word = chars
     .map(c => if c == ' ' { `\s` } else if c is '-' | '#' | '\\' { "\\{c}" } else { "{c}" })
     .join("")
-  if chars.any(c => c.is_unsafe_to_print() or c == '\u{feff}') {
+  if chars.any(is_easily_misread) {
+    expect literal(word) fails Misread { .. }
+  } else if chars.any(c => c.is_unsafe_to_print() or c == '\u{feff}') {
     expect literal(word) fails :unprintable
   } else {
     expect literal(word) == chars and range_or_list(word) == chars
