@@ -22,6 +22,8 @@
   `ss`, nor `şi` the Turkish `Şİ`.
 - A policy can't name a control character, or any other that's unsafe to print, even inside a range.
   That includes the byte-order mark, which is dropped from the start of a file or of standard input.
+  `\u{HEX}` can't give one either. So if one is also easily misread, as U+FEFF and U+202E are, the
+  message names it and says to remove it, and offers no escape.
 - A class has to be defined above the rules that name it. Its name can't begin like a range, so
   `a-zA-Z` and `x-ray` are both refused as names.
 - A class's first word is its name, with no colon. So `class abc ABC` has just the three capitals.

@@ -2,7 +2,9 @@
 import unicode
 
 pub table Problem | message: Str {
-  unknown_escape  | `a backslash has to begin \s (a space), \-, \# or \\`
+  unknown_escape  | `a backslash has to begin \s (a space), \-, \#, \\ or \u{HEX}`
+  malformed_code  | `\u needs one to six hexadecimal digits in braces, as in \u{A0}`
+  not_a_character | `\u{HEX} can't be a surrogate (D800 to DFFF), or above 10FFFF`
   unclear_dash    | `write a range such as a-z as a word of its own, and a dash among other characters as \-`
   backward_range  | "a range has to go from the lower character to the higher"
   unprintable     | "a password can't hold a control character, or any other that's unsafe to print"
@@ -63,10 +65,23 @@ fn printable(c: Char) -> Char {
   c
 }
 
-fn unescaped(c: Char) -> Char {
+// Takes the {HEX} of a \u{HEX} from the start of `rest`.
+fn read_code_point(edit rest: Str) -> Char {
+  inside = rest.strip_prefix("\{") else fail Problem.malformed_code
+  (digits, some(after)) = inside.cut('}') else fail Problem.malformed_code
+  if digits.size > 6 { fail Problem.malformed_code }
+  code = digits.parse_digits(16) else fail Problem.malformed_code
+  rest = after
+  Char.of(u32(code)) else fail Problem.not_a_character
+}
+
+// Takes what follows a backslash from the start of `rest`.
+fn read_escape(edit rest: Str) -> Char {
+  c = rest.next_char() else fail Problem.unknown_escape
   match c {
     's' => ' '
     '-' | '#' | '\\' => c
+    'u' => read_code_point(edit rest)
     else => fail Problem.unknown_escape
   }
 }
@@ -80,19 +95,13 @@ fn read_word(word: Str) -> List<Written> {
 
   if word.char_list().first_where(is_easily_misread) is some(char) { fail Misread { char } }
 
-  var written = List<Written>(), follows_backslash = false
-  for c in word.chars {
-    if follows_backslash {
-      written.push(Written { char: unescaped(c), is_escaped: true })
-      follows_backslash = false
-    } else if c == '\\' {
-      follows_backslash = true
-    } else {
-      written.push(Written { char: printable(c) })
-    }
+  var written = List<Written>(), rest = word
+  while rest.next_char() is some(c) {
+    is_escaped = c == '\\'
+    char = if is_escaped { read_escape(edit rest) } else { c }
+    written.push(Written { char: printable(char), is_escaped })
   }
 
-  if follows_backslash { fail Problem.unknown_escape }
   written
 }
 
@@ -154,15 +163,53 @@ test "a word that could be misread is refused" {
   expect range_or_list("a\u{feff}") fails Misread { char: '\u{feff}' }
 }
 
+test "a code point's escape stands for that character, with no special meaning" {
+  expect range_or_list(`a\u{2D}z`) == "a-z".char_list()
+  expect range_or_list(`\u{61}-\u{000063}`) == "abc".char_list()
+  expect literal(`\u{5c}s\u{5C}u{41}\u{23}\u{20}}`) == `\s\u{41}# }`.char_list()
+  expect literal(`\u{a0}\u{1F511}`) == ['\u{a0}', '🔑']
+}
+
+test "a bad escape for a code point is refused" {
+  for rest in [
+    "",
+    "41",
+    `{`,
+    `{41`,
+    `41}`,
+    `{}`,
+    `{0000041}`,
+    `{g}`,
+    `{+41}`,
+    `{4_1}`,
+    `{0x41}`,
+    `{４}`,
+  ] {
+    expect literal("a\\u{rest}") fails Problem.malformed_code
+  }
+
+  for code in ["D800", "dfff", "110000", "FFFFFF"] {
+    expect literal("\\u\{{code}}") fails Problem.not_a_character
+  }
+
+  for code in ["0", "9", "A", "1B", "7F", "85", "2028", "202E", "FEFF"] {
+    expect literal("\\u\{{code}}") fails Problem.unprintable
+  }
+
+  expect literal(`\U{41}`) fails Problem.unknown_escape
+}
+
+fn spelled(c: Char, by_code: Bool) -> Text {
+  if by_code or is_easily_misread(c) { return "\\u\{{Int(c).hex(1)}}" }
+  if c == ' ' { `\s` } else if c is '-' | '#' | '\\' { "\\{c}" } else { "{c}" }
+}
+
 test "any characters read back from a word that escapes them, or else are refused" (
   chars: List<Char>,
 ) {
-  word = chars
-    .map(c => if c == ' ' { `\s` } else if c is '-' | '#' | '\\' { "\\{c}" } else { "{c}" })
-    .join("")
-  if chars.any(is_easily_misread) {
-    expect literal(word) fails Misread { .. }
-  } else if chars.any(c => c.is_unsafe_to_print() or c == '\u{feff}') {
+  by_code = each(false, true)
+  word = chars.map(c => spelled(c, by_code)).join("")
+  if chars.any(c => c.is_unsafe_to_print() or c == '\u{feff}') {
     expect literal(word) fails :unprintable
   } else {
     expect literal(word) == chars and range_or_list(word) == chars

@@ -74,6 +74,43 @@ test "a pasted dash or space is refused, and doesn't change the policy" with sce
   })
 }
 
+test "an easily misread character can be written on purpose" with scenarios {
+  odd = """
+    # On purpose \u{2013}\u{a0}four characters
+    class odd a\\u\{2013}z \\u\{a0}
+    min-length 2
+    max-length 2
+    ban a\\u\{0000A0}
+    """
+
+  with_tool(() => {
+    write_file("odd", odd)
+    expect run_command("count odd") == CommandResult { stdout: "15\n" }
+    expect run_command("report odd").stdout.contains(`5  ban a\u{0000A0}  `)
+    expect run_command("password odd 14") == CommandResult { stdout: "\u{2013}\u{2013}\n" }
+
+    // Passwords are taken literally.
+    expect run_command("number odd", input: "a\u{2013}\na\u{a0}\na\\u\{7A}").stdout.lines() == [
+      "2",
+      `invalid: it breaks ban a\u{0000A0} (line 5)`,
+      "invalid: it's longer than max-length 2",
+    ]
+
+    write_file("latin", "class latin \\u\{A0}-ÿ a\\u\{2D}z\nmin-length 1\nmax-length 1\n")
+    expect run_command("count latin") == CommandResult { stdout: "99\n" }
+  })
+}
+
+test "an escape can't give a control character or a surrogate" with scenarios {
+  text =
+    each("class odd a\\u\{1B}\nmax-length 1\n", "class lower a-z\nmax-length 1\nban \\u\{D800}\n")
+  with_tool(() => {
+    write_file("bad", text)
+    run = run_command("count bad")
+    expect run.exit_code == 2 and run.stdout == ""
+  })
+}
+
 test "password takes any number below the total" with scenarios {
   with_tool(() => {
     expect run_command("password small 0") == CommandResult { stdout: "1a\n" }

@@ -173,6 +173,18 @@ test "every easily misread character is refused by name, in any class or fragmen
   }
 }
 
+test "the escape that a message gives works in that character's place" {
+  for c in easily_misread() {
+    (_, some(advice)) = complaint("ban {c}").cut_text("write ") else continue
+    escape = advice.cut(' ').0
+    for place in places { expect complaint(place.replace("?", escape)) == "accepted" }
+
+    policy = parse("class x {escape}\nmax-length 1\nban {escape}")
+    expect policy.alphabet == [c]
+    expect policy.rules == [Rule { demand: :ban([c]), line: 3, text: "ban {escape}" }]
+  }
+}
+
 test "a comment may hold an easily misread character, and a range may pass over one" {
   for c in easily_misread() { expect complaint("# a{c}z {c}") == "accepted" }
   expect parse("class x ¬-®\nmax-length 1").alphabet == "¬\u{ad}®".char_list()
