@@ -1,6 +1,7 @@
 // Numbers a policy's passwords from 0: shortest first, and then in the order of code points.
 import big { Nat }
 import ./counting { Layer }
+import ./layers { are_within, default_allowance }
 import ./likeness { Likeness }
 import ./machine { Machine, Place }
 import ./policy { Policy, Prefix, letters_are_in_order }
@@ -18,6 +19,7 @@ pub type Numbering {
   claim identical(@machine.policy, @policy) and likeness.are_right(@machine, @likenesses)
   claim 1 <= @layers.size <= @policy.max_length + 1 and @counts.size == @layers.size
   claim every left, layer in @layers { counting.is_right(@machine, layer, left) }
+  claim are_within(@layers, default_allowance, @layers.size - 1)
   claim every length, count in @counts { count.value() == @policy.completions([], length) }
 
 // The greatest length that has been counted so far.
