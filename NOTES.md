@@ -1,13 +1,11 @@
 # Notes
 
 ## Open questions about the spec
-- **Should `generate` be slow, or refuse, where it now runs out of memory?** Without `--length` it
-  keeps a table for every length, which README.md's Size shows can be gigabytes. It could keep fewer
-  and work the rest out again for each password, or refuse above some size.
+None.
 
 ## Rules that must always hold
 1. The total is exactly the number of passwords that my policy permits, however large it is.
-2. Every number below the total gives a valid password, and no two give the same one.
+2. At any length, every number below the total gives a valid password, and no two give the same one.
 3. Every valid password has a number, and no other string has one.
 4. A rule is called redundant only when removing it leaves the count unchanged.
 5. Every permitted password is as likely to be generated as any other.
@@ -46,5 +44,7 @@
   only if several lengths have some.
 - `generate` never makes a password and throws it away, but random bits that come to the total or
   more are drawn again.
+- Very long passwords make `generate`, `password` and `number` slower, and are never refused for the
+  memory that they'd take. Runs that fit in 500 MB aren't slowed to save memory.
 - `number` reads passwords from standard input, to keep them out of the shell's history. It prints
   one line for each, which for an invalid one gives the first thing wrong and never the password.

@@ -128,7 +128,7 @@ pub fn next_layer(machine: Machine, likenesses: [Likeness?], shorter: Layer) -> 
 }
 
 // How many passwords have this length, given the layer for that many letters.
-pub fn read_count(machine: Machine, policy: Policy, layer: Layer, length: Size) -> Nat {
+pub fn read_count(machine: Machine, policy: Policy, layer: [List<Nat>], length: Size) -> Nat {
   proved require identical(machine.policy, policy), length <= policy.max_length
   proved require is_right(machine, layer, length)
   claim result.value() == policy.completions([], length)

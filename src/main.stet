@@ -6,6 +6,7 @@ import system
 import ./audit { Audit }
 import ./counting
 import ./draw
+import ./layers { Layers }
 import ./numbering { Numbering, rank }
 import ./policy { Objection, Policy }
 import ./policy_file
@@ -264,11 +265,13 @@ fn run(command: Command) {
 
   claim before look_up_numbers(policy) { command is :number(file) and is_read_from(file, policy) }
 
-  // So the commands that limit how far they count have no other way to make a layer.
+  // So the commands that limit how far they count have no other way to make a layer. `restore`
+  // claims to make only those for lengths that have been counted before.
   claim never uses counting.next_layer except [
     print_report,
     print_count,
     Numbering.count_one_further,
+    Layers.restore,
   ]
 
   // The commands' claims are about `Console.print`, so they have no other way to print.

@@ -186,6 +186,29 @@ test "a number of any size is read and printed exactly" with scenarios {
   })
 }
 
+test "the last password of 1,500 characters has the last number" with scenarios {
+  long = """
+    class lower a-z
+    class upper A-Z
+    class digit 0-9
+    class all !-~
+    max-length 1500
+    at-least 1 lower
+    at-least 1 upper
+    at-least 1 digit
+    max-repeat 2
+    """
+
+  total = counting.total(policy_file.parse(long))
+  last = (total.checked_sub(Nat.from_u64(1)) else panic("there are passwords")).decimal()
+  expect last.size == 2960 and last.starts_with("420301201935") and last.ends_with("127722953439")
+  with_tool(() => {
+    write_file("long", long)
+    expect run_command("password long {last}")
+      == CommandResult { stdout: `~~}`.repeat(499) + "zZ9\n" }
+  })
+}
+
 fn generated(arguments: Str) -> Map<Text, Int> {
   run = run_command("generate {arguments}")
   expect run.exit_code == 0 and run.stderr == ""

@@ -1,7 +1,7 @@
 // Numbers a policy's passwords from 0: shortest first, and then in the order of code points.
 import big { Nat }
-import ./counting { Layer }
-import ./layers { are_within, default_allowance }
+import ./counting
+import ./layers { Allowance, Layers, are_within, default_allowance }
 import ./likeness { Likeness }
 import ./machine { Machine, Place }
 import ./policy { Policy, Prefix, letters_are_in_order }
@@ -13,43 +13,36 @@ pub type Numbering {
   pub readonly policy: Policy,
   machine: Machine,
   likenesses: List<Likeness?>,
-  layers: List<Layer>,  // for each number of letters that's left
-  counts: List<Nat>,    // of the passwords of each length
+  layers: Layers,     // for each number of letters that's left
+  counts: List<Nat>,  // of the passwords of each length
 }
   claim identical(@machine.policy, @policy) and likeness.are_right(@machine, @likenesses)
-  claim 1 <= @layers.size <= @policy.max_length + 1 and @counts.size == @layers.size
-  claim every left, layer in @layers { counting.is_right(@machine, layer, left) }
-  claim are_within(@layers, default_allowance, @layers.size - 1)
+  claim @layers.reach() <= @policy.max_length and @counts.size == @layers.reach() + 1
+  claim @layers.are_right(@machine)
+  claim are_within(@layers.held(), default_allowance, @layers.reach())
   claim every length, count in @counts { count.value() == @policy.completions([], length) }
+  claim every length, count in @counts { @policy.allows_length(length) or count.value() == 0 }
 
 // The greatest length that has been counted so far.
-pub spec fn Numbering.reach(self) -> Int { @layers.size - 1 }
+pub spec fn Numbering.reach(self) -> Int { @layers.reach() }
 
-pub fn Numbering.new(policy: Policy) -> Numbering {
+pub fn Numbering.new(policy: Policy, allowance: Allowance = default_allowance) -> Numbering {
   claim identical(result.policy, policy) and result.reach() == 0
 
   machine = Machine(policy)
-  layer = counting.first_layer(machine)
-  proof counting.first_layer_is_right(machine, layer)
-  count = counting.read_count(machine, policy, layer, 0)
-  Numbering {
-    policy,
-    likenesses: likeness.find_all(machine),
-    machine,
-    layers: [layer],
-    counts: [count],
-  }
+  layers = Layers(machine, allowance)
+  count = counting.read_count(machine, policy, layers.get(0), 0)
+  Numbering { policy, likenesses: likeness.find_all(machine), machine, layers, counts: [count] }
 }
 
 fn Numbering.count_one_further(edit self) {
   proved require @reach() < @policy.max_length
   claim identical(@policy, old @policy) and @reach() == old @reach() + 1
 
-  length = @layers.size
-  longer = counting.next_layer(@machine, @likenesses, @layers[length - 1])
-  proof counting.next_layer_is_right(@machine, @layers[length - 1], longer, length - 1)
-  @counts.push(counting.read_count(@machine, @policy, longer, length))
-  @layers.push(longer)
+  length = @counts.size
+  @layers.add_next(@machine, @likenesses)
+  count = counting.read_count(@machine, @policy, @layers.get(length), length)
+  @counts.push(count)
 }
 
 fn Numbering.count_up_to(edit self, length: Size) {
@@ -57,7 +50,7 @@ fn Numbering.count_up_to(edit self, length: Size) {
   claim identical(@policy, old @policy) and @reach() == max(old @reach(), length)
   claim Numbering.count_one_further.calls.size == @reach() - old @reach()
 
-  while @layers.size <= length { @count_one_further() }
+  while @counts.size <= length { @count_one_further() }
 }
 
 // How many passwords the policy permits.
@@ -73,17 +66,25 @@ pub fn Numbering.total(edit self) -> Nat {
 
 // How many ways there are to go on from `place` with this letter, and then `left` more. `prefix` is
 // what led to the place, and only the claims need it.
-fn Numbering.ways_after(self, place: Place, prefix: [Char], letter: Size, left: Size) -> read Nat {
+fn Numbering.ways_after(
+  self,
+  place: Place,
+  prefix: [Char],
+  letter: Size,
+  left: Size,
+  layer: [List<Nat>],
+) -> read Nat {
+  proved require counting.is_right(@machine, layer, left)
   proved require @can_go_on(place, prefix, left), letter < @policy.alphabet.size
   claim result.value() == @policy.completions(prefix + [@policy.alphabet[letter]], left)
 
   next = @machine.step(place, letter)
   proof @machine.step_is_right(place, prefix, letter)
-  proof counting.read_layer(@machine, @layers[left], left, next, Prefix {
+  proof counting.read_layer(@machine, layer, left, next, Prefix {
     chars: prefix + [@policy.alphabet[letter]],
   })
 
-  @layers[left][next.owed][next.recent]
+  layer[next.owed][next.recent]
 }
 
 // Each letter has a block of numbers, one for each way to finish after it. This returns the letter
@@ -101,22 +102,25 @@ fn Numbering.next_letter(
   claim number.value() == block_start(@policy, prefix, left, result.0) + result.1.value()
   claim result.1.value() < @policy.completions(prefix + [@policy.alphabet[result.0]], left)
 
+  layer = @layers.get(left)
   var rest = copy number
   for letter in 0..@policy.alphabet.size {
     invariant number.value() == block_start(@policy, prefix, left, letter) + rest.value()
 
-    rest = rest.checked_sub(@ways_after(place, prefix, letter, left)) else return (letter, rest)
+    ways = @ways_after(place, prefix, letter, left, layer)
+    rest = rest.checked_sub(ways) else return (letter, rest)
   }
 
   prove false  // The panic below can't happen.
   panic("the number is below the count of ways to finish")
 }
 
-fn Numbering.password_of_length(self, length: Size, number: Nat) -> List<Char> {
+fn Numbering.password_of_length(edit self, length: Size, number: Nat) -> List<Char> {
   proved require length <= @reach(), @policy.allows_length(length)
   proved require number.value() < @policy.completions([], length)
   claim result.size == length and @policy.permits(result)
   claim first_number(@policy, result, length) == number.value()
+  claim identical(@policy, old @policy) and @reach() == old @reach()
 
   var password = List<Char>(), place = Place {}, rest = copy number
   proof @machine.start_is_right()
@@ -127,7 +131,9 @@ fn Numbering.password_of_length(self, length: Size, number: Nat) -> List<Char> {
     // So each letter leaves a way to finish, and none is ever taken back.
     invariant rest.value() < @policy.completions(password, length - done)
 
-    (letter, within) = @next_letter(place, password, length - done - 1, rest)
+    left = length - done - 1
+    @layers.restore(@machine, @likenesses, left)
+    (letter, within) = @next_letter(place, password, left, rest)
     proof @machine.step_is_right(place, password, letter)
     proof first_number_after_one_more(@policy, password, length, letter)
     password.push(@policy.alphabet[letter])
@@ -186,7 +192,9 @@ pub fn Numbering.number_of(edit self, password: [Char]) -> Nat {
         + first_number(@policy, password[..done], password.size)
 
     letter = @policy.alphabet.find(c) else panic("a valid password keeps to the alphabet")
-    number = number.add(@numbers_before(place, password[..done], letter, password.size - done - 1))
+    left = password.size - done - 1
+    @layers.restore(@machine, @likenesses, left)
+    number = number.add(@numbers_before(place, password[..done], letter, left))
     proof @machine.step_is_right(place, password[..done], letter)
     place = @machine.step(place, letter)
   }
@@ -200,8 +208,12 @@ fn Numbering.numbers_before(self, place: Place, prefix: [Char], letter: Size, le
   proved require @can_go_on(place, prefix, left), letter < @policy.alphabet.size
   claim result.value() == block_start(@policy, prefix, left, letter)
 
+  layer = @layers.get(left)
   var count = Nat.zero()
-  for earlier in 0..letter { count = count.add(@ways_after(place, prefix, earlier, left)) }
+  for earlier in 0..letter {
+    count = count.add(@ways_after(place, prefix, earlier, left, layer))
+  }
+
   count
 }
 

@@ -63,3 +63,18 @@ test "numbers beyond 64 bits go to passwords and back" {
     expect numbering.number_of(password) == number
   }
 }
+
+test "a password has the same number however little memory is allowed" (
+  allowance: u16,
+  halvings: List<u8>,
+) {
+  policy = policy_file.parse(office)
+  var roomy = Numbering(policy), tight = Numbering(policy, 4 * Int(allowance))
+  total = roomy.total()
+  for times in halvings {
+    number = total.shr(times)
+    password = roomy.password(number)
+    if password is some(found) { expect tight.number_of(found) == number }
+    expect tight.password(number) == password
+  }
+}

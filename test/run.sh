@@ -94,3 +94,12 @@ expect_equal "$(echo "$password" | "$PROGRAM" number longest)" "$number"
 expect_equal "$(timeout 5 "$PROGRAM" password roomy 1000000)" '!!"!1RDo'
 expect_equal "$(echo '!!"!1RDo' | timeout 5 "$PROGRAM" number roomy)" 1000000
 expect_equal "$(timeout 5 "$PROGRAM" generate roomy --length 10001 2> /dev/null || echo $?)" 1
+
+# At this length the layers of counts don't all fit, so some are dropped and counted again. The
+# checksum is of the password that this number has when every layer is kept.
+{ cat rules; echo "max-length 1500"; } > tight
+number=1$(printf '%02959d' 0)
+"$PROGRAM" password tight "$number" > input
+expect_equal "$(cksum < input)" "1708953618 1501"
+expect_equal "$("$PROGRAM" number tight < input)" "$number"
+expect_equal "$("$PROGRAM" generate tight -n 2 | "$PROGRAM" number tight | grep -cx '[0-9]*')" 2

@@ -26,10 +26,13 @@ pub spec fn rank(policy: Policy, password: [Char]) -> Int {
 }
 
 // Says that the prefix leads to the place, and that `left + 1` more letters give it a length that's
-// allowed, and has been counted.
+// allowed, and has been counted. The layer for `left` letters has to be at hand.
 spec fn Numbering.can_go_on(self, place: Place, prefix: [Char], left: Int) -> Bool {
   length = prefix.size + left + 1
-  @machine.is_at(place, prefix) and length <= @reach() and @policy.allows_length(length)
+  @machine.is_at(place, prefix)
+    and length <= @reach()
+    and @policy.allows_length(length)
+    and @layers.holds(left)
 }
 
 proof fn blocks_fill_the_count(policy: Policy, prefix: [Char], left: Int) {
