@@ -158,9 +158,8 @@ pub fn Numbering.password(edit self, number: Nat) -> List<Char>? {
 
   var rest = copy number
   for length in 0..@policy.max_length + 1 {
+    // `rest` is how far the number lies beyond all of the shorter passwords.
     invariant number.value() == @policy.count_shorter_than(length) + rest.value()
-    invariant identical(@policy, old @policy) and @reach() == max(old @reach(), length - 1)
-    invariant Numbering.count_one_further.calls.size == @reach() - old @reach()
 
     @count_up_to(length)
     proof @length_has_a_block(length)

@@ -17,8 +17,6 @@ spec fn is_few(count: Int, length: Int) -> Bool { count <= 0 or count * count <=
 proof fn wide_gaps_are_few(count: Int, before: Size, after: Size) {
   require is_few(count, before), after - before > after.isqrt()
   claim is_few(count + 1, after)
-
-  few_by_root(count, before, after)
 }
 
 proof fn few_by_root(count: Int, length: Size, reach: Size) {

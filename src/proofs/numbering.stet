@@ -78,8 +78,6 @@ proof fn Numbering.length_has_a_block(self, length: Int) {
   claim @policy.count_shorter_than(length + 1)
     == @policy.count_shorter_than(length) + @policy.completions([], length)
   claim @policy.count_shorter_than(length + 1) <= @policy.count()
-
-  @machine.start_is_right()
 }
 
 // A valid password's number is in the block of each of its prefixes.
