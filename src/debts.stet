@@ -1,87 +1,86 @@
-// Tracks how many characters a prefix still owes to each minimum.
-import ./policy { Minimum, Prefix }
+// Tracks what a prefix still owes to each rule on its mix of characters.
+import ./policy { Mix, Prefix }
 
-// One number for each minimum, or none if no password is long enough to pay them.
-pub type Owed = List<Size>?
+part proofs/debts
 
-// Says that `owed` is right for this prefix.
-pub spec fn tracks(owed: Owed, minimums: [Minimum], max_length: Int, prefix: [Char]) -> Bool {
-  some(debts) = owed else return any minimum in minimums { minimum.count > max_length }
-  debts.size == minimums.size and every at, minimum in minimums {
-    debts[at] == max(minimum.count - prefix.count(c => minimum.class.has(c)), 0)
-  }
+pub type Debt =
+  | paid              // nothing that follows can break the rule
+  | characters(Size)  // this many more of the class have to follow
+  | room(Size)        // at most this many more of the class may follow
+
+// One debt for each rule, or none if one of them can never be paid.
+pub type Owed = List<Debt>?
+
+// For each of a rule's classes, whether a character is in it.
+pub type Payment = List<Bool>
+
+// Returns true for a limit that no password is long enough to exceed.
+pub fn is_out_of_reach(mix: Mix, max_length: Size) -> Bool {
+  mix is :at_most(quota) and quota.count >= max_length
 }
 
-pub spec fn are_payments(pays: [Bool], minimums: [Minimum], c: Char) -> Bool {
-  pays.size == minimums.size and every at, minimum in minimums { pays[at] == minimum.class.has(c) }
-}
-
-// Says that `next` is right for any prefix that `owed` was, after a character that pays these.
-pub spec fn leads_to(
-  owed: Owed,
-  pays: [Bool],
-  next: Owed,
-  minimums: [Minimum],
-  max_length: Int,
-) -> Bool {
-  every prefix: Prefix, c: Char {
-    if tracks(owed, minimums, max_length, prefix.chars) and are_payments(pays, minimums, c) {
-      tracks(next, minimums, max_length, prefix.chars + [c])
-    }
-  }
+fn characters_owed(count: Size) -> Debt {
+  if count == 0 { :paid } else { :characters(count) }
 }
 
 // A minimum above the greatest length is given up at once, so that its size costs nothing.
-pub fn at_start(minimums: [Minimum], max_length: Size) -> Owed {
-  claim tracks(result, minimums, max_length, [])
+fn first_debt(mix: Mix, max_length: Size) -> Debt? {
+  claim is_owed_to(mix, result, max_length, [])
 
-  if minimums.any(minimum => minimum.count > max_length) { return none }
-  minimums.map(minimum => minimum.count)
-}
-
-// Says which minimums a character counts toward. Where classes overlap, that may be several.
-pub fn payments(minimums: [Minimum], c: Char) -> List<Bool> {
-  claim are_payments(result, minimums, c)
-
-  minimums.map(minimum => minimum.class.has(c))
-}
-
-pub fn after(owed: Owed, pays: [Bool]) -> Owed {
-  claim every minimums: List<Minimum>, max_length: Size {
-    leads_to(owed, pays, result, minimums, max_length)
+  match mix {
+    :at_least(quota) => if quota.count > max_length { none } else { characters_owed(quota.count) }
+    :at_most(quota) => :room(quota.count)
   }
-
-  debts = try owed
-  List.filled_by(debts.size, at => if pays[at] and debts[at] > 0 {
-    debts[at] - 1
-  } else {
-    debts[at]
-  })
 }
 
-pub fn is_settled(owed: Owed) -> Bool { owed is some(debts) and debts.all(debt => debt == 0) }
+pub fn at_start(mixes: [Mix], max_length: Size) -> Owed {
+  claim tracks(result, mixes, max_length, [])
 
-pub proof fn settled_when_all_are_met(
-  owed: Owed,
-  minimums: [Minimum],
-  max_length: Int,
-  prefix: [Char],
-) {
-  require tracks(owed, minimums, max_length, prefix), prefix.size <= max_length
-  claim is_settled(owed)
-    == every minimum in minimums { prefix.count(c => minimum.class.has(c)) >= minimum.count }
+  var debts = List<Debt>()
+  for mix in mixes { debts.push(try first_debt(mix, max_length)) }
+  debts
 }
 
-pub proof fn follow(
-  owed: Owed,
-  pays: [Bool],
-  next: Owed,
-  minimums: [Minimum],
-  max_length: Int,
-  prefix: Prefix,
-  c: Char,
-) {
-  require leads_to(owed, pays, next, minimums, max_length)
-  require tracks(owed, minimums, max_length, prefix.chars), are_payments(pays, minimums, c)
-  claim tracks(next, minimums, max_length, prefix.chars + [c])
+fn payment(mix: Mix, c: Char) -> Payment {
+  claim is_payment(result, mix, c)
+
+  match mix {
+    :at_least(quota) | :at_most(quota) => [quota.class.has(c)]
+  }
 }
+
+// Says what a character counts toward. Where classes overlap, that may be several of them.
+pub fn payments(mixes: [Mix], c: Char) -> List<Payment> {
+  claim are_payments(result, mixes, c)
+
+  mixes.map(mix => payment(mix, c))
+}
+
+// Returns none if the character breaks the rule for good.
+fn Debt.after(self, pays: [Bool]) -> Debt? {
+  claim @leads_to(pays, result)
+
+  match self {
+    :paid => :paid
+    :characters(count) => if pays[0] { characters_owed(count - 1) } else { self }
+    :room(count) => if not pays[0] { self } else if count > 0 { :room(count - 1) } else { none }
+  }
+}
+
+pub fn after(owed: Owed, pays: [Payment]) -> Owed {
+  claim every mixes: List<Mix>, max_length: Size { leads_to(owed, pays, result, mixes, max_length) }
+
+  var debts = List<Debt>()
+  for at, debt in try owed { debts.push(try debt.after(pays[at])) }
+  debts
+}
+
+// Returns true if a password may end with this debt.
+fn Debt.is_settled(self) -> Bool {
+  match self {
+    :paid | :room(_) => true
+    :characters(_) => false
+  }
+}
+
+pub fn is_settled(owed: Owed) -> Bool { owed is some(debts) and debts.all(Debt.is_settled) }

@@ -4,14 +4,14 @@
 // The machine has two halves, for what's owed and for the ending. It stays small, even for a huge
 // alphabet, because it only tells apart *kinds* of letter, and whether a letter repeats the last.
 import ./automaton { Automaton, Steps, explore, intern }
-import ./debts { Owed }
+import ./debts { Owed, Payment }
 import ./endings { Ending, Restrictions, Traits }
-import ./policy { Minimum, Policy, Prefix, letters_are_in_order }
+import ./policy { Mix, Policy, Prefix, letters_are_in_order }
 
 part proofs/machine
 
 // Letters that every rule treats alike have the same kind.
-data Kind { pays: List<Bool>, traits: Traits }
+data Kind { pays: List<Payment>, traits: Traits }
 
 // `run_kind` is the kind of the last letter, if that has a repeat limit.
 pub data Recent { ending: Ending = Ending {}, run_kind: Size? = none }
@@ -36,7 +36,7 @@ pub type Machine {
   claim @source.gave_recent(@recent)
 
 // What a machine was built from.
-data Source { minimums: List<Minimum>, restrictions: Restrictions, kinds: List<Kind> }
+data Source { mixes: List<Mix>, restrictions: Restrictions, kinds: List<Kind> }
 
 // Where the machine is after a prefix: a state of each half, and the last letter.
 pub data Place { owed: Size = 0, recent: Size = 0, previous: Size? = none }
@@ -56,28 +56,32 @@ fn recent_after(
   Recent { ending, run_kind: if ending.run > 0 { kind } else { none } }
 }
 
-fn minimums_of(policy: Policy) -> List<Minimum> {
-  claim are_minimums_of(result, policy)
+// A limit that no password can exceed is left out, so that its size costs nothing.
+fn mixes_of(policy: Policy) -> List<Mix> {
+  claim are_mixes_of(result, policy)
 
-  policy.rules.filter_map(rule => if rule.demand is :at_least(minimum) { minimum } else { none })
+  policy.rules.filter_map(rule => {
+    :mix(mix) = rule.demand else return none
+    if debts.is_out_of_reach(mix, policy.max_length) { none } else { mix }
+  })
 }
 
 // Returns the kinds, and the kind of each letter.
 fn classify(
   alphabet: [Char],
-  minimums: [Minimum],
+  mixes: [Mix],
   restrictions: Restrictions,
 ) -> (List<Kind>, List<Size>) {
   claim result.1.size == alphabet.size
   claim every letter, kind in result.1 {
-    kind < result.0.size and is_kind_of(result.0[kind], alphabet[letter], minimums, restrictions)
+    kind < result.0.size and is_kind_of(result.0[kind], alphabet[letter], mixes, restrictions)
   }
 
   var seen = Set<Kind>(), kind_of = List<Size>()
   for at, c in alphabet {
     invariant kind_of.size == at
 
-    kind = Kind { pays: debts.payments(minimums, c), traits: restrictions.traits_of(c) }
+    kind = Kind { pays: debts.payments(mixes, c), traits: restrictions.traits_of(c) }
     kind_of.push(intern(edit seen, kind))
   }
 
@@ -97,8 +101,8 @@ data OwedSteps { kinds: [Kind] }
 
 OwedSteps is Steps<Owed> {
   spec fn is_step(self, state: Owed, kind: Size, next: Owed) -> Bool {
-    kind < @kinds.size and every minimums: List<Minimum>, max_length: Size {
-      debts.leads_to(state, @kinds[kind].pays, next, minimums, max_length)
+    kind < @kinds.size and every mixes: List<Mix>, max_length: Size {
+      debts.leads_to(state, @kinds[kind].pays, next, mixes, max_length)
     }
   }
 
@@ -108,7 +112,7 @@ OwedSteps is Steps<Owed> {
 fn explore_owed(source: Source, max_length: Size) -> Automaton<Owed> {
   claim result.is_complete(source.kinds.size) and source.gave_owed(result, max_length)
 
-  start = debts.at_start(source.minimums, max_length)
+  start = debts.at_start(source.mixes, max_length)
   explore(start, source.kinds.size, OwedSteps { kinds: source.kinds })
 }
 
@@ -134,10 +138,10 @@ fn explore_recent(source: Source) -> Automaton<Recent?> {
 pub fn Machine.new(policy: Policy) -> Machine {
   claim identical(result.policy, policy)
 
-  minimums = minimums_of(policy)
+  mixes = mixes_of(policy)
   restrictions = Restrictions(policy)
-  (kinds, kind_of) = classify(policy.alphabet, minimums, restrictions)
-  source = Source { minimums, restrictions, kinds }
+  (kinds, kind_of) = classify(policy.alphabet, mixes, restrictions)
+  source = Source { mixes, restrictions, kinds }
   Machine {
     kind_sizes: tally(kind_of, source.kinds.size),
     kind_of,

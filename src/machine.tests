@@ -30,3 +30,9 @@ test "huge numbers in rules don't make a huge machine" {
   machine = Machine(policy_file.parse("class x ab\nmax-length 9\n{rules}"))
   expect machine.owed.states.size == 1 and machine.recent.states.size == 2
 }
+
+test "a rule whose number is too large to matter leaves the machine as it was" {
+  start = "class x ab\nclass y a\nmax-length 9\n"
+  machine = Machine(policy_file.parse(start + each("at-most 1000000000 y", "at-most 9 y")))
+  expect machine.kind_sizes == [2] and machine.owed.states.size == 1
+}

@@ -7,14 +7,17 @@ part proofs/policy
 pub type RunLimit = Int where it >= 1
 pub type Fragment = List<Char> where it.size > 0
 
-pub data Minimum { count: Size, class: Set<Char> }
+pub data Quota { count: Size, class: Set<Char> }
+
+// What a password has to be made of.
+pub type Mix = at_least(Quota) | at_most(Quota)
 
 // With no class, the limit is on every character.
 pub data RepeatLimit { most: RunLimit, class: Set<Char>? = none }
 
 pub type Demand =
   | min_length(Size)
-  | at_least(Minimum)
+  | mix(Mix)
   | max_repeat(RepeatLimit)
   | ban(Fragment)
   | ban_any_case(Fragment)
@@ -61,10 +64,17 @@ pub spec fn Policy.count(self) -> Int { @count_shorter_than(@max_length + 1) }
 pub spec fn Demand.holds(self, password: [Char]) -> Bool {
   match self {
     :min_length(length) => password.size >= length
-    :at_least(minimum) => password.count(c => minimum.class.has(c)) >= minimum.count
+    :mix(mix) => mix.holds(password)
     :max_repeat(limit) => not has_long_run(password, limit)
     :ban(fragment) => not appears_in(fragment, password)
     :ban_any_case(fragment) => not appears_in(caseless(fragment), caseless(password))
+  }
+}
+
+pub spec fn Mix.holds(self, password: [Char]) -> Bool {
+  match self {
+    :at_least(quota) => password.count(c => quota.class.has(c)) >= quota.count
+    :at_most(quota) => password.count(c => quota.class.has(c)) <= quota.count
   }
 }
 
@@ -116,12 +126,21 @@ fn RepeatLimit.is_exceeded_by(self, password: [Char]) -> Bool {
   false
 }
 
+fn Mix.is_met_by(self, password: [Char]) -> Bool {
+  claim result == @holds(password)
+
+  match self {
+    :at_least(quota) => password.count(c => quota.class.has(c)) >= quota.count
+    :at_most(quota) => password.count(c => quota.class.has(c)) <= quota.count
+  }
+}
+
 fn Demand.is_met_by(self, password: [Char]) -> Bool {
   claim result == @holds(password)
 
   match self {
     :min_length(length) => password.size >= length
-    :at_least(minimum) => password.count(c => minimum.class.has(c)) >= minimum.count
+    :mix(mix) => mix.is_met_by(password)
     :max_repeat(limit) => not limit.is_exceeded_by(password)
     :ban(fragment) => not contains(password, fragment)
     :ban_any_case(fragment) => not contains(folded(password), folded(fragment))

@@ -7,9 +7,15 @@ test "a least length counts characters, and not bytes" {
 }
 
 test "a minimum counts each use of a class's characters" {
-  two_digits = Demand.at_least(Minimum { count: 2, class: Set.of(chars("012")) })
+  two_digits = Demand.mix(:at_least(Quota { count: 2, class: Set.of(chars("012")) }))
   expect meets("1a1", two_digits)
   expect not meets("a1a", two_digits)
+}
+
+test "a maximum counts a class's characters wherever they stand" {
+  two_digits = Demand.mix(:at_most(Quota { count: 2, class: Set.of(chars("012")) }))
+  expect meets(each("", "aaa", "1a1"), two_digits)
+  expect not meets("0a1a2", two_digits)
 }
 
 test "a repeat limit is on a run of one character" {

@@ -1,7 +1,7 @@
 // Reads a policy file, whose format is in README.md.
 import unicode
 import ./characters
-import ./policy { Demand, Fragment, Minimum, Policy, RepeatLimit, Rule, RunLimit }
+import ./policy { Demand, Fragment, Mix, Policy, Quota, RepeatLimit, Rule, RunLimit }
 
 // The counts take memory in proportion to the square of the length. At this one, every command
 // handles a plain policy in seconds, and at a hundred times it they'd need hundreds of gigabytes.
@@ -20,6 +20,7 @@ table Keyword  | word: Str      | operands: Str {
   max_repeat   | "max-repeat"   | "NUMBER [CLASS]"
   ban          | "ban"          | "FRAGMENT"
   ban_any_case | "ban-any-case" | "FRAGMENT"
+  at_most      | "at-most"      | "NUMBER CLASS"
 }
 
 // What the lines so far have said.
@@ -41,12 +42,20 @@ spec fn gives_max_length(words: [List<u8>], max_length: Int) -> Bool {
   words.size == 2 and words[0] == "max-length" and parsed_int(words[1]) == max_length
 }
 
+spec fn gives_mix(words: [List<u8>], mix: Mix) -> Bool {
+  match mix {
+    :at_least(quota) =>
+      words.size == 3 and words[0] == "at-least" and parsed_int(words[1]) == quota.count
+    :at_most(quota) =>
+      words.size == 3 and words[0] == "at-most" and parsed_int(words[1]) == quota.count
+  }
+}
+
 spec fn gives_demand(words: [List<u8>], demand: Demand) -> Bool {
   match demand {
     :min_length(length) =>
       words.size == 2 and words[0] == "min-length" and parsed_int(words[1]) == length
-    :at_least(minimum) =>
-      words.size == 3 and words[0] == "at-least" and parsed_int(words[1]) == minimum.count
+    :mix(mix) => gives_mix(words, mix)
     :max_repeat(limit) => words.size == (if limit.class is none { 2 } else { 3 })
       and words[0] == "max-repeat"
       and parsed_int(words[1]) == limit.most
@@ -158,10 +167,18 @@ fn Draft.set_max_length(edit self, operands: [Str]) {
   @max_length = max_length
 }
 
+fn Draft.mix(self, keyword: Keyword, operands: [Str]) -> Mix {
+  match (keyword, operands) {
+    (:at_least, [count, name]) => :at_least(Quota { count: number(count), class: @class(name) })
+    (:at_most, [count, name]) => :at_most(Quota { count: number(count), class: @class(name) })
+    else => fail misuse(keyword)
+  }
+}
+
 fn Draft.demand(self, keyword: Keyword, operands: [Str]) -> Demand {
   match (keyword, operands) {
     (:min_length, [length]) => :min_length(number(length))
-    (:at_least, [count, name]) => :at_least(Minimum { count: number(count), class: @class(name) })
+    (:at_least | :at_most, _) => :mix(@mix(keyword, operands))
     (:max_repeat, [most]) => :max_repeat(RepeatLimit { most: run_limit(most) })
     (:max_repeat, [most, name]) => {
       :max_repeat(RepeatLimit { most: run_limit(most), class: @class(name) })

@@ -10,6 +10,7 @@ const every_kind_of_line = """
   max-repeat 2 digit
   ban a-\\s
   ban-any-case Ab
+  at-most 3 digit
   """
 
 test "reads every kind of line" {
@@ -19,11 +20,12 @@ test "reads every kind of line" {
   expect policy.max_length == 5
   expect policy.rules.map(rule => rule.demand) == [
     :min_length(2),
-    :at_least(Minimum { count: 1, class: digits }),
+    :mix(:at_least(Quota { count: 1, class: digits })),
     :max_repeat(RepeatLimit { most: 3 }),
     :max_repeat(RepeatLimit { most: 2, class: digits }),
     :ban("a- ".char_list()),
     :ban_any_case("Ab".char_list()),
+    :mix(:at_most(Quota { count: 3, class: digits })),
   ]
 
   expect policy.rules[1].line == 7 and policy.rules[1].text == "at-least 1 digit"
@@ -57,6 +59,10 @@ test complaint {
   "at-least 1 y"                     => "no class above this line is named \"y\""
   "max-repeat 0"                     => "max-repeat is at least 1, which allows no repeats"
   "ban two words"                    => "expected ban FRAGMENT"
+  "at-most 1"                        => "expected at-most NUMBER CLASS"
+  "at-most 1 x x"                    => "expected at-most NUMBER CLASS"
+  "at-most 1 y"                      => "no class above this line is named \"y\""
+  "at-most 0 x"                      => "accepted"
 }
 
 test "an unknown keyword or a comment at the end of a line is refused" {
@@ -96,7 +102,7 @@ test "a class has the characters of all its words, and a rule gets the class tha
 
   for at, words in classes {
     text += "at-least 1 c{at}\nmax-repeat 1 c{at}\n"
-    demands.push(:at_least(Minimum { count: 1, class: members_of(words) }))
+    demands.push(:mix(:at_least(Quota { count: 1, class: members_of(words) })))
     demands.push(:max_repeat(RepeatLimit { most: 1, class: members_of(words) }))
   }
 

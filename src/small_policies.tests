@@ -23,9 +23,11 @@ pub type Few = Int where 0 <= it <= 5
 pub type Run = Int where 1 <= it <= 3
 pub type Word = List<Symbol> where 1 <= it.size <= 3
 
+pub type SmallMix = at_least(Few, Class) | at_most(Few, Class)
+
 pub type SmallRule =
   | min_length(Few)
-  | at_least(Few, Class)
+  | mix(SmallMix)
   | max_repeat(Run)
   | max_repeat_in(Run, Class)
   | ban(Word)
@@ -38,10 +40,17 @@ const alphabet: List<Text> = ["0", "1", "A", "a", "b"]
 
 fn spelled(word: Word) -> Text { word.map(symbol => "{symbol.text}").join("") }
 
+fn SmallMix.line(self) -> Text {
+  match self {
+    :at_least(count, class) => "at-least {count} {class.name}"
+    :at_most(count, class) => "at-most {count} {class.name}"
+  }
+}
+
 fn SmallRule.line(self) -> Text {
   match self {
     :min_length(length) => "min-length {length}"
-    :at_least(count, class) => "at-least {count} {class.name}"
+    :mix(mix) => mix.line()
     :max_repeat(most) => "max-repeat {most}"
     :max_repeat_in(most, class) => "max-repeat {most} {class.name}"
     :ban(word) => "ban {spelled(word)}"
@@ -58,10 +67,19 @@ pub fn SmallPolicy.file(self) -> Text {
 
 pub fn SmallPolicy.parsed(self) -> Policy { policy_file.parse(@file()) }
 
+fn Class.uses_in(self, text: Str) -> Int { text.bytes.count(byte => @members.bytes.has(byte)) }
+
+fn SmallMix.allows(self, text: Str) -> Bool {
+  match self {
+    :at_least(count, class) => class.uses_in(text) >= count
+    :at_most(count, class) => class.uses_in(text) <= count
+  }
+}
+
 fn SmallRule.allows(self, text: Str) -> Bool {
   match self {
     :min_length(length) => text.size >= length
-    :at_least(count, class) => text.bytes.count(byte => class.members.bytes.has(byte)) >= count
+    :mix(mix) => mix.allows(text)
     :max_repeat(most) => alphabet.all(c => not text.contains(c.repeat(most + 1)))
     :max_repeat_in(most, class) => {
       alphabet.all(c => not class.members.contains(c) or not text.contains(c.repeat(most + 1)))

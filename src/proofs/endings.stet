@@ -9,7 +9,7 @@ pub spec fn Restrictions.are_from(self, policy: Policy) -> Bool {
       :ban_any_case(text) => @any_case.banned.has(caseless(text))
       :max_repeat(limit) => limit.most >= policy.max_length
         or any kept in @limits { identical(kept, limit) }
-      :min_length(_) | :at_least(_) => true
+      :min_length(_) | :mix(_) => true
     }
   })
     and every fragment in @exact.banned {
@@ -140,7 +140,7 @@ pub proof fn Restrictions.alive_when_all_hold(
 ) {
   require @are_from(policy), @tracks(state, prefix), prefix.size <= policy.max_length
   claim (state is not none) == every rule in policy.rules {
-    rule.demand is :min_length(_) | :at_least(_) or rule.demand.holds(prefix)
+    rule.demand is :min_length(_) | :mix(_) or rule.demand.holds(prefix)
   }
 }
 

@@ -1,47 +1,45 @@
 // Why the machine accepts exactly the passwords that its policy permits.
 part of machine
 
-spec fn are_minimums_of(minimums: [Minimum], policy: Policy) -> Bool {
+spec fn are_mixes_of(mixes: [Mix], policy: Policy) -> Bool {
   every rule in policy.rules {
-    if rule.demand is :at_least(minimum) {
-      any kept in minimums { identical(kept, minimum) }
+    if rule.demand is :mix(mix) {
+      debts.is_out_of_reach(mix, policy.max_length) or any kept in mixes { identical(kept, mix) }
     } else {
       true
     }
   }
-    and every kept in minimums {
-      any rule in policy.rules {
-        rule.demand is :at_least(minimum) and identical(kept, minimum)
-      }
+    and every kept in mixes {
+      any rule in policy.rules { rule.demand is :mix(mix) and identical(kept, mix) }
     }
 }
 
-spec fn is_kind_of(kind: Kind, c: Char, minimums: [Minimum], restrictions: Restrictions) -> Bool {
-  debts.are_payments(kind.pays, minimums, c) and restrictions.has_traits(c, kind.traits)
+spec fn is_kind_of(kind: Kind, c: Char, mixes: [Mix], restrictions: Restrictions) -> Bool {
+  debts.are_payments(kind.pays, mixes, c) and restrictions.has_traits(c, kind.traits)
 }
 
 spec fn Source.is_from(self, policy: Policy, kind_of: [Size]) -> Bool {
   opaque
-  are_minimums_of(@minimums, policy)
+  are_mixes_of(@mixes, policy)
     and @restrictions.are_from(policy)
     and kind_of.size == policy.alphabet.size
     and every letter, kind in kind_of {
       kind < @kinds.size
-        and is_kind_of(@kinds[kind], policy.alphabet[letter], @minimums, @restrictions)
+        and is_kind_of(@kinds[kind], policy.alphabet[letter], @mixes, @restrictions)
     }
 }
 
 spec fn Source.gave_owed(self, owed: Automaton<Owed>, max_length: Int) -> Bool {
   opaque
   owed.is_complete(@kinds.size)
-    and debts.tracks(owed.states[0], @minimums, max_length, [])
+    and debts.tracks(owed.states[0], @mixes, max_length, [])
     and every state, row in owed.next {
       every kind, target in row {
         debts.leads_to(
           owed.states[state],
           @kinds[kind].pays,
           owed.states[target],
-          @minimums,
+          @mixes,
           max_length,
         )
       }
@@ -100,7 +98,7 @@ pub spec fn Machine.has_place(self, place: Place) -> Bool {
 pub spec fn Machine.is_at(self, place: Place, prefix: [Char]) -> Bool {
   opaque
   @has_place(place)
-    and debts.tracks(@owed.states[place.owed], @source.minimums, @policy.max_length, prefix)
+    and debts.tracks(@owed.states[place.owed], @source.mixes, @policy.max_length, prefix)
     and @source.restrictions.tracks(ending_of(@recent.states[place.recent]), prefix)
     and (if @recent.states[place.recent] is some(recent) {
       (recent.run_kind is none) == (recent.ending.run == 0)
@@ -131,22 +129,17 @@ pub proof fn Machine.step_is_right(self, place: Place, prefix: [Char], letter: S
   c = @policy.alphabet[letter]
   kind = @kind_of[letter]
   next = @step(place, letter)
-  prove is_kind_of(@source.kinds[kind], c, @source.minimums, @source.restrictions) by {
+  prove is_kind_of(@source.kinds[kind], c, @source.mixes, @source.restrictions) by {
     unfold @source.is_from(@policy, @kind_of)
   }
 
-  prove debts.tracks(
-    @owed.states[next.owed],
-    @source.minimums,
-    @policy.max_length,
-    prefix + [c],
-  ) by {
+  prove debts.tracks(@owed.states[next.owed], @source.mixes, @policy.max_length, prefix + [c]) by {
     unfold @source.gave_owed(@owed, @policy.max_length)
     debts.follow(
       @owed.states[place.owed],
       @source.kinds[kind].pays,
       @owed.states[next.owed],
-      @source.minimums,
+      @source.mixes,
       @policy.max_length,
       Prefix { chars: prefix },
       c,
@@ -189,7 +182,7 @@ pub proof fn Machine.accepts_the_permitted(self, place: Place, prefix: [Char]) {
   // Each half of the machine answers for its own rules.
   debts.settled_when_all_are_met(
     @owed.states[place.owed],
-    @source.minimums,
+    @source.mixes,
     @policy.max_length,
     prefix,
   )

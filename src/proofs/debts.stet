@@ -1,0 +1,80 @@
+// Why the debts are all that the rules on a password's mix need of a prefix.
+part of debts
+
+// Says that the debt is right for this prefix. It's none only if there's no way to meet the rule.
+spec fn is_owed_to(mix: Mix, debt: Debt?, max_length: Int, prefix: [Char]) -> Bool {
+  match mix {
+    :at_least(quota) => match debt {
+      none => quota.count > max_length
+      some(:paid) => mix.holds(prefix)
+      some(:characters(count)) =>
+        count > 0 and count == quota.count - prefix.count(c => quota.class.has(c))
+      else => false
+    }
+    :at_most(quota) => match debt {
+      none => not mix.holds(prefix)
+      some(:room(count)) => count == quota.count - prefix.count(c => quota.class.has(c))
+      else => false
+    }
+  }
+}
+
+// Says that `owed` is right for this prefix.
+pub spec fn tracks(owed: Owed, mixes: [Mix], max_length: Int, prefix: [Char]) -> Bool {
+  some(debts) = owed else return any mix in mixes { is_owed_to(mix, none, max_length, prefix) }
+  debts.size == mixes.size
+    and every at, mix in mixes { is_owed_to(mix, debts[at], max_length, prefix) }
+}
+
+spec fn is_payment(pays: [Bool], mix: Mix, c: Char) -> Bool {
+  match mix {
+    :at_least(quota) | :at_most(quota) => pays == [quota.class.has(c)]
+  }
+}
+
+pub spec fn are_payments(pays: [Payment], mixes: [Mix], c: Char) -> Bool {
+  pays.size == mixes.size and every at, mix in mixes { is_payment(pays[at], mix, c) }
+}
+
+// Says that `next` is right for any prefix that this debt was, after a character that pays these.
+spec fn Debt.leads_to(self, pays: [Bool], next: Debt?) -> Bool {
+  every mix: Mix, max_length: Size, prefix: Prefix, c: Char {
+    if is_owed_to(mix, self, max_length, prefix.chars) and is_payment(pays, mix, c) {
+      is_owed_to(mix, next, max_length, prefix.chars + [c])
+    }
+  }
+}
+
+// Says that `next` is right for any prefix that `owed` was, after a character that pays these.
+pub spec fn leads_to(
+  owed: Owed,
+  pays: [Payment],
+  next: Owed,
+  mixes: [Mix],
+  max_length: Int,
+) -> Bool {
+  every prefix: Prefix, c: Char {
+    if tracks(owed, mixes, max_length, prefix.chars) and are_payments(pays, mixes, c) {
+      tracks(next, mixes, max_length, prefix.chars + [c])
+    }
+  }
+}
+
+pub proof fn settled_when_all_are_met(owed: Owed, mixes: [Mix], max_length: Int, prefix: [Char]) {
+  require tracks(owed, mixes, max_length, prefix), prefix.size <= max_length
+  claim is_settled(owed) == every mix in mixes { mix.holds(prefix) }
+}
+
+pub proof fn follow(
+  owed: Owed,
+  pays: [Payment],
+  next: Owed,
+  mixes: [Mix],
+  max_length: Int,
+  prefix: Prefix,
+  c: Char,
+) {
+  require leads_to(owed, pays, next, mixes, max_length)
+  require tracks(owed, mixes, max_length, prefix.chars), are_payments(pays, mixes, c)
+  claim tracks(next, mixes, max_length, prefix.chars + [c])
+}
