@@ -16,6 +16,12 @@ test "a minimum takes away the strings that have none of its class" {
   expect total_of(policy) == nat(94).pow(64).checked_sub(nat(84).pow(64))
 }
 
+test "a letter first and last leaves the characters between them free" {
+  classes = "class lower a-z\nclass upper A-Z\nclass all !-~\nmin-length 40\nmax-length 40"
+  expect total_of("{classes}\nstarts-with lower upper\nends-with upper lower")
+    == nat(52 * 52).mul(nat(94).pow(38))
+}
+
 test "with no repeats, each later character has one choice fewer" {
   policy = "class han 一-龥\nmin-length 30\nmax-length 30\nmax-repeat 1"
   expect total_of(policy) == nat(20_902).mul(nat(20_901).pow(29))

@@ -7,6 +7,8 @@ pub type Debt =
   | paid              // nothing that follows can break the rule
   | characters(Size)  // this many more of the class have to follow
   | room(Size)        // at most this many more of the class may follow
+  | first             // the next character has to be of the class
+  | last(Bool)        // whether the latest character is of the class
 
 // One debt for each rule, or none if one of them can never be paid.
 pub type Owed = List<Debt>?
@@ -30,6 +32,8 @@ fn first_debt(mix: Mix, max_length: Size) -> Debt? {
   match mix {
     :at_least(quota) => if quota.count > max_length { none } else { characters_owed(quota.count) }
     :at_most(quota) => :room(quota.count)
+    :starts_with(_) => :first
+    :ends_with(_) => :last(false)
   }
 }
 
@@ -46,6 +50,7 @@ fn payment(mix: Mix, c: Char) -> Payment {
 
   match mix {
     :at_least(quota) | :at_most(quota) => [quota.class.has(c)]
+    :starts_with(class) | :ends_with(class) => [class.has(c)]
   }
 }
 
@@ -64,6 +69,8 @@ fn Debt.after(self, pays: [Bool]) -> Debt? {
     :paid => :paid
     :characters(count) => if pays[0] { characters_owed(count - 1) } else { self }
     :room(count) => if not pays[0] { self } else if count > 0 { :room(count - 1) } else { none }
+    :first => if pays[0] { :paid } else { none }
+    :last(_) => :last(pays[0])
   }
 }
 
@@ -79,7 +86,8 @@ pub fn after(owed: Owed, pays: [Payment]) -> Owed {
 fn Debt.is_settled(self) -> Bool {
   match self {
     :paid | :room(_) => true
-    :characters(_) => false
+    :characters(_) | :first => false
+    :last(is_of_class) => is_of_class
   }
 }
 

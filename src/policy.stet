@@ -10,7 +10,11 @@ pub type Fragment = List<Char> where it.size > 0
 pub data Quota { count: Size, class: Set<Char> }
 
 // What a password has to be made of.
-pub type Mix = at_least(Quota) | at_most(Quota)
+pub type Mix =
+  | at_least(Quota)
+  | at_most(Quota)
+  | starts_with(Set<Char>)  // the characters of all the classes that were named
+  | ends_with(Set<Char>)
 
 // With no class, the limit is on every character.
 pub data RepeatLimit { most: RunLimit, class: Set<Char>? = none }
@@ -75,6 +79,8 @@ pub spec fn Mix.holds(self, password: [Char]) -> Bool {
   match self {
     :at_least(quota) => password.count(c => quota.class.has(c)) >= quota.count
     :at_most(quota) => password.count(c => quota.class.has(c)) <= quota.count
+    :starts_with(class) => password.size > 0 and class.has(password[0])
+    :ends_with(class) => password.size > 0 and class.has(password[password.size - 1])
   }
 }
 
@@ -132,6 +138,8 @@ fn Mix.is_met_by(self, password: [Char]) -> Bool {
   match self {
     :at_least(quota) => password.count(c => quota.class.has(c)) >= quota.count
     :at_most(quota) => password.count(c => quota.class.has(c)) <= quota.count
+    :starts_with(class) => password.first() is some(c) and class.has(c)
+    :ends_with(class) => password.last() is some(c) and class.has(c)
   }
 }
 

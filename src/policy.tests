@@ -18,6 +18,15 @@ test "a maximum counts a class's characters wherever they stand" {
   expect not meets("0a1a2", two_digits)
 }
 
+test "an only character is both first and last, and the empty password has neither" {
+  letters = Set.of(chars("ab"))
+  (first, last) = (Demand.mix(:starts_with(letters)), Demand.mix(:ends_with(letters)))
+  expect meets("a1", first) and not meets("a1", last)
+  expect meets("1b", last) and not meets("1b", first)
+  expect meets("a", each(first, last))
+  expect not meets(each("", "1", "1a1"), each(first, last))
+}
+
 test "a repeat limit is on a run of one character" {
   two = Demand.max_repeat(RepeatLimit { most: 2 })
   expect meets(each("", "aabaa", "aAa"), two)

@@ -21,6 +21,8 @@ table Keyword  | word: Str      | operands: Str {
   ban          | "ban"          | "FRAGMENT"
   ban_any_case | "ban-any-case" | "FRAGMENT"
   at_most      | "at-most"      | "NUMBER CLASS"
+  starts_with  | "starts-with"  | "CLASS..."
+  ends_with    | "ends-with"    | "CLASS..."
 }
 
 // What the lines so far have said.
@@ -48,6 +50,8 @@ spec fn gives_mix(words: [List<u8>], mix: Mix) -> Bool {
       words.size == 3 and words[0] == "at-least" and parsed_int(words[1]) == quota.count
     :at_most(quota) =>
       words.size == 3 and words[0] == "at-most" and parsed_int(words[1]) == quota.count
+    :starts_with(_) => words.size >= 2 and words[0] == "starts-with"
+    :ends_with(_) => words.size >= 2 and words[0] == "ends-with"
   }
 }
 
@@ -122,6 +126,25 @@ fn Draft.class(self, name: Str) -> Set<Char> {
   @classes.get(name) else fail BadLine { message: "no class above this line is named \"{name}\"" }
 }
 
+fn Draft.named_classes(self, names: [Str]) -> List<Set<Char>> {
+  var named = List<Set<Char>>()
+  for at, name in names {
+    if names[..at].has(name) {
+      fail BadLine { message: "the class \"{name}\" is named twice in this rule" }
+    }
+
+    named.push(@class(name))
+  }
+
+  named
+}
+
+fn union(classes: [Set<Char>]) -> Set<Char> {
+  var members = Set<Char>()
+  for class in classes { members.add_all(class) }
+  members
+}
+
 fn fits_in_a_name(c: Char) -> Bool {
   unicode.is_letter(c)
     or unicode.is_digit(c)
@@ -171,6 +194,8 @@ fn Draft.mix(self, keyword: Keyword, operands: [Str]) -> Mix {
   match (keyword, operands) {
     (:at_least, [count, name]) => :at_least(Quota { count: number(count), class: @class(name) })
     (:at_most, [count, name]) => :at_most(Quota { count: number(count), class: @class(name) })
+    (:starts_with, [_, ..]) => :starts_with(union(@named_classes(operands)))
+    (:ends_with, [_, ..]) => :ends_with(union(@named_classes(operands)))
     else => fail misuse(keyword)
   }
 }
@@ -178,7 +203,7 @@ fn Draft.mix(self, keyword: Keyword, operands: [Str]) -> Mix {
 fn Draft.demand(self, keyword: Keyword, operands: [Str]) -> Demand {
   match (keyword, operands) {
     (:min_length, [length]) => :min_length(number(length))
-    (:at_least | :at_most, _) => :mix(@mix(keyword, operands))
+    (:at_least | :at_most | :starts_with | :ends_with, _) => :mix(@mix(keyword, operands))
     (:max_repeat, [most]) => :max_repeat(RepeatLimit { most: run_limit(most) })
     (:max_repeat, [most, name]) => {
       :max_repeat(RepeatLimit { most: run_limit(most), class: @class(name) })

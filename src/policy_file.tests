@@ -11,6 +11,8 @@ const every_kind_of_line = """
   ban a-\\s
   ban-any-case Ab
   at-most 3 digit
+  starts-with digit hex
+  ends-with digit
   """
 
 test "reads every kind of line" {
@@ -26,6 +28,8 @@ test "reads every kind of line" {
     :ban("a- ".char_list()),
     :ban_any_case("Ab".char_list()),
     :mix(:at_most(Quota { count: 3, class: digits })),
+    :mix(:starts_with(Set.of("012ab".char_list()))),
+    :mix(:ends_with(digits)),
   ]
 
   expect policy.rules[1].line == 7 and policy.rules[1].text == "at-least 1 digit"
@@ -63,6 +67,11 @@ test complaint {
   "at-most 1 x x"                    => "expected at-most NUMBER CLASS"
   "at-most 1 y"                      => "no class above this line is named \"y\""
   "at-most 0 x"                      => "accepted"
+  "starts-with"                      => "expected starts-with CLASS..."
+  "starts-with x y"                  => "no class above this line is named \"y\""
+  "starts-with x x"                  => "the class \"x\" is named twice in this rule"
+  "ends-with"                        => "expected ends-with CLASS..."
+  "ends-with x x"                    => "the class \"x\" is named twice in this rule"
 }
 
 test "an unknown keyword or a comment at the end of a line is refused" {

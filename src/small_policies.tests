@@ -23,7 +23,14 @@ pub type Few = Int where 0 <= it <= 5
 pub type Run = Int where 1 <= it <= 3
 pub type Word = List<Symbol> where 1 <= it.size <= 3
 
-pub type SmallMix = at_least(Few, Class) | at_most(Few, Class)
+// A line names each of these once, however often it's in the list.
+pub type Classes = List<Class> where 1 <= it.size <= 4
+
+pub type SmallMix =
+  | at_least(Few, Class)
+  | at_most(Few, Class)
+  | starts_with(Classes)
+  | ends_with(Classes)
 
 pub type SmallRule =
   | min_length(Few)
@@ -40,10 +47,15 @@ const alphabet: List<Text> = ["0", "1", "A", "a", "b"]
 
 fn spelled(word: Word) -> Text { word.map(symbol => "{symbol.text}").join("") }
 
+fn distinct(classes: Classes) -> List<Class> { Set.of(classes).keys() }
+fn names(classes: Classes) -> Text { distinct(classes).map(class => "{class.name}").join(" ") }
+
 fn SmallMix.line(self) -> Text {
   match self {
     :at_least(count, class) => "at-least {count} {class.name}"
     :at_most(count, class) => "at-most {count} {class.name}"
+    :starts_with(classes) => "starts-with {names(classes)}"
+    :ends_with(classes) => "ends-with {names(classes)}"
   }
 }
 
@@ -73,6 +85,8 @@ fn SmallMix.allows(self, text: Str) -> Bool {
   match self {
     :at_least(count, class) => class.uses_in(text) >= count
     :at_most(count, class) => class.uses_in(text) <= count
+    :starts_with(classes) => classes.any(class => class.uses_in(text.first_bytes(1)) == 1)
+    :ends_with(classes) => classes.any(class => class.uses_in(text.last_bytes(1)) == 1)
   }
 }
 

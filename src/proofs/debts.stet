@@ -16,6 +16,13 @@ spec fn is_owed_to(mix: Mix, debt: Debt?, max_length: Int, prefix: [Char]) -> Bo
       some(:room(count)) => count == quota.count - prefix.count(c => quota.class.has(c))
       else => false
     }
+    :starts_with(_) => match debt {
+      none => prefix.size > 0 and not mix.holds(prefix)
+      some(:paid) => mix.holds(prefix)
+      some(:first) => prefix.size == 0
+      else => false
+    }
+    :ends_with(_) => debt is some(:last(is_of_class)) and is_of_class == mix.holds(prefix)
   }
 }
 
@@ -29,6 +36,7 @@ pub spec fn tracks(owed: Owed, mixes: [Mix], max_length: Int, prefix: [Char]) ->
 spec fn is_payment(pays: [Bool], mix: Mix, c: Char) -> Bool {
   match mix {
     :at_least(quota) | :at_most(quota) => pays == [quota.class.has(c)]
+    :starts_with(class) | :ends_with(class) => pays == [class.has(c)]
   }
 }
 
