@@ -16,6 +16,16 @@ test "a minimum takes away the strings that have none of its class" {
   expect total_of(policy) == nat(94).pow(64).checked_sub(nat(84).pow(64))
 }
 
+test "a password that meets a choice of classes in several ways is counted once" {
+  classes = "class a a-j\nclass b k-t\nclass c 0-9\nmin-length 40\nmax-length 40"
+  expect total_of("{classes}\nat-least-classes 2 a b c")
+    == nat(30).pow(40).checked_sub(nat(3).mul(nat(10).pow(40)))
+}
+
+test "two classes that have the same characters are both supplied by one of them" {
+  expect total_of("class a x\nclass b x\nmax-length 1\nat-least-classes 2 a b") == nat(1)
+}
+
 test "a letter first and last leaves the characters between them free" {
   classes = "class lower a-z\nclass upper A-Z\nclass all !-~\nmin-length 40\nmax-length 40"
   expect total_of("{classes}\nstarts-with lower upper\nends-with upper lower")

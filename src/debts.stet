@@ -1,14 +1,15 @@
 // Tracks what a prefix still owes to each rule on its mix of characters.
-import ./policy { Mix, Prefix }
+import ./policy { Mix, Prefix, has_one_of }
 
 part proofs/debts
 
 pub type Debt =
-  | paid              // nothing that follows can break the rule
-  | characters(Size)  // this many more of the class have to follow
-  | room(Size)        // at most this many more of the class may follow
-  | first             // the next character has to be of the class
-  | last(Bool)        // whether the latest character is of the class
+  | paid                       // nothing that follows can break the rule
+  | characters(Size)           // this many more of the class have to follow
+  | classes(Size, List<Bool>)  // how many have to appear in all, and which of them have
+  | room(Size)                 // at most this many more of the class may follow
+  | first                      // the next character has to be of the class
+  | last(Bool)                 // whether the latest character is of the class
 
 // One debt for each rule, or none if one of them can never be paid.
 pub type Owed = List<Debt>?
@@ -25,12 +26,18 @@ fn characters_owed(count: Size) -> Debt {
   if count == 0 { :paid } else { :characters(count) }
 }
 
+// Once enough classes have appeared, it no longer matters which.
+fn classes_owed(count: Size, take seen: List<Bool>) -> Debt {
+  if seen.count(has_appeared => has_appeared) >= count { :paid } else { :classes(count, seen) }
+}
+
 // A minimum above the greatest length is given up at once, so that its size costs nothing.
 fn first_debt(mix: Mix, max_length: Size) -> Debt? {
   claim is_owed_to(mix, result, max_length, [])
 
   match mix {
     :at_least(quota) => if quota.count > max_length { none } else { characters_owed(quota.count) }
+    :at_least_classes(choice) => classes_owed(choice.count, List.filled(choice.classes.size, false))
     :at_most(quota) => :room(quota.count)
     :starts_with(_) => :first
     :ends_with(_) => :last(false)
@@ -50,6 +57,7 @@ fn payment(mix: Mix, c: Char) -> Payment {
 
   match mix {
     :at_least(quota) | :at_most(quota) => [quota.class.has(c)]
+    :at_least_classes(choice) => choice.classes.map(class => class.has(c))
     :starts_with(class) | :ends_with(class) => [class.has(c)]
   }
 }
@@ -68,6 +76,8 @@ fn Debt.after(self, pays: [Bool]) -> Debt? {
   match self {
     :paid => :paid
     :characters(count) => if pays[0] { characters_owed(count - 1) } else { self }
+    :classes(count, seen) =>
+      classes_owed(count, List.filled_by(seen.size, at => seen[at] or pays[at]))
     :room(count) => if not pays[0] { self } else if count > 0 { :room(count - 1) } else { none }
     :first => if pays[0] { :paid } else { none }
     :last(_) => :last(pays[0])
@@ -86,7 +96,7 @@ pub fn after(owed: Owed, pays: [Payment]) -> Owed {
 fn Debt.is_settled(self) -> Bool {
   match self {
     :paid | :room(_) => true
-    :characters(_) | :first => false
+    :characters(_) | :classes(_, _) | :first => false
     :last(is_of_class) => is_of_class
   }
 }

@@ -36,3 +36,9 @@ test "a rule whose number is too large to matter leaves the machine as it was" {
   machine = Machine(policy_file.parse(start + each("at-most 1000000000 y", "at-most 9 y")))
   expect machine.kind_sizes == [2] and machine.owed.states.size == 1
 }
+
+test "once a choice is met, the machine forgets which classes met it" {
+  classes = "class a a\nclass b b\nclass c c\nclass d d\nclass e e\nmax-length 9"
+  machine = Machine(policy_file.parse("{classes}\nat-least-classes 2 a b c d e"))
+  expect machine.owed.states.size == 7
+}

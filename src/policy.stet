@@ -9,9 +9,13 @@ pub type Fragment = List<Char> where it.size > 0
 
 pub data Quota { count: Size, class: Set<Char> }
 
+// At least `count` of the classes have a character in the password.
+pub data Choice { count: Size, classes: List<Set<Char>> }
+
 // What a password has to be made of.
 pub type Mix =
   | at_least(Quota)
+  | at_least_classes(Choice)
   | at_most(Quota)
   | starts_with(Set<Char>)  // the characters of all the classes that were named
   | ends_with(Set<Char>)
@@ -78,10 +82,16 @@ pub spec fn Demand.holds(self, password: [Char]) -> Bool {
 pub spec fn Mix.holds(self, password: [Char]) -> Bool {
   match self {
     :at_least(quota) => password.count(c => quota.class.has(c)) >= quota.count
+    :at_least_classes(choice) =>
+      choice.classes.count(class => has_one_of(class, password)) >= choice.count
     :at_most(quota) => password.count(c => quota.class.has(c)) <= quota.count
     :starts_with(class) => password.size > 0 and class.has(password[0])
     :ends_with(class) => password.size > 0 and class.has(password[password.size - 1])
   }
+}
+
+pub spec fn has_one_of(class: Set<Char>, text: [Char]) -> Bool {
+  any c in text { class.has(c) }
 }
 
 pub spec fn has_long_run(text: [Char], limit: RepeatLimit) -> Bool {
@@ -137,6 +147,8 @@ fn Mix.is_met_by(self, password: [Char]) -> Bool {
 
   match self {
     :at_least(quota) => password.count(c => quota.class.has(c)) >= quota.count
+    :at_least_classes(choice) =>
+      choice.classes.count(class => password.any(c => class.has(c))) >= choice.count
     :at_most(quota) => password.count(c => quota.class.has(c)) <= quota.count
     :starts_with(class) => password.first() is some(c) and class.has(c)
     :ends_with(class) => password.last() is some(c) and class.has(c)

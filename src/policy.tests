@@ -18,6 +18,13 @@ test "a maximum counts a class's characters wherever they stand" {
   expect not meets("0a1a2", two_digits)
 }
 
+test "one character can supply several classes, and a class counts once" {
+  classes: List<Set<Char>> = [Set.of(chars("ab")), Set.of(chars("01")), Set.of(chars("1!"))]
+  two = Demand.mix(:at_least_classes(Choice { count: 2, classes }))
+  expect meets(each("1", "a0", "!b", "a0!"), two)
+  expect not meets(each("", "ab", "00", "!x"), two)
+}
+
 test "an only character is both first and last, and the empty password has neither" {
   letters = Set.of(chars("ab"))
   (first, last) = (Demand.mix(:starts_with(letters)), Demand.mix(:ends_with(letters)))

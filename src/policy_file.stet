@@ -1,7 +1,7 @@
 // Reads a policy file, whose format is in README.md.
 import unicode
 import ./characters
-import ./policy { Demand, Fragment, Mix, Policy, Quota, RepeatLimit, Rule, RunLimit }
+import ./policy { Choice, Demand, Fragment, Mix, Policy, Quota, RepeatLimit, Rule, RunLimit }
 
 // The counts take memory in proportion to the square of the length. At this one, every command
 // handles a plain policy in seconds, and at a hundred times it they'd need hundreds of gigabytes.
@@ -12,17 +12,18 @@ pub data Mistake { line: Int? = none, message: Text }
 
 type BadLine { message: Text }
 
-table Keyword  | word: Str      | operands: Str {
-  class        | "class"        | "NAME CHARACTERS..."
-  max_length   | "max-length"   | "NUMBER"
-  min_length   | "min-length"   | "NUMBER"
-  at_least     | "at-least"     | "NUMBER CLASS"
-  max_repeat   | "max-repeat"   | "NUMBER [CLASS]"
-  ban          | "ban"          | "FRAGMENT"
-  ban_any_case | "ban-any-case" | "FRAGMENT"
-  at_most      | "at-most"      | "NUMBER CLASS"
-  starts_with  | "starts-with"  | "CLASS..."
-  ends_with    | "ends-with"    | "CLASS..."
+table Keyword      | word: Str          | operands: Str {
+  class            | "class"            | "NAME CHARACTERS..."
+  max_length       | "max-length"       | "NUMBER"
+  min_length       | "min-length"       | "NUMBER"
+  at_least         | "at-least"         | "NUMBER CLASS"
+  max_repeat       | "max-repeat"       | "NUMBER [CLASS]"
+  ban              | "ban"              | "FRAGMENT"
+  ban_any_case     | "ban-any-case"     | "FRAGMENT"
+  at_least_classes | "at-least-classes" | "NUMBER CLASS..."
+  at_most          | "at-most"          | "NUMBER CLASS"
+  starts_with      | "starts-with"      | "CLASS..."
+  ends_with        | "ends-with"        | "CLASS..."
 }
 
 // What the lines so far have said.
@@ -48,6 +49,10 @@ spec fn gives_mix(words: [List<u8>], mix: Mix) -> Bool {
   match mix {
     :at_least(quota) =>
       words.size == 3 and words[0] == "at-least" and parsed_int(words[1]) == quota.count
+    :at_least_classes(choice) => words.size == 2 + choice.classes.size
+      and words[0] == "at-least-classes"
+      and parsed_int(words[1]) == choice.count
+      and choice.count <= choice.classes.size
     :at_most(quota) =>
       words.size == 3 and words[0] == "at-most" and parsed_int(words[1]) == quota.count
     :starts_with(_) => words.size >= 2 and words[0] == "starts-with"
@@ -139,6 +144,17 @@ fn Draft.named_classes(self, names: [Str]) -> List<Set<Char>> {
   named
 }
 
+fn Draft.choice(self, count: Size, names: [Str]) -> Choice {
+  classes = @named_classes(names)
+  if count > classes.size {
+    fail BadLine {
+      message: "at-least-classes asks for {count} classes, but names only {classes.size}",
+    }
+  }
+
+  Choice { count, classes }
+}
+
 fn union(classes: [Set<Char>]) -> Set<Char> {
   var members = Set<Char>()
   for class in classes { members.add_all(class) }
@@ -193,6 +209,7 @@ fn Draft.set_max_length(edit self, operands: [Str]) {
 fn Draft.mix(self, keyword: Keyword, operands: [Str]) -> Mix {
   match (keyword, operands) {
     (:at_least, [count, name]) => :at_least(Quota { count: number(count), class: @class(name) })
+    (:at_least_classes, [count, _, ..]) => :at_least_classes(@choice(number(count), operands[1..]))
     (:at_most, [count, name]) => :at_most(Quota { count: number(count), class: @class(name) })
     (:starts_with, [_, ..]) => :starts_with(union(@named_classes(operands)))
     (:ends_with, [_, ..]) => :ends_with(union(@named_classes(operands)))
@@ -203,7 +220,8 @@ fn Draft.mix(self, keyword: Keyword, operands: [Str]) -> Mix {
 fn Draft.demand(self, keyword: Keyword, operands: [Str]) -> Demand {
   match (keyword, operands) {
     (:min_length, [length]) => :min_length(number(length))
-    (:at_least | :at_most | :starts_with | :ends_with, _) => :mix(@mix(keyword, operands))
+    (:at_least | :at_least_classes | :at_most | :starts_with | :ends_with, _) =>
+      :mix(@mix(keyword, operands))
     (:max_repeat, [most]) => :max_repeat(RepeatLimit { most: run_limit(most) })
     (:max_repeat, [most, name]) => {
       :max_repeat(RepeatLimit { most: run_limit(most), class: @class(name) })

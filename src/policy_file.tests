@@ -10,6 +10,7 @@ const every_kind_of_line = """
   max-repeat 2 digit
   ban a-\\s
   ban-any-case Ab
+  at-least-classes 1 hex digit
   at-most 3 digit
   starts-with digit hex
   ends-with digit
@@ -27,6 +28,7 @@ test "reads every kind of line" {
     :max_repeat(RepeatLimit { most: 2, class: digits }),
     :ban("a- ".char_list()),
     :ban_any_case("Ab".char_list()),
+    :mix(:at_least_classes(Choice { count: 1, classes: [Set.of("012ab".char_list()), digits] })),
     :mix(:at_most(Quota { count: 3, class: digits })),
     :mix(:starts_with(Set.of("012ab".char_list()))),
     :mix(:ends_with(digits)),
@@ -63,6 +65,12 @@ test complaint {
   "at-least 1 y"                     => "no class above this line is named \"y\""
   "max-repeat 0"                     => "max-repeat is at least 1, which allows no repeats"
   "ban two words"                    => "expected ban FRAGMENT"
+  "at-least-classes 0"               => "expected at-least-classes NUMBER CLASS..."
+  "at-least-classes x x"             => "\"x\" isn't a whole number"
+  "at-least-classes 1 x y"           => "no class above this line is named \"y\""
+  "at-least-classes 2 x x"           => "the class \"x\" is named twice in this rule"
+  "at-least-classes 2 x"             => "at-least-classes asks for 2 classes, but names only 1"
+  "at-least-classes 0 x"             => "accepted"
   "at-most 1"                        => "expected at-most NUMBER CLASS"
   "at-most 1 x x"                    => "expected at-most NUMBER CLASS"
   "at-most 1 y"                      => "no class above this line is named \"y\""

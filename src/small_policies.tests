@@ -23,11 +23,12 @@ pub type Few = Int where 0 <= it <= 5
 pub type Run = Int where 1 <= it <= 3
 pub type Word = List<Symbol> where 1 <= it.size <= 3
 
-// A line names each of these once, however often it's in the list.
-pub type Classes = List<Class> where 1 <= it.size <= 4
+// A line names each of these once, however often it was drawn.
+pub data Classes { first: Class, others: List<Class> }
 
 pub type SmallMix =
   | at_least(Few, Class)
+  | at_least_classes(Few, Classes)
   | at_most(Few, Class)
   | starts_with(Classes)
   | ends_with(Classes)
@@ -47,12 +48,17 @@ const alphabet: List<Text> = ["0", "1", "A", "a", "b"]
 
 fn spelled(word: Word) -> Text { word.map(symbol => "{symbol.text}").join("") }
 
-fn distinct(classes: Classes) -> List<Class> { Set.of(classes).keys() }
+fn distinct(classes: Classes) -> List<Class> { Set.of([classes.first] + classes.others).keys() }
 fn names(classes: Classes) -> Text { distinct(classes).map(class => "{class.name}").join(" ") }
+
+// A line can't ask for more classes than it names.
+fn wanted(count: Few, classes: Classes) -> Int { count % (distinct(classes).size + 1) }
 
 fn SmallMix.line(self) -> Text {
   match self {
     :at_least(count, class) => "at-least {count} {class.name}"
+    :at_least_classes(count, classes) =>
+      "at-least-classes {wanted(count, classes)} {names(classes)}"
     :at_most(count, class) => "at-most {count} {class.name}"
     :starts_with(classes) => "starts-with {names(classes)}"
     :ends_with(classes) => "ends-with {names(classes)}"
@@ -84,9 +90,12 @@ fn Class.uses_in(self, text: Str) -> Int { text.bytes.count(byte => @members.byt
 fn SmallMix.allows(self, text: Str) -> Bool {
   match self {
     :at_least(count, class) => class.uses_in(text) >= count
+    :at_least_classes(count, classes) => {
+      distinct(classes).count(class => class.uses_in(text) > 0) >= wanted(count, classes)
+    }
     :at_most(count, class) => class.uses_in(text) <= count
-    :starts_with(classes) => classes.any(class => class.uses_in(text.first_bytes(1)) == 1)
-    :ends_with(classes) => classes.any(class => class.uses_in(text.last_bytes(1)) == 1)
+    :starts_with(classes) => distinct(classes).any(class => class.uses_in(text.first_bytes(1)) == 1)
+    :ends_with(classes) => distinct(classes).any(class => class.uses_in(text.last_bytes(1)) == 1)
   }
 }
 

@@ -11,6 +11,13 @@ spec fn is_owed_to(mix: Mix, debt: Debt?, max_length: Int, prefix: [Char]) -> Bo
         count > 0 and count == quota.count - prefix.count(c => quota.class.has(c))
       else => false
     }
+    :at_least_classes(choice) => match debt {
+      some(:paid) => mix.holds(prefix)
+      some(:classes(count, seen)) => count == choice.count
+        and not mix.holds(prefix)
+        and seen == choice.classes.map(class => has_one_of(class, prefix))
+      else => false
+    }
     :at_most(quota) => match debt {
       none => not mix.holds(prefix)
       some(:room(count)) => count == quota.count - prefix.count(c => quota.class.has(c))
@@ -36,6 +43,7 @@ pub spec fn tracks(owed: Owed, mixes: [Mix], max_length: Int, prefix: [Char]) ->
 spec fn is_payment(pays: [Bool], mix: Mix, c: Char) -> Bool {
   match mix {
     :at_least(quota) | :at_most(quota) => pays == [quota.class.has(c)]
+    :at_least_classes(choice) => pays == choice.classes.map(class => class.has(c))
     :starts_with(class) | :ends_with(class) => pays == [class.has(c)]
   }
 }
