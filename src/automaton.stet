@@ -1,6 +1,6 @@
 // Numbers the states that a step function can reach, so that a step becomes a lookup in a table.
 
-// State 0 is the start, and `next[state][symbol]` is where a symbol leads.
+// The states to start from come first, and `next[state][symbol]` is where a symbol leads.
 pub data Automaton<S> { states: List<S>, next: List<List<Size>> }
 
 // Every state has a transition for every symbol.
@@ -37,22 +37,23 @@ pub trait Steps<S> {
     claim @is_step(state, symbol, result)
 }
 
-// States are numbered breadth first.
+// The starts keep their positions, and the other states are numbered breadth first.
 pub fn explore<S: Key + Copy + Owned>(
-  take start: S,
+  take starts: Set<S>,
   symbols: Size,
   steps: any Steps<S>,
 ) -> Automaton<S> {
-  claim result.is_complete(symbols) and result.states[0] == old start
+  require starts.size > 0
+  claim result.is_complete(symbols) and (old starts).keys().is_prefix_of(result.states)
   claim every state, row in result.next {
     every symbol, target in row {
       steps.is_step(result.states[state], symbol, result.states[target])
     }
   }
 
-  var seen = Set.of([start]), next = List<List<Size>>()
+  var seen = starts, next = List<List<Size>>()
   while next.size < seen.size {
-    invariant next.size <= seen.size and seen.size > 0 and seen.keys()[0] == old start
+    invariant next.size <= seen.size and (old starts).keys().is_prefix_of(seen.keys())
 
     state = copy seen.key_at(next.size)
     var row = List<Size>()

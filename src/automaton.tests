@@ -10,7 +10,11 @@ Hand is Steps<Int> {
 }
 
 test "finds each reachable state once" {
-  clock = explore(0, 2, Hand {})
+  clock = explore(Set.of([0]), 2, Hand {})
   expect clock.states == [0, 4, 8]
   expect clock.next == [[0, 1], [1, 2], [2, 0]]
+}
+
+test "several starts keep their positions, and share the states that they reach" {
+  expect explore(Set.of([4, 1, 0]), 2, Hand {}).states == [4, 1, 0, 8, 5, 9]
 }

@@ -133,8 +133,9 @@ pub fn read_count(machine: Machine, policy: Policy, layer: [List<Nat>], length: 
   proved require is_right(machine, layer, length)
   claim result.value() == policy.completions([], length)
 
-  proof read_layer(machine, layer, length, Place {}, Prefix { chars: [] })
-  if length >= policy.min_length() { layer[0][0] } else { Nat.zero() }
+  start = machine.start(length)
+  proof read_layer(machine, layer, length, start, Prefix { chars: [] })
+  if length >= policy.min_length() { layer[start.owed][start.recent] } else { Nat.zero() }
 }
 
 pub spec fn are_counts_of(policy: Policy, counts: [Nat]) -> Bool {

@@ -1,5 +1,5 @@
 import ./policy_file
-import ./small_policies { SmallPolicy }
+import ./small_policies { SmallMix, SmallPolicy }
 
 fn nat(n: Int) -> Nat { Nat.from_u64(u64(n)) }
 fn total_of(text: Str) -> Nat { total(policy_file.parse(text)) }
@@ -9,6 +9,26 @@ test "each length's count is what listing every string finds" (small: SmallPolic
   expected = List.filled_by(small.max_length + 1, n => nat(passwords.count(text => text.size == n)))
   expect by_length(small.parsed()) == expected
   expect total(small.parsed()) == nat(passwords.size)
+}
+
+test "if-shorter-than counts as its rule below the bound, and as no rule from there on" (
+  small: SmallPolicy,
+  mix: SmallMix,
+) {
+  without = by_length(small.parsed())
+  alone = by_length(policy_file.parse(small.file() + mix.line()))
+  for bound in 0..=5 {
+    counts = by_length(policy_file.parse("{small.file()}if-shorter-than {bound} {mix.line()}"))
+    for length, count in counts {
+      expect count == if length < bound { alone[length] } else { without[length] }
+    }
+  }
+}
+
+test "a contradiction among short passwords leaves the longer ones permitted" {
+  rules = "if-shorter-than 3 at-least 1 x\nif-shorter-than 4 at-most 0 x"
+  counts = by_length(policy_file.parse("class x a\nclass y b\nmax-length 4\n{rules}"))
+  expect counts == [nat(0), nat(0), nat(0), nat(1), nat(16)]
 }
 
 test "a minimum takes away the strings that have none of its class" {

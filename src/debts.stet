@@ -1,10 +1,10 @@
 // Tracks what a prefix still owes to each rule on its mix of characters.
-import ./policy { Mix, Prefix, has_one_of }
+import ./policy { Mix, Prefix, Requirement, has_one_of }
 
 part proofs/debts
 
 pub type Debt =
-  | paid                       // nothing that follows can break the rule
+  | paid                       // the rule doesn't apply, or nothing that follows can break it
   | characters(Size)           // this many more of the class have to follow
   | classes(Size, List<Bool>)  // how many have to appear in all, and which of them have
   | room(Size)                 // at most this many more of the class may follow
@@ -17,9 +17,9 @@ pub type Owed = List<Debt>?
 // For each of a rule's classes, whether a character is in it.
 pub type Payment = List<Bool>
 
-// Returns true for a limit that no password is long enough to exceed.
-pub fn is_out_of_reach(mix: Mix, max_length: Size) -> Bool {
-  mix is :at_most(quota) and quota.count >= max_length
+// Returns true for a maximum that no password it applies to is long enough to exceed.
+pub fn is_out_of_reach(requirement: Requirement, max_length: Size) -> Bool {
+  requirement.mix is :at_most(quota) and quota.count >= requirement.longest(max_length)
 }
 
 fn characters_owed(count: Size) -> Debt {
@@ -32,11 +32,11 @@ fn classes_owed(count: Size, take seen: List<Bool>) -> Debt {
 }
 
 // A minimum above the greatest length is given up at once, so that its size costs nothing.
-fn first_debt(mix: Mix, max_length: Size) -> Debt? {
-  claim is_owed_to(mix, result, max_length, [])
+fn first_debt(mix: Mix, longest: Int) -> Debt? {
+  claim is_owed_to(mix, result, longest, [])
 
   match mix {
-    :at_least(quota) => if quota.count > max_length { none } else { characters_owed(quota.count) }
+    :at_least(quota) => if quota.count > longest { none } else { characters_owed(quota.count) }
     :at_least_classes(choice) => classes_owed(choice.count, List.filled(choice.classes.size, false))
     :at_most(quota) => :room(quota.count)
     :starts_with(_) => :first
@@ -44,11 +44,18 @@ fn first_debt(mix: Mix, max_length: Size) -> Debt? {
   }
 }
 
-pub fn at_start(mixes: [Mix], max_length: Size) -> Owed {
-  claim tracks(result, mixes, max_length, [])
+// What a password of this length owes. Nothing later depends on the length, so lengths at which the
+// same rules apply have the same debts, and share their counts.
+pub fn at_start(requirements: [Requirement], max_length: Size, length: Size) -> Owed {
+  proved require length <= max_length
+  claim tracks(result, requirements, length, [])
 
   var debts = List<Debt>()
-  for mix in mixes { debts.push(try first_debt(mix, max_length)) }
+  for requirement in requirements {
+    longest = requirement.longest(max_length)
+    debts.push(if length > longest { :paid } else { try first_debt(requirement.mix, longest) })
+  }
+
   debts
 }
 
@@ -63,10 +70,10 @@ fn payment(mix: Mix, c: Char) -> Payment {
 }
 
 // Says what a character counts toward. Where classes overlap, that may be several of them.
-pub fn payments(mixes: [Mix], c: Char) -> List<Payment> {
-  claim are_payments(result, mixes, c)
+pub fn payments(requirements: [Requirement], c: Char) -> List<Payment> {
+  claim are_payments(result, requirements, c)
 
-  mixes.map(mix => payment(mix, c))
+  requirements.map(requirement => payment(requirement.mix, c))
 }
 
 // Returns none if the character breaks the rule for good.
@@ -85,7 +92,9 @@ fn Debt.after(self, pays: [Bool]) -> Debt? {
 }
 
 pub fn after(owed: Owed, pays: [Payment]) -> Owed {
-  claim every mixes: List<Mix>, max_length: Size { leads_to(owed, pays, result, mixes, max_length) }
+  claim every requirements: List<Requirement>, length: Size {
+    leads_to(owed, pays, result, requirements, length)
+  }
 
   var debts = List<Debt>()
   for at, debt in try owed { debts.push(try debt.after(pays[at])) }

@@ -3,8 +3,9 @@ import ./policy { Quota }
 fn class(members: Str) -> Set<Char> { Set.of(members.char_list()) }
 
 fn owed_to(mixes: [Mix], prefix: Str, max_length: Size = 9) -> Owed {
-  var owed = at_start(mixes, max_length)
-  for c in prefix.chars { owed = after(owed, payments(mixes, c)) }
+  requirements = mixes.map(mix => Requirement { mix })
+  var owed = at_start(requirements, max_length, max_length)
+  for c in prefix.chars { owed = after(owed, payments(requirements, c)) }
   owed
 }
 
@@ -34,4 +35,10 @@ test "a maximum is settled until it's exceeded, and then never again" {
   one_digit = Mix.at_most(Quota { count: 1, class: class("01") })
   expect is_settled(owed_to([one_digit], each("", "a", "a0a")))
   expect owed_to([one_digit], each("01", "0a0a")) is none
+}
+
+test "a password owes nothing to a rule that's only for shorter ones" {
+  short = Requirement { mix: :starts_with(class("a")), shorter_than: 3 }
+  expect at_start([short], 9, each(0, 2)) == [:first]
+  expect at_start([short], 9, each(3, 9)) == [:paid]
 }

@@ -3,10 +3,11 @@
 //
 // The machine has two halves, for what's owed and for the ending. It stays small, even for a huge
 // alphabet, because it only tells apart *kinds* of letter, and whether a letter repeats the last.
+// Where it starts depends on how long the password will be, since that decides which rules apply.
 import ./automaton { Automaton, Steps, explore, intern }
 import ./debts { Owed, Payment }
 import ./endings { Ending, Restrictions, Traits }
-import ./policy { Mix, Policy, Prefix, letters_are_in_order }
+import ./policy { Policy, Prefix, Requirement, letters_are_in_order }
 
 part proofs/machine
 
@@ -22,6 +23,7 @@ pub type Machine {
   pub readonly kind_of: List<Size>,     // for each letter
   pub readonly kind_sizes: List<Size>,  // for each kind, how many letters have it
   pub readonly owed: Automaton<Owed>,
+  starts: List<Size>,  // for each length, a state of `owed`
   pub readonly recent: Automaton<Recent?>,
   pub readonly policy: ProofOnly<Policy>,
   source: ProofOnly<Source>,
@@ -32,14 +34,14 @@ pub type Machine {
   claim @owed.is_complete(@kind_sizes.size) and @recent.is_complete(@kind_sizes.size + 1)
   claim @source.kinds.size == @kind_sizes.size
   claim @source.is_from(@policy, @kind_of)
-  claim @source.gave_owed(@owed, @policy.max_length)
+  claim @source.gave_owed(@owed) and @source.gave_starts(@owed, @starts, @policy.max_length)
   claim @source.gave_recent(@recent)
 
 // What a machine was built from.
-data Source { mixes: List<Mix>, restrictions: Restrictions, kinds: List<Kind> }
+data Source { requirements: List<Requirement>, restrictions: Restrictions, kinds: List<Kind> }
 
 // Where the machine is after a prefix: a state of each half, and the last letter.
-pub data Place { owed: Size = 0, recent: Size = 0, previous: Size? = none }
+pub data Place { owed: Size, recent: Size = 0, previous: Size? = none }
 
 fn recent_after(
   restrictions: Restrictions,
@@ -57,31 +59,32 @@ fn recent_after(
 }
 
 // A limit that no password can exceed is left out, so that its size costs nothing.
-fn mixes_of(policy: Policy) -> List<Mix> {
-  claim are_mixes_of(result, policy)
+fn requirements_of(policy: Policy) -> List<Requirement> {
+  claim are_requirements_of(result, policy)
 
   policy.rules.filter_map(rule => {
-    :mix(mix) = rule.demand else return none
-    if debts.is_out_of_reach(mix, policy.max_length) { none } else { mix }
+    :mix(requirement) = rule.demand else return none
+    if debts.is_out_of_reach(requirement, policy.max_length) { none } else { requirement }
   })
 }
 
 // Returns the kinds, and the kind of each letter.
 fn classify(
   alphabet: [Char],
-  mixes: [Mix],
+  requirements: [Requirement],
   restrictions: Restrictions,
 ) -> (List<Kind>, List<Size>) {
   claim result.1.size == alphabet.size
   claim every letter, kind in result.1 {
-    kind < result.0.size and is_kind_of(result.0[kind], alphabet[letter], mixes, restrictions)
+    kind < result.0.size
+      and is_kind_of(result.0[kind], alphabet[letter], requirements, restrictions)
   }
 
   var seen = Set<Kind>(), kind_of = List<Size>()
   for at, c in alphabet {
     invariant kind_of.size == at
 
-    kind = Kind { pays: debts.payments(mixes, c), traits: restrictions.traits_of(c) }
+    kind = Kind { pays: debts.payments(requirements, c), traits: restrictions.traits_of(c) }
     kind_of.push(intern(edit seen, kind))
   }
 
@@ -101,19 +104,25 @@ data OwedSteps { kinds: [Kind] }
 
 OwedSteps is Steps<Owed> {
   spec fn is_step(self, state: Owed, kind: Size, next: Owed) -> Bool {
-    kind < @kinds.size and every mixes: List<Mix>, max_length: Size {
-      debts.leads_to(state, @kinds[kind].pays, next, mixes, max_length)
+    kind < @kinds.size and every requirements: List<Requirement>, length: Size {
+      debts.leads_to(state, @kinds[kind].pays, next, requirements, length)
     }
   }
 
   fn step(self, state: Owed, kind: Size) -> Owed { debts.after(state, @kinds[kind].pays) }
 }
 
-fn explore_owed(source: Source, max_length: Size) -> Automaton<Owed> {
-  claim result.is_complete(source.kinds.size) and source.gave_owed(result, max_length)
+// Also returns the state to start from for each length.
+fn explore_owed(source: Source, max_length: Size) -> (Automaton<Owed>, List<Size>) {
+  claim result.0.is_complete(source.kinds.size) and source.gave_owed(result.0)
+  claim source.gave_starts(result.0, result.1, max_length)
 
-  start = debts.at_start(source.mixes, max_length)
-  explore(start, source.kinds.size, OwedSteps { kinds: source.kinds })
+  var seen = Set<Owed>(), starts = List<Size>()
+  for length in 0..max_length + 1 {
+    starts.push(intern(edit seen, debts.at_start(source.requirements, max_length, length)))
+  }
+
+  (explore(seen, source.kinds.size, OwedSteps { kinds: source.kinds }), starts)
 }
 
 data RecentSteps { source: read Source }
@@ -132,24 +141,34 @@ fn explore_recent(source: Source) -> Automaton<Recent?> {
   claim result.is_complete(source.kinds.size + 1) and source.gave_recent(result)
 
   start: Recent? = Recent {}
-  explore(start, source.kinds.size + 1, RecentSteps { source })
+  explore(Set.of([start]), source.kinds.size + 1, RecentSteps { source })
 }
 
 pub fn Machine.new(policy: Policy) -> Machine {
   claim identical(result.policy, policy)
 
-  mixes = mixes_of(policy)
+  requirements = requirements_of(policy)
   restrictions = Restrictions(policy)
-  (kinds, kind_of) = classify(policy.alphabet, mixes, restrictions)
-  source = Source { mixes, restrictions, kinds }
+  (kinds, kind_of) = classify(policy.alphabet, requirements, restrictions)
+  source = Source { requirements, restrictions, kinds }
+  (owed, starts) = explore_owed(source, policy.max_length)
   Machine {
     kind_sizes: tally(kind_of, source.kinds.size),
     kind_of,
-    owed: explore_owed(source, policy.max_length),
+    owed,
+    starts,
     recent: explore_recent(source),
     policy: proof_only(policy),
     source: proof_only(source),
   }
+}
+
+// Where the machine starts for a password of this length.
+pub fn Machine.start(self, length: Size) -> Place {
+  proved require length <= @policy.max_length
+  claim @is_at(result, [], length)
+
+  Place { owed: @starts[length] }
 }
 
 pub fn Machine.repeat_symbol(self) -> Size { @kind_sizes.size }

@@ -2,7 +2,7 @@ import ./policy_file
 import ./small_policies { SmallPolicy }
 
 fn is_accepted(machine: Machine, policy: Policy, text: Str) -> Bool {
-  var place = Place {}
+  var place = machine.start(text.char_count())
   for c in text.chars {
     place = machine.step(place, policy.alphabet.find(c) else panic("it's in the alphabet"))
   }
@@ -32,8 +32,14 @@ test "huge numbers in rules don't make a huge machine" {
 }
 
 test "a rule whose number is too large to matter leaves the machine as it was" {
+  rule = each(
+    "at-most 1000000000 y",
+    "at-most 9 y",
+    "if-shorter-than 1000000000 at-most 9 y",
+    "if-shorter-than 5 at-most 4 y",
+  )
   start = "class x ab\nclass y a\nmax-length 9\n"
-  machine = Machine(policy_file.parse(start + each("at-most 1000000000 y", "at-most 9 y")))
+  machine = Machine(policy_file.parse(start + rule))
   expect machine.kind_sizes == [2] and machine.owed.states.size == 1
 }
 
@@ -41,4 +47,11 @@ test "once a choice is met, the machine forgets which classes met it" {
   classes = "class a a\nclass b b\nclass c c\nclass d d\nclass e e\nmax-length 9"
   machine = Machine(policy_file.parse("{classes}\nat-least-classes 2 a b c d e"))
   expect machine.owed.states.size == 7
+}
+
+test "a huge bound or a huge minimum for short passwords doesn't make a huge machine" {
+  rule = each("1000000000 at-least 1 y", "5 at-least 1000000000 y", "5 at-least 5 y")
+  machine =
+    Machine(policy_file.parse("class x ab\nclass y a\nmax-length 9\nif-shorter-than {rule}"))
+  expect machine.owed.states.size == 2
 }

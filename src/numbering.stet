@@ -79,7 +79,7 @@ fn Numbering.ways_after(
   claim result.value() == @policy.completions(prefix + [@policy.alphabet[letter]], left)
 
   next = @machine.step(place, letter)
-  proof @machine.step_is_right(place, prefix, letter)
+  proof @machine.step_is_right(place, prefix, prefix.size + left + 1, letter)
   proof counting.read_layer(@machine, layer, left, next, Prefix {
     chars: prefix + [@policy.alphabet[letter]],
   })
@@ -122,8 +122,7 @@ fn Numbering.password_of_length(edit self, length: Size, number: Nat) -> List<Ch
   claim first_number(@policy, result, length) == number.value()
   claim identical(@policy, old @policy) and @reach() == old @reach()
 
-  var password = List<Char>(), place = Place {}, rest = copy number
-  proof @machine.start_is_right()
+  var password = List<Char>(), place = @machine.start(length), rest = copy number
   for done in 0..length {
     // `rest` is how far the number lies into the block of the prefix so far.
     invariant number.value() == first_number(@policy, password, length) + rest.value()
@@ -134,7 +133,7 @@ fn Numbering.password_of_length(edit self, length: Size, number: Nat) -> List<Ch
     left = length - done - 1
     @layers.restore(@machine, @likenesses, left)
     (letter, within) = @next_letter(place, password, left, rest)
-    proof @machine.step_is_right(place, password, letter)
+    proof @machine.step_is_right(place, password, length, letter)
     proof first_number_after_one_more(@policy, password, length, letter)
     password.push(@policy.alphabet[letter])
     place = @machine.step(place, letter)
@@ -183,8 +182,7 @@ pub fn Numbering.number_of(edit self, password: [Char]) -> Nat {
   if @policy.objection_to(password) is some(objection) { fail objection }
 
   @count_up_to(password.size)
-  var number = counting.sum(@counts[..password.size]), place = Place {}
-  proof @machine.start_is_right()
+  var number = counting.sum(@counts[..password.size]), place = @machine.start(password.size)
   for done, c in password {
     invariant number.value()
       == @policy.count_shorter_than(password.size)
@@ -194,7 +192,7 @@ pub fn Numbering.number_of(edit self, password: [Char]) -> Nat {
     left = password.size - done - 1
     @layers.restore(@machine, @likenesses, left)
     number = number.add(@numbers_before(place, password[..done], letter, left))
-    proof @machine.step_is_right(place, password[..done], letter)
+    proof @machine.step_is_right(place, password[..done], password.size, letter)
     place = @machine.step(place, letter)
   }
 

@@ -20,12 +20,15 @@ pub type Mix =
   | starts_with(Set<Char>)  // the characters of all the classes that were named
   | ends_with(Set<Char>)
 
+// With `shorter_than`, the mix is only asked of passwords that have fewer characters than that.
+pub data Requirement { mix: Mix, shorter_than: Size? = none }
+
 // With no class, the limit is on every character.
 pub data RepeatLimit { most: RunLimit, class: Set<Char>? = none }
 
 pub type Demand =
   | min_length(Size)
-  | mix(Mix)
+  | mix(Requirement)
   | max_repeat(RepeatLimit)
   | ban(Fragment)
   | ban_any_case(Fragment)
@@ -72,11 +75,19 @@ pub spec fn Policy.count(self) -> Int { @count_shorter_than(@max_length + 1) }
 pub spec fn Demand.holds(self, password: [Char]) -> Bool {
   match self {
     :min_length(length) => password.size >= length
-    :mix(mix) => mix.holds(password)
+    :mix(requirement) => requirement.holds(password)
     :max_repeat(limit) => not has_long_run(password, limit)
     :ban(fragment) => not appears_in(fragment, password)
     :ban_any_case(fragment) => not appears_in(caseless(fragment), caseless(password))
   }
+}
+
+pub spec fn Requirement.holds(self, password: [Char]) -> Bool {
+  @exempts(password.size) or @mix.holds(password)
+}
+
+pub spec fn Requirement.exempts(self, length: Int) -> Bool {
+  @shorter_than is some(bound) and length >= bound
 }
 
 pub spec fn Mix.holds(self, password: [Char]) -> Bool {
@@ -105,6 +116,17 @@ pub spec fn appears_in(fragment: [Char], text: [Char]) -> Bool {
 }
 
 pub spec fn caseless(text: [Char]) -> [Char] { text.map(c => unicode.fold_char(c)) }
+
+pub fn Requirement.applies_at(self, length: Size) -> Bool {
+  claim result == not @exempts(length)
+
+  if @shorter_than is some(bound) { length < bound } else { true }
+}
+
+// The greatest length at which it applies, or -1 if there's none.
+pub fn Requirement.longest(self, max_length: Size) -> Int {
+  if @shorter_than is some(bound) { min(bound - 1, max_length) } else { max_length }
+}
 
 pub fn RepeatLimit.covers(self, c: Char) -> Bool {
   claim result == (@class is none or (@class is some(class) and class.has(c)))
@@ -160,7 +182,8 @@ fn Demand.is_met_by(self, password: [Char]) -> Bool {
 
   match self {
     :min_length(length) => password.size >= length
-    :mix(mix) => mix.is_met_by(password)
+    :mix(requirement) =>
+      not requirement.applies_at(password.size) or requirement.mix.is_met_by(password)
     :max_repeat(limit) => not limit.is_exceeded_by(password)
     :ban(fragment) => not contains(password, fragment)
     :ban_any_case(fragment) => not contains(folded(password), folded(fragment))
@@ -171,7 +194,9 @@ fn Demand.is_met_by(self, password: [Char]) -> Bool {
 pub fn Policy.objection_to(self, password: [Char]) -> Objection? {
   claim (result is none) == @permits(password)
   claim if result is some(:broken(at)) {
-    at < @rules.size and not @rules[at].demand.holds(password)
+    at < @rules.size
+      and not @rules[at].demand.holds(password)
+      and every earlier in @rules[..at] { earlier.demand.holds(password) }
   }
 
   if password.size > @max_length { return :too_long }

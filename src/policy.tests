@@ -1,5 +1,6 @@
 fn chars(text: Str) -> List<Char> { text.char_list() }
 fn meets(password: Str, demand: Demand) -> Bool { demand.is_met_by(chars(password)) }
+fn at_any_length(mix: Mix) -> Demand { :mix(Requirement { mix }) }
 
 test "a least length counts characters, and not bytes" {
   expect meets("abc", :min_length(3))
@@ -7,31 +8,37 @@ test "a least length counts characters, and not bytes" {
 }
 
 test "a minimum counts each use of a class's characters" {
-  two_digits = Demand.mix(:at_least(Quota { count: 2, class: Set.of(chars("012")) }))
+  two_digits = at_any_length(:at_least(Quota { count: 2, class: Set.of(chars("012")) }))
   expect meets("1a1", two_digits)
   expect not meets("a1a", two_digits)
 }
 
 test "a maximum counts a class's characters wherever they stand" {
-  two_digits = Demand.mix(:at_most(Quota { count: 2, class: Set.of(chars("012")) }))
+  two_digits = at_any_length(:at_most(Quota { count: 2, class: Set.of(chars("012")) }))
   expect meets(each("", "aaa", "1a1"), two_digits)
   expect not meets("0a1a2", two_digits)
 }
 
 test "one character can supply several classes, and a class counts once" {
   classes: List<Set<Char>> = [Set.of(chars("ab")), Set.of(chars("01")), Set.of(chars("1!"))]
-  two = Demand.mix(:at_least_classes(Choice { count: 2, classes }))
+  two = at_any_length(:at_least_classes(Choice { count: 2, classes }))
   expect meets(each("1", "a0", "!b", "a0!"), two)
   expect not meets(each("", "ab", "00", "!x"), two)
 }
 
 test "an only character is both first and last, and the empty password has neither" {
   letters = Set.of(chars("ab"))
-  (first, last) = (Demand.mix(:starts_with(letters)), Demand.mix(:ends_with(letters)))
+  (first, last) = (at_any_length(:starts_with(letters)), at_any_length(:ends_with(letters)))
   expect meets("a1", first) and not meets("a1", last)
   expect meets("1b", last) and not meets("1b", first)
   expect meets("a", each(first, last))
   expect not meets(each("", "1", "1a1"), each(first, last))
+}
+
+test "a rule for short passwords stops at its bound" {
+  short = Demand.mix(Requirement { mix: :ends_with(Set.of(chars("1"))), shorter_than: 3 })
+  expect meets(each("1", "a1", "aaa", "aaaa"), short)
+  expect not meets(each("", "a", "aa", "éé"), short)
 }
 
 test "a repeat limit is on a run of one character" {

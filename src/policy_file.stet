@@ -1,7 +1,9 @@
 // Reads a policy file, whose format is in README.md.
 import unicode
 import ./characters
-import ./policy { Choice, Demand, Fragment, Mix, Policy, Quota, RepeatLimit, Rule, RunLimit }
+import ./policy {
+  Choice, Demand, Fragment, Mix, Policy, Quota, RepeatLimit, Requirement, Rule, RunLimit,
+}
 
 // The counts take memory in proportion to the square of the length. At this one, every command
 // handles a plain policy in seconds, and at a hundred times it they'd need hundreds of gigabytes.
@@ -12,18 +14,20 @@ pub data Mistake { line: Int? = none, message: Text }
 
 type BadLine { message: Text }
 
-table Keyword      | word: Str          | operands: Str {
-  class            | "class"            | "NAME CHARACTERS..."
-  max_length       | "max-length"       | "NUMBER"
-  min_length       | "min-length"       | "NUMBER"
-  at_least         | "at-least"         | "NUMBER CLASS"
-  max_repeat       | "max-repeat"       | "NUMBER [CLASS]"
-  ban              | "ban"              | "FRAGMENT"
-  ban_any_case     | "ban-any-case"     | "FRAGMENT"
-  at_least_classes | "at-least-classes" | "NUMBER CLASS..."
-  at_most          | "at-most"          | "NUMBER CLASS"
-  starts_with      | "starts-with"      | "CLASS..."
-  ends_with        | "ends-with"        | "CLASS..."
+// `is_mix` says whether it's a rule on the mix of characters, and so may follow `if-shorter-than`.
+table Keyword      | word: Str          | operands: Str        | is_mix: Bool {
+  class            | "class"            | "NAME CHARACTERS..." | false
+  max_length       | "max-length"       | "NUMBER"             | false
+  min_length       | "min-length"       | "NUMBER"             | false
+  at_least         | "at-least"         | "NUMBER CLASS"       | true
+  max_repeat       | "max-repeat"       | "NUMBER [CLASS]"     | false
+  ban              | "ban"              | "FRAGMENT"           | false
+  ban_any_case     | "ban-any-case"     | "FRAGMENT"           | false
+  at_least_classes | "at-least-classes" | "NUMBER CLASS..."    | true
+  at_most          | "at-most"          | "NUMBER CLASS"       | true
+  starts_with      | "starts-with"      | "CLASS..."           | true
+  ends_with        | "ends-with"        | "CLASS..."           | true
+  if_shorter_than  | "if-shorter-than"  | "NUMBER RULE"        | false
 }
 
 // What the lines so far have said.
@@ -64,7 +68,14 @@ spec fn gives_demand(words: [List<u8>], demand: Demand) -> Bool {
   match demand {
     :min_length(length) =>
       words.size == 2 and words[0] == "min-length" and parsed_int(words[1]) == length
-    :mix(mix) => gives_mix(words, mix)
+    :mix(requirement) => if requirement.shorter_than is some(bound) {
+      words.size >= 2
+        and words[0] == "if-shorter-than"
+        and parsed_int(words[1]) == bound
+        and gives_mix(words[2..], requirement.mix)
+    } else {
+      gives_mix(words, requirement.mix)
+    }
     :max_repeat(limit) => words.size == (if limit.class is none { 2 } else { 3 })
       and words[0] == "max-repeat"
       and parsed_int(words[1]) == limit.most
@@ -97,12 +108,13 @@ spec fn is_as_it_looks(words: [List<u8>]) -> Bool {
   }
 }
 
+fn listed(keywords: [Keyword]) -> Text { keywords.map(keyword => "{keyword.word}").join(", ") }
+
 fn keyword_of(word: Str) -> Keyword {
   claim if succeeds { result.word == word }
 
   if Keyword.all.first_where(keyword => keyword.word == word) is some(found) { return found }
-  known = Keyword.all.map(keyword => "{keyword.word}").join(", ")
-  fail BadLine { message: "\"{word}\" isn't one of {known}" }
+  fail BadLine { message: "\"{word}\" isn't one of {listed(Keyword.all)}" }
 }
 
 fn misuse(keyword: Keyword) -> BadLine {
@@ -217,17 +229,30 @@ fn Draft.mix(self, keyword: Keyword, operands: [Str]) -> Mix {
   }
 }
 
+// Reads the rule that follows `if-shorter-than NUMBER`.
+fn Draft.conditional_mix(self, words: [Str]) -> Mix {
+  mixes = Keyword.all.filter(keyword => keyword.is_mix)
+  keyword = mixes.first_where(each_one => each_one.word == words[0]) else fail BadLine {
+    message: "if-shorter-than takes one of {listed(mixes)}, and not \"{words[0]}\"",
+  }
+
+  @mix(keyword, words[1..])
+}
+
 fn Draft.demand(self, keyword: Keyword, operands: [Str]) -> Demand {
+  if keyword.is_mix { return :mix(Requirement { mix: @mix(keyword, operands) }) }
+
   match (keyword, operands) {
     (:min_length, [length]) => :min_length(number(length))
-    (:at_least | :at_least_classes | :at_most | :starts_with | :ends_with, _) =>
-      :mix(@mix(keyword, operands))
     (:max_repeat, [most]) => :max_repeat(RepeatLimit { most: run_limit(most) })
     (:max_repeat, [most, name]) => {
       :max_repeat(RepeatLimit { most: run_limit(most), class: @class(name) })
     }
     (:ban, [word]) => :ban(fragment(word))
     (:ban_any_case, [word]) => :ban_any_case(fragment(word))
+    (:if_shorter_than, [bound, _, ..]) => {
+      :mix(Requirement { shorter_than: number(bound), mix: @conditional_mix(operands[1..]) })
+    }
     else => fail misuse(keyword)
   }
 }

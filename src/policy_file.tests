@@ -14,7 +14,10 @@ const every_kind_of_line = """
   at-most 3 digit
   starts-with digit hex
   ends-with digit
+  if-shorter-than 4  at-most 0 digit
   """
+
+fn at_any_length(mix: Mix) -> Demand { :mix(Requirement { mix }) }
 
 test "reads every kind of line" {
   digits = Set.of("012".char_list())
@@ -23,18 +26,23 @@ test "reads every kind of line" {
   expect policy.max_length == 5
   expect policy.rules.map(rule => rule.demand) == [
     :min_length(2),
-    :mix(:at_least(Quota { count: 1, class: digits })),
+    at_any_length(:at_least(Quota { count: 1, class: digits })),
     :max_repeat(RepeatLimit { most: 3 }),
     :max_repeat(RepeatLimit { most: 2, class: digits }),
     :ban("a- ".char_list()),
     :ban_any_case("Ab".char_list()),
-    :mix(:at_least_classes(Choice { count: 1, classes: [Set.of("012ab".char_list()), digits] })),
-    :mix(:at_most(Quota { count: 3, class: digits })),
-    :mix(:starts_with(Set.of("012ab".char_list()))),
-    :mix(:ends_with(digits)),
+    at_any_length(:at_least_classes(Choice {
+      count: 1,
+      classes: [Set.of("012ab".char_list()), digits],
+    })),
+    at_any_length(:at_most(Quota { count: 3, class: digits })),
+    at_any_length(:starts_with(Set.of("012ab".char_list()))),
+    at_any_length(:ends_with(digits)),
+    :mix(Requirement { mix: :at_most(Quota { count: 0, class: digits }), shorter_than: 4 }),
   ]
 
   expect policy.rules[1].line == 7 and policy.rules[1].text == "at-least 1 digit"
+  expect policy.rules[10].text == "if-shorter-than 4 at-most 0 digit"
 }
 
 test "reads a file that was saved on Windows" {
@@ -79,7 +87,36 @@ test complaint {
   "starts-with x y"                  => "no class above this line is named \"y\""
   "starts-with x x"                  => "the class \"x\" is named twice in this rule"
   "ends-with"                        => "expected ends-with CLASS..."
+  "if-shorter-than"                  => "expected if-shorter-than NUMBER RULE"
+  "if-shorter-than 0"                => "expected if-shorter-than NUMBER RULE"
+  "if-shorter-than ends-with x"      => "\"ends-with\" isn't a whole number"
   "ends-with x x"                    => "the class \"x\" is named twice in this rule"
+}
+
+test "if-shorter-than takes only a rule on the mix of characters" {
+  rule = each(
+    "class y d",
+    "max-length 3",
+    "min-length 1",
+    "max-repeat 1",
+    "ban a",
+    "ban-any-case a",
+    "if-shorter-than 2 at-least 1 x",
+    "require x",
+  )
+  mixes = "at-least, at-least-classes, at-most, starts-with, ends-with"
+  expect complaint("if-shorter-than {each(0, 3)} {rule}")
+    == "if-shorter-than takes one of {mixes}, and not \"{rule.cut(' ').0}\""
+}
+
+test "a rule after if-shorter-than is accepted or refused just as it would be alone" {
+  keyword = each("at-least", "at-least-classes", "at-most", "starts-with", "ends-with")
+  for operands in ["", "1", "x", "y", "0 x", "1 x", "2 x", "1 y", "x x", "1 x x", "-1 x", "1 x #"] {
+    rule = "{keyword} {operands}"
+    for bound in [0, 3, 1_000_000_000] {
+      expect complaint("if-shorter-than {bound} {rule}") == complaint(rule)
+    }
+  }
 }
 
 test "an unknown keyword or a comment at the end of a line is refused" {
@@ -119,7 +156,7 @@ test "a class has the characters of all its words, and a rule gets the class tha
 
   for at, words in classes {
     text += "at-least 1 c{at}\nmax-repeat 1 c{at}\n"
-    demands.push(:mix(:at_least(Quota { count: 1, class: members_of(words) })))
+    demands.push(at_any_length(:at_least(Quota { count: 1, class: members_of(words) })))
     demands.push(:max_repeat(RepeatLimit { most: 1, class: members_of(words) }))
   }
 

@@ -36,6 +36,7 @@ pub type SmallMix =
 pub type SmallRule =
   | min_length(Few)
   | mix(SmallMix)
+  | if_shorter_than(Few, SmallMix)
   | max_repeat(Run)
   | max_repeat_in(Run, Class)
   | ban(Word)
@@ -54,7 +55,7 @@ fn names(classes: Classes) -> Text { distinct(classes).map(class => "{class.name
 // A line can't ask for more classes than it names.
 fn wanted(count: Few, classes: Classes) -> Int { count % (distinct(classes).size + 1) }
 
-fn SmallMix.line(self) -> Text {
+pub fn SmallMix.line(self) -> Text {
   match self {
     :at_least(count, class) => "at-least {count} {class.name}"
     :at_least_classes(count, classes) =>
@@ -69,6 +70,7 @@ fn SmallRule.line(self) -> Text {
   match self {
     :min_length(length) => "min-length {length}"
     :mix(mix) => mix.line()
+    :if_shorter_than(bound, mix) => "if-shorter-than {bound} {mix.line()}"
     :max_repeat(most) => "max-repeat {most}"
     :max_repeat_in(most, class) => "max-repeat {most} {class.name}"
     :ban(word) => "ban {spelled(word)}"
@@ -103,6 +105,7 @@ fn SmallRule.allows(self, text: Str) -> Bool {
   match self {
     :min_length(length) => text.size >= length
     :mix(mix) => mix.allows(text)
+    :if_shorter_than(bound, mix) => if text.size < bound { mix.allows(text) } else { true }
     :max_repeat(most) => alphabet.all(c => not text.contains(c.repeat(most + 1)))
     :max_repeat_in(most, class) => {
       alphabet.all(c => not class.members.contains(c) or not text.contains(c.repeat(most + 1)))

@@ -74,7 +74,7 @@ pub spec fn is_right_at(
 pub spec fn is_right(machine: Machine, layer: Layer, left: Int) -> Bool {
   opaque
   every place: Place, prefix: Prefix {
-    if machine.is_at(place, prefix.chars)
+    if machine.is_at(place, prefix.chars, prefix.chars.size + left)
         and prefix.chars.size + left <= machine.policy.max_length {
       is_right_at(machine, layer, left, place, prefix.chars)
     }
@@ -82,7 +82,8 @@ pub spec fn is_right(machine: Machine, layer: Layer, left: Int) -> Bool {
 }
 
 pub proof fn read_layer(machine: Machine, layer: Layer, left: Int, place: Place, prefix: Prefix) {
-  require is_right(machine, layer, left), machine.is_at(place, prefix.chars)
+  require is_right(machine, layer, left),
+    machine.is_at(place, prefix.chars, prefix.chars.size + left)
   require prefix.chars.size + left <= machine.policy.max_length
   claim is_right_at(machine, layer, left, place, prefix.chars)
 }
@@ -193,7 +194,8 @@ pub proof fn first_layer_is_right(machine: Machine, layer: Layer) {
   claim is_right(machine, layer, 0)
 
   prove every place: Place, prefix: Prefix {
-    if machine.is_at(place, prefix.chars) and prefix.chars.size <= machine.policy.max_length {
+    if machine.is_at(place, prefix.chars, prefix.chars.size)
+        and prefix.chars.size <= machine.policy.max_length {
       is_right_at(machine, layer, 0, place, prefix.chars)
     }
   } by {
@@ -210,7 +212,8 @@ proof fn next_layer_is_right_at(
   prefix: [Char],
 ) {
   require left >= 0, is_right(machine, shorter, left), is_next_layer(machine, shorter, layer)
-  require machine.is_at(place, prefix), prefix.size + left + 1 <= machine.policy.max_length
+  require machine.is_at(place, prefix, prefix.size + left + 1),
+    prefix.size + left + 1 <= machine.policy.max_length
   claim is_right_at(machine, layer, left + 1, place, prefix)
 
   policy = machine.policy
@@ -220,7 +223,7 @@ proof fn next_layer_is_right_at(
     policy.completions(prefix + [policy.alphabet[letter]], left)
       == if is_allowed { letter_part(machine, shorter, place, letter) } else { 0 }
   } by {
-    machine.step_is_right(place, prefix, letter)
+    machine.step_is_right(place, prefix, prefix.size + left + 1, letter)
 
     // The shorter layer is already right for the prefix with one more letter.
     read_layer(machine, shorter, left, machine.step(place, letter), Prefix {
@@ -234,7 +237,7 @@ pub proof fn next_layer_is_right(machine: Machine, shorter: Layer, layer: Layer,
   claim is_right(machine, layer, left + 1)
 
   prove every place: Place, prefix: Prefix {
-    if machine.is_at(place, prefix.chars)
+    if machine.is_at(place, prefix.chars, prefix.chars.size + left + 1)
         and prefix.chars.size + left + 1 <= machine.policy.max_length {
       is_right_at(machine, layer, left + 1, place, prefix.chars)
     }

@@ -1,11 +1,12 @@
 // Why the debts are all that the rules on a password's mix need of a prefix.
 part of debts
 
-// Says that the debt is right for this prefix. It's none only if there's no way to meet the rule.
-spec fn is_owed_to(mix: Mix, debt: Debt?, max_length: Int, prefix: [Char]) -> Bool {
+// Says that the debt is right for this prefix of a password that will have this length. It's none
+// only if there's no way to meet the rule.
+spec fn is_owed_to(mix: Mix, debt: Debt?, length: Int, prefix: [Char]) -> Bool {
   match mix {
     :at_least(quota) => match debt {
-      none => quota.count > max_length
+      none => quota.count > length
       some(:paid) => mix.holds(prefix)
       some(:characters(count)) =>
         count > 0 and count == quota.count - prefix.count(c => quota.class.has(c))
@@ -33,11 +34,21 @@ spec fn is_owed_to(mix: Mix, debt: Debt?, max_length: Int, prefix: [Char]) -> Bo
   }
 }
 
-// Says that `owed` is right for this prefix.
-pub spec fn tracks(owed: Owed, mixes: [Mix], max_length: Int, prefix: [Char]) -> Bool {
-  some(debts) = owed else return any mix in mixes { is_owed_to(mix, none, max_length, prefix) }
-  debts.size == mixes.size
-    and every at, mix in mixes { is_owed_to(mix, debts[at], max_length, prefix) }
+spec fn is_owed_under(requirement: Requirement, debt: Debt?, length: Int, prefix: [Char]) -> Bool {
+  if requirement.exempts(length) {
+    debt is some(:paid)
+  } else {
+    is_owed_to(requirement.mix, debt, length, prefix)
+  }
+}
+
+// Says that `owed` is right for this prefix of a password that will have this length.
+pub spec fn tracks(owed: Owed, requirements: [Requirement], length: Int, prefix: [Char]) -> Bool {
+  some(debts) = owed
+    else return any requirement in requirements { is_owed_under(requirement, none, length, prefix) }
+  debts.size == requirements.size and every at, requirement in requirements {
+    is_owed_under(requirement, debts[at], length, prefix)
+  }
 }
 
 spec fn is_payment(pays: [Bool], mix: Mix, c: Char) -> Bool {
@@ -48,15 +59,16 @@ spec fn is_payment(pays: [Bool], mix: Mix, c: Char) -> Bool {
   }
 }
 
-pub spec fn are_payments(pays: [Payment], mixes: [Mix], c: Char) -> Bool {
-  pays.size == mixes.size and every at, mix in mixes { is_payment(pays[at], mix, c) }
+pub spec fn are_payments(pays: [Payment], requirements: [Requirement], c: Char) -> Bool {
+  pays.size == requirements.size
+    and every at, requirement in requirements { is_payment(pays[at], requirement.mix, c) }
 }
 
 // Says that `next` is right for any prefix that this debt was, after a character that pays these.
 spec fn Debt.leads_to(self, pays: [Bool], next: Debt?) -> Bool {
-  every mix: Mix, max_length: Size, prefix: Prefix, c: Char {
-    if is_owed_to(mix, self, max_length, prefix.chars) and is_payment(pays, mix, c) {
-      is_owed_to(mix, next, max_length, prefix.chars + [c])
+  every mix: Mix, length: Size, prefix: Prefix, c: Char {
+    if is_owed_to(mix, self, length, prefix.chars) and is_payment(pays, mix, c) {
+      is_owed_to(mix, next, length, prefix.chars + [c])
     }
   }
 }
@@ -66,31 +78,31 @@ pub spec fn leads_to(
   owed: Owed,
   pays: [Payment],
   next: Owed,
-  mixes: [Mix],
-  max_length: Int,
+  requirements: [Requirement],
+  length: Int,
 ) -> Bool {
   every prefix: Prefix, c: Char {
-    if tracks(owed, mixes, max_length, prefix.chars) and are_payments(pays, mixes, c) {
-      tracks(next, mixes, max_length, prefix.chars + [c])
+    if tracks(owed, requirements, length, prefix.chars) and are_payments(pays, requirements, c) {
+      tracks(next, requirements, length, prefix.chars + [c])
     }
   }
 }
 
-pub proof fn settled_when_all_are_met(owed: Owed, mixes: [Mix], max_length: Int, prefix: [Char]) {
-  require tracks(owed, mixes, max_length, prefix), prefix.size <= max_length
-  claim is_settled(owed) == every mix in mixes { mix.holds(prefix) }
+pub proof fn settled_when_all_are_met(owed: Owed, requirements: [Requirement], prefix: [Char]) {
+  require tracks(owed, requirements, prefix.size, prefix)
+  claim is_settled(owed) == every requirement in requirements { requirement.holds(prefix) }
 }
 
 pub proof fn follow(
   owed: Owed,
   pays: [Payment],
   next: Owed,
-  mixes: [Mix],
-  max_length: Int,
+  requirements: [Requirement],
+  length: Int,
   prefix: Prefix,
   c: Char,
 ) {
-  require leads_to(owed, pays, next, mixes, max_length)
-  require tracks(owed, mixes, max_length, prefix.chars), are_payments(pays, mixes, c)
-  claim tracks(next, mixes, max_length, prefix.chars + [c])
+  require leads_to(owed, pays, next, requirements, length)
+  require tracks(owed, requirements, length, prefix.chars), are_payments(pays, requirements, c)
+  claim tracks(next, requirements, length, prefix.chars + [c])
 }

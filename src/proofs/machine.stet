@@ -1,49 +1,64 @@
 // Why the machine accepts exactly the passwords that its policy permits.
 part of machine
 
-spec fn are_mixes_of(mixes: [Mix], policy: Policy) -> Bool {
+spec fn are_requirements_of(requirements: [Requirement], policy: Policy) -> Bool {
   every rule in policy.rules {
-    if rule.demand is :mix(mix) {
-      debts.is_out_of_reach(mix, policy.max_length) or any kept in mixes { identical(kept, mix) }
+    if rule.demand is :mix(requirement) {
+      debts.is_out_of_reach(requirement, policy.max_length)
+        or any kept in requirements { identical(kept, requirement) }
     } else {
       true
     }
   }
-    and every kept in mixes {
-      any rule in policy.rules { rule.demand is :mix(mix) and identical(kept, mix) }
+    and every kept in requirements {
+      any rule in policy.rules {
+        rule.demand is :mix(requirement) and identical(kept, requirement)
+      }
     }
 }
 
-spec fn is_kind_of(kind: Kind, c: Char, mixes: [Mix], restrictions: Restrictions) -> Bool {
-  debts.are_payments(kind.pays, mixes, c) and restrictions.has_traits(c, kind.traits)
+spec fn is_kind_of(
+  kind: Kind,
+  c: Char,
+  requirements: [Requirement],
+  restrictions: Restrictions,
+) -> Bool {
+  debts.are_payments(kind.pays, requirements, c) and restrictions.has_traits(c, kind.traits)
 }
 
 spec fn Source.is_from(self, policy: Policy, kind_of: [Size]) -> Bool {
   opaque
-  are_mixes_of(@mixes, policy)
+  are_requirements_of(@requirements, policy)
     and @restrictions.are_from(policy)
     and kind_of.size == policy.alphabet.size
     and every letter, kind in kind_of {
       kind < @kinds.size
-        and is_kind_of(@kinds[kind], policy.alphabet[letter], @mixes, @restrictions)
+        and is_kind_of(@kinds[kind], policy.alphabet[letter], @requirements, @restrictions)
     }
 }
 
-spec fn Source.gave_owed(self, owed: Automaton<Owed>, max_length: Int) -> Bool {
+spec fn Source.gave_starts(self, owed: Automaton<Owed>, starts: [Size], max_length: Int) -> Bool {
   opaque
-  owed.is_complete(@kinds.size)
-    and debts.tracks(owed.states[0], @mixes, max_length, [])
-    and every state, row in owed.next {
-      every kind, target in row {
+  starts.size == max_length + 1 and every length, start in starts {
+    start < owed.states.size and debts.tracks(owed.states[start], @requirements, length, [])
+  }
+}
+
+spec fn Source.gave_owed(self, owed: Automaton<Owed>) -> Bool {
+  opaque
+  owed.is_complete(@kinds.size) and every state, row in owed.next {
+    every kind, target in row {
+      every length: Size {
         debts.leads_to(
           owed.states[state],
           @kinds[kind].pays,
           owed.states[target],
-          @mixes,
-          max_length,
+          @requirements,
+          length,
         )
       }
     }
+  }
 }
 
 spec fn ending_of(state: Recent?) -> Ending? { (try state).ending }
@@ -94,11 +109,11 @@ pub spec fn Machine.has_place(self, place: Place) -> Bool {
     }
 }
 
-// Says that this is the right place for the prefix.
-pub spec fn Machine.is_at(self, place: Place, prefix: [Char]) -> Bool {
+// Says that this is the right place for the prefix, in a password that will have this length.
+pub spec fn Machine.is_at(self, place: Place, prefix: [Char], length: Int) -> Bool {
   opaque
   @has_place(place)
-    and debts.tracks(@owed.states[place.owed], @source.mixes, @policy.max_length, prefix)
+    and debts.tracks(@owed.states[place.owed], @source.requirements, length, prefix)
     and @source.restrictions.tracks(ending_of(@recent.states[place.recent]), prefix)
     and (if @recent.states[place.recent] is some(recent) {
       (recent.run_kind is none) == (recent.ending.run == 0)
@@ -113,34 +128,33 @@ pub spec fn Machine.is_at(self, place: Place, prefix: [Char]) -> Bool {
     and every c in prefix { @policy.alphabet.has(c) }
 }
 
-pub proof fn Machine.start_is_right(self) { claim @has_place(Place {}) and @is_at(Place {}, []) }
-
 pub proof fn Machine.step_has_place(self, place: Place, letter: Size) {
   require @has_place(place), letter < @kind_of.size
   claim @has_place(@step(place, letter))
 }
 
-pub proof fn Machine.step_is_right(self, place: Place, prefix: [Char], letter: Size) {
-  require @is_at(place, prefix), letter < @kind_of.size
-  claim @has_place(place) and @is_at(@step(place, letter), prefix + [@policy.alphabet[letter]])
+pub proof fn Machine.step_is_right(self, place: Place, prefix: [Char], length: Size, letter: Size) {
+  require @is_at(place, prefix, length), letter < @kind_of.size
+  claim @has_place(place)
+    and @is_at(@step(place, letter), prefix + [@policy.alphabet[letter]], length)
 
-  unfold @is_at(place, prefix)
+  unfold @is_at(place, prefix, length)
   @step_has_place(place, letter)
   c = @policy.alphabet[letter]
   kind = @kind_of[letter]
   next = @step(place, letter)
-  prove is_kind_of(@source.kinds[kind], c, @source.mixes, @source.restrictions) by {
+  prove is_kind_of(@source.kinds[kind], c, @source.requirements, @source.restrictions) by {
     unfold @source.is_from(@policy, @kind_of)
   }
 
-  prove debts.tracks(@owed.states[next.owed], @source.mixes, @policy.max_length, prefix + [c]) by {
-    unfold @source.gave_owed(@owed, @policy.max_length)
+  prove debts.tracks(@owed.states[next.owed], @source.requirements, length, prefix + [c]) by {
+    unfold @source.gave_owed(@owed)
     debts.follow(
       @owed.states[place.owed],
       @source.kinds[kind].pays,
       @owed.states[next.owed],
-      @source.mixes,
-      @policy.max_length,
+      @source.requirements,
+      length,
       Prefix { chars: prefix },
       c,
     )
@@ -170,21 +184,16 @@ pub proof fn Machine.step_is_right(self, place: Place, prefix: [Char], letter: S
     }
   }
 
-  unfold @is_at(next, prefix + [c])
+  unfold @is_at(next, prefix + [c], length)
 }
 
 pub proof fn Machine.accepts_the_permitted(self, place: Place, prefix: [Char]) {
-  require @is_at(place, prefix), prefix.size <= @policy.max_length
+  require @is_at(place, prefix, prefix.size), prefix.size <= @policy.max_length
   claim @has_place(place)
   claim @policy.permits(prefix)
     == (@policy.allows_length(prefix.size) and @accepts(place.owed, place.recent))
 
   // Each half of the machine answers for its own rules.
-  debts.settled_when_all_are_met(
-    @owed.states[place.owed],
-    @source.mixes,
-    @policy.max_length,
-    prefix,
-  )
+  debts.settled_when_all_are_met(@owed.states[place.owed], @source.requirements, prefix)
   @source.restrictions.alive_when_all_hold(@policy, ending_of(@recent.states[place.recent]), prefix)
 }

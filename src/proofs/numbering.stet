@@ -29,7 +29,7 @@ pub spec fn rank(policy: Policy, password: [Char]) -> Int {
 // allowed, and has been counted. The layer for `left` letters has to be at hand.
 spec fn Numbering.can_go_on(self, place: Place, prefix: [Char], left: Int) -> Bool {
   length = prefix.size + left + 1
-  @machine.is_at(place, prefix)
+  @machine.is_at(place, prefix, length)
     and length <= @reach()
     and @policy.allows_length(length)
     and @layers.holds(left)
