@@ -309,3 +309,185 @@ test "report says when no single rule makes a policy impossible" with scenarios 
     expect run_command("report twice").stdout.contains("removing just one rule wouldn't change")
   })
 }
+
+const four_classes = """
+  class lower a-z
+  class upper A-Z
+  class digit 0-9
+  class symbol !-/ :-@ [-` \{-~
+  """
+
+test "count takes three of four classes" with scenarios {
+  policy = """
+    {four_classes}
+    max-length 14
+    min-length 8
+    at-least-classes 3 lower upper digit symbol
+    """
+
+  with_tool(() => {
+    write_file("p", policy)
+    expect run_command("count p") == CommandResult { stdout: "4239385974078289109930409984\n" }
+  })
+}
+
+test "count takes tiers" with scenarios {
+  policy = """
+    {four_classes}
+    max-length 24
+    min-length 8
+    if-shorter-than 12 at-least 1 symbol
+    if-shorter-than 16 at-least 1 digit
+    if-shorter-than 20 at-least-classes 2 lower upper
+    """
+
+  with_tool(() => {
+    write_file("p", policy)
+    expect run_command("count p")
+      == CommandResult { stdout: "228935631494193666998143411801564397339982790656\n" }
+  })
+}
+
+test "report gives each rule on the mix one row, and removes it whole" with scenarios {
+  policy = """
+    class lower abc
+    class digit 12
+    class non-letter 12!
+    max-length 5
+    min-length 2
+    at-least-classes 2 lower digit non-letter
+    at-most 2 digit
+    starts-with lower digit
+    if-shorter-than 4 ends-with digit
+    if-shorter-than 4 at-least 1 non-letter
+    max-repeat 2
+    """
+
+  stdout = """
+    Characters: 6
+    Passwords: 5,407 (12.40 bits)
+
+    Length   Bits  Passwords
+         2   3.32  10
+         3   5.70  52
+         4   9.72  843
+         5  12.14  4,502
+
+    Line  Rule                                       Cost         At length 2  Passwords without it
+       5  min-length 2                               < 0.01 bits  nothing      5,409
+       6  at-least-classes 2 lower digit non-letter  0.06 bits    nothing      5,653
+       7  at-most 2 digit                            0.34 bits    nothing      6,847
+       8  starts-with lower digit                    0.31 bits    0.26 bits    6,698
+       9  if-shorter-than 4 ends-with digit          0.03 bits    1.07 bits    5,511
+      10  if-shorter-than 4 at-least 1 non-letter    redundant    nothing      5,407
+      11  max-repeat 2                               0.07 bits    nothing      5,674
+
+    """
+
+  with_tool(() => {
+    write_file("p", policy)
+    expect run_command("report p") == CommandResult { stdout }
+  })
+}
+
+test "number names the first line that's broken, of those that apply at that length"
+    with scenarios {
+  policy = """
+    class lower ab
+    class digit 1
+    class symbol !
+    max-length 5
+    starts-with lower
+    if-shorter-than 4 at-least-classes 3 lower digit symbol
+    at-most 1 digit
+    ends-with lower digit
+    ban bb
+    """
+
+  stdout = """
+    0
+    1
+    invalid: it breaks starts-with lower (line 5)
+    invalid: it breaks if-shorter-than 4 at-least-classes 3 lower digit symbol (line 6)
+    invalid: it breaks if-shorter-than 4 at-least-classes 3 lower digit symbol (line 6)
+    23
+    invalid: it breaks if-shorter-than 4 at-least-classes 3 lower digit symbol (line 6)
+    invalid: it breaks at-most 1 digit (line 7)
+    invalid: it breaks ends-with lower digit (line 8)
+    invalid: it breaks starts-with lower (line 5)
+    invalid: it breaks ban bb (line 9)
+    242
+
+    """
+
+  with_tool(() => {
+    write_file("p", policy)
+    expect run_command(
+      "number p",
+      input: "a!1\nb!1\n\na\na1a\naaaa\na11\na11a\na1!\n1abb\nabba\nbaba1\n",
+    ) == CommandResult { ..failure(1, "8 invalid passwords"), stdout }
+  })
+}
+
+test "password takes rules whose numbers are 0 or huge" with scenarios {
+  policy = """
+    class lower ab
+    class digit 12
+    max-length 4
+    if-shorter-than 3 at-least 1000000000 digit
+    at-most 1000000000 lower
+    if-shorter-than 1000000000 ends-with digit
+    if-shorter-than 4 at-most 0 lower
+    if-shorter-than 0 starts-with lower
+    at-least-classes 0 lower
+    """
+
+  with_tool(() => {
+    write_file("p", policy)
+    expect run_command("password p 13") == CommandResult { stdout: "11a2\n" }
+  })
+}
+
+test "generate --length obeys the rules that apply at that length" with scenarios {
+  policy = """
+    class lower a
+    class digit 7
+    max-length 6
+    starts-with lower
+    at-most 1 digit
+    if-shorter-than 5 ends-with digit
+    if-shorter-than 4 at-most 0 digit
+    """
+
+  with_tool(() => {
+    write_file("p", policy)
+    expect run_command("generate p --length 4 -n 3")
+      == CommandResult { stdout: "aaa7\naaa7\naaa7\n" }
+    expect run_command("generate p --length 3")
+      == failure(1, "no password meets the policy at length 3")
+  })
+}
+
+test "generate doesn't favor a password that meets a choice in several ways" with scenarios {
+  with_tool(() => {
+    classes = "class x ab\nclass y bc\nclass z b\nclass other d"
+    write_file("p", "{classes}\nmax-length 1\nat-least-classes 1 x y z")
+    times = generated("p -n 3000")
+    expect times.keys().sorted() == ["a", "b", "c"]
+    expect times.all((_, n) => 845 < n < 1155)  // This is six standard deviations each way.
+  })
+}
+
+test "a bad rule after if-shorter-than is reported, with its line" with scenarios {
+  with_tool(() => {
+    write_file("p", "class lower a-z\nmax-length 20\nif-shorter-than 16 ban pass")
+    mixes = "at-least, at-least-classes, at-most, starts-with, ends-with"
+    expect run_command("count p")
+      == failure(2, "p:3: if-shorter-than takes one of {mixes}, and not \"ban\"")
+
+    classes = "class lower a-z\nclass upper A-Z"
+    write_file("p", "{classes}\nmax-length 8\nif-shorter-than 6 at-least-classes 3 lower upper")
+    expect run_command("count p")
+      == failure(2, "p:4: at-least-classes asks for 3 classes, but names only 2")
+  })
+}
