@@ -6,7 +6,9 @@ import ./policy { Policy, Prefix }
 
 part proofs/counting
 
-// `layer[owed][recent]` is how many ways there are to finish with some fixed number of letters.
+// `layer[owed][recent]` is how many ways there are to finish with some fixed number of letters. A
+// row is empty if the machine says that it isn't needed, and no row that's needed leads to such a
+// one.
 pub type Layer = List<List<Nat>>
 
 // The layer for no more letters.
@@ -119,12 +121,18 @@ fn next_row(machine: Machine, likenesses: [Likeness?], shorter: Layer, owed: Siz
   List.filled_by(rough.size, recent => with_repeat(machine, shorter, owed, recent, rough[recent]))
 }
 
-// The layer for one more letter than `shorter`.
-pub fn next_layer(machine: Machine, likenesses: [Likeness?], shorter: Layer) -> Layer {
+// The layer for one more letter than `shorter`, which is for `left` letters.
+pub fn next_layer(machine: Machine, likenesses: [Likeness?], shorter: Layer, left: Size) -> Layer {
   proved require likeness.are_right(machine, likenesses)
-  claim is_next_layer(machine, shorter, result)
+  claim is_next_layer(machine, shorter, result, left)
 
-  List.filled_by(machine.owed.states.size, owed => next_row(machine, likenesses, shorter, owed))
+  List.filled_by(machine.owed.states.size, owed => {
+    if machine.is_needed(owed, left + 1) {
+      next_row(machine, likenesses, shorter, owed)
+    } else {
+      []
+    }
+  })
 }
 
 // How many passwords have this length, given the layer for that many letters.
@@ -156,7 +164,7 @@ pub fn by_length(policy: Policy) -> List<Nat> {
 
     if length > 0 {
       spec shorter = layer
-      layer = next_layer(machine, likenesses, layer)
+      layer = next_layer(machine, likenesses, layer, length - 1)
       proof next_layer_is_right(machine, shorter, layer, length - 1)
     }
 

@@ -25,6 +25,19 @@ test "if-shorter-than counts as its rule below the bound, and as no rule from th
   }
 }
 
+test "what only short passwords owe isn't counted for long ones" {
+  tiers = "if-shorter-than 3 at-least 1 x\nif-shorter-than 5 at-least 1 y"
+  machine = Machine(policy_file.parse("class x a\nclass y b\nmax-length 6\n{tiers}"))
+  likenesses = likeness.find_all(machine)
+  var layer = first_layer(machine), rows = List<Int>()
+  for left in 0..6 {
+    layer = next_layer(machine, likenesses, layer, left)
+    rows.push(layer.count(row => not row.is_empty()))
+  }
+
+  expect rows == [4, 4, 2, 2, 1, 1]
+}
+
 test "a contradiction among short passwords leaves the longer ones permitted" {
   rules = "if-shorter-than 3 at-least 1 x\nif-shorter-than 4 at-most 0 x"
   counts = by_length(policy_file.parse("class x a\nclass y b\nmax-length 4\n{rules}"))

@@ -12,18 +12,19 @@ pub const default_allowance = 512 * 1024 * 1024
 // Tests allow less, so that small policies have gaps too.
 pub type Allowance = Int where 0 <= it <= default_allowance
 
-// Each count is a list of 8-byte limbs, and the list itself takes 24. This leaves out what the
-// allocator adds, so no layer is dropped until the program really takes more than the allowance.
+// Each count is a list of 8-byte limbs, and the list itself takes 24, as does even an empty row.
+// This leaves out what the allocator adds, so no layer is dropped until the program really takes
+// more than the allowance.
 spec fn bytes_in(layer: Layer) -> Int {
   claim result >= 0
 
-  layer.sum(row => row.sum(ways => 24 + 8 * ways.limbs.size))
+  layer.sum(row => 24 + row.sum(ways => 24 + 8 * ways.limbs.size))
 }
 
 fn measure(layer: Layer) -> Int {
   claim result == bytes_in(layer)
 
-  layer.sum(row => row.sum(ways => 24 + 8 * ways.limbs.size))
+  layer.sum(row => 24 + row.sum(ways => 24 + 8 * ways.limbs.size))
 }
 
 // Says that the layers fit in the allowance, apart from a few: about three times the square root of
@@ -73,7 +74,7 @@ fn layer_after(machine: Machine, likenesses: [Likeness?], shorter: Layer, left: 
   proved require likeness.are_right(machine, likenesses), counting.is_right(machine, shorter, left)
   claim counting.is_right(machine, result, left + 1)
 
-  longer = counting.next_layer(machine, likenesses, shorter)
+  longer = counting.next_layer(machine, likenesses, shorter, left)
   proof counting.next_layer_is_right(machine, shorter, longer, left)
   longer
 }

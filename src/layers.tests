@@ -7,7 +7,7 @@ fn all_layers(machine: Machine, reach: Int) -> List<Layer> {
   likenesses = likeness.find_all(machine)
   var all: List<Layer> = [counting.first_layer(machine)]
   for left in 0..reach {
-    all.push(counting.next_layer(machine, likenesses, all[left]))
+    all.push(counting.next_layer(machine, likenesses, all[left], left))
   }
 
   all

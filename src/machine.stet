@@ -23,7 +23,8 @@ pub type Machine {
   pub readonly kind_of: List<Size>,     // for each letter
   pub readonly kind_sizes: List<Size>,  // for each kind, how many letters have it
   pub readonly owed: Automaton<Owed>,
-  starts: List<Size>,  // for each length, a state of `owed`
+  starts: List<Size>,   // for each length, a state of `owed`
+  horizons: List<Int>,  // for each state of `owed`, the longest password that's ever in it
   pub readonly recent: Automaton<Recent?>,
   pub readonly policy: ProofOnly<Policy>,
   source: ProofOnly<Source>,
@@ -35,6 +36,8 @@ pub type Machine {
   claim @source.kinds.size == @kind_sizes.size
   claim @source.is_from(@policy, @kind_of)
   claim @source.gave_owed(@owed) and @source.gave_starts(@owed, @starts, @policy.max_length)
+  claim @horizons.size == @owed.states.size
+    and @source.gave_horizons(@owed, @horizons, @policy.max_length)
   claim @source.gave_recent(@recent)
 
 // What a machine was built from.
@@ -155,6 +158,9 @@ pub fn Machine.new(policy: Policy) -> Machine {
   Machine {
     kind_sizes: tally(kind_of, source.kinds.size),
     kind_of,
+    horizons: owed.states.map(
+      state => debts.horizon(state, source.requirements, policy.max_length)
+    ),
     owed,
     starts,
     recent: explore_recent(source),
@@ -169,6 +175,15 @@ pub fn Machine.start(self, length: Size) -> Place {
   claim @is_at(result, [], length)
 
   Place { owed: @starts[length] }
+}
+
+// Returns false if no password is ever in this state with so many letters left. So a rule for short
+// passwords adds little to the cost of long ones.
+pub fn Machine.is_needed(self, owed: Size, left: Int) -> Bool {
+  require owed < @owed.states.size
+  claim never panics
+
+  left <= @horizons[owed]
 }
 
 pub fn Machine.repeat_symbol(self) -> Size { @kind_sizes.size }

@@ -78,3 +78,20 @@ test "a password has the same number however little memory is allowed" (
     expect tight.password(number) == password
   }
 }
+
+test "lookups may go back and forth between tiers, however little memory is allowed" {
+  tiers = """
+    if-shorter-than 10 starts-with digit
+    if-shorter-than 14 at-most 3 digit
+    if-shorter-than 20 ends-with upper
+    """
+
+  policy = policy_file.parse("{office}\n{tiers}")
+  var roomy = Numbering(policy), tight = Numbering(policy, each(0, 200_000))
+  total = roomy.total()
+  for times in [1, 100, 30, 90, 10, 60, 95, 2] {
+    password = roomy.password(total.shr(times)) else panic("it's in range")
+    expect tight.number_of(password) == total.shr(times)
+    expect tight.password(total.shr(times)) == password
+  }
+}

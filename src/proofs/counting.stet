@@ -48,9 +48,11 @@ pub spec fn is_first_layer(machine: Machine, layer: Layer) -> Bool {
   }
 }
 
-pub spec fn is_next_layer(machine: Machine, shorter: Layer, layer: Layer) -> Bool {
+pub spec fn is_next_layer(machine: Machine, shorter: Layer, layer: Layer, left: Int) -> Bool {
   every owed in 0..machine.owed.states.size, recent in 0..machine.recent.states.size {
-    ways_at(layer, owed, recent) == exact_sum(machine, shorter, owed, recent)
+    if machine.is_needed(owed, left + 1) {
+      ways_at(layer, owed, recent) == exact_sum(machine, shorter, owed, recent)
+    }
   }
 }
 
@@ -211,13 +213,14 @@ proof fn next_layer_is_right_at(
   place: Place,
   prefix: [Char],
 ) {
-  require left >= 0, is_right(machine, shorter, left), is_next_layer(machine, shorter, layer)
+  require left >= 0, is_right(machine, shorter, left), is_next_layer(machine, shorter, layer, left)
   require machine.is_at(place, prefix, prefix.size + left + 1),
     prefix.size + left + 1 <= machine.policy.max_length
   claim is_right_at(machine, layer, left + 1, place, prefix)
 
   policy = machine.policy
   is_allowed = policy.allows_length(prefix.size + left + 1)
+  machine.place_is_needed(place, Prefix { chars: prefix }, prefix.size + left + 1, left + 1)
   sum_by_letters(machine, shorter, place)
   prove every letter in 0..policy.alphabet.size {
     policy.completions(prefix + [policy.alphabet[letter]], left)
@@ -233,7 +236,7 @@ proof fn next_layer_is_right_at(
 }
 
 pub proof fn next_layer_is_right(machine: Machine, shorter: Layer, layer: Layer, left: Int) {
-  require left >= 0, is_right(machine, shorter, left), is_next_layer(machine, shorter, layer)
+  require left >= 0, is_right(machine, shorter, left), is_next_layer(machine, shorter, layer, left)
   claim is_right(machine, layer, left + 1)
 
   prove every place: Place, prefix: Prefix {

@@ -61,6 +61,18 @@ spec fn Source.gave_owed(self, owed: Automaton<Owed>) -> Bool {
   }
 }
 
+spec fn Source.gave_horizons(
+  self,
+  owed: Automaton<Owed>,
+  horizons: [Int],
+  max_length: Int,
+) -> Bool {
+  opaque
+  horizons.size == owed.states.size and every at, state in owed.states {
+    debts.is_horizon(horizons[at], state, @requirements, max_length)
+  }
+}
+
 spec fn ending_of(state: Recent?) -> Ending? { (try state).ending }
 
 spec fn is_next_recent(
@@ -126,6 +138,11 @@ pub spec fn Machine.is_at(self, place: Place, prefix: [Char], length: Int) -> Bo
       prefix.size == 0
     })
     and every c in prefix { @policy.alphabet.has(c) }
+}
+
+pub proof fn Machine.place_is_needed(self, place: Place, prefix: Prefix, length: Size, left: Int) {
+  require @is_at(place, prefix.chars, length), left <= length <= @policy.max_length
+  claim @has_place(place) and @is_needed(place.owed, left)
 }
 
 pub proof fn Machine.step_has_place(self, place: Place, letter: Size) {
