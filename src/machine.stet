@@ -122,6 +122,10 @@ fn explore_owed(source: Source, max_length: Size) -> (Automaton<Owed>, List<Size
 
   var seen = Set<Owed>(), starts = List<Size>()
   for length in 0..max_length + 1 {
+    invariant starts.size == length and every done, start in starts {
+      start < seen.size and debts.tracks(seen.keys()[start], source.requirements, done, [])
+    }
+
     starts.push(intern(edit seen, debts.at_start(source.requirements, max_length, length)))
   }
 

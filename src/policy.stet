@@ -243,3 +243,22 @@ pub fn Policy.without_rule(self, at: Size) -> Policy {
   rules.remove(at)
   Policy { ..self, rules }
 }
+
+// The harm would be for a rule on short passwords to bar a long one, or to let a short one off.
+pub proof fn a_bound_only_decides_where_a_rule_applies(
+  policy: Policy,
+  at: Size,
+  bound: Size,
+  mix: Mix,
+  password: List<Char>,
+) {
+  require at < policy.rules.size
+  require identical(policy.rules[at].demand, :mix(Requirement { mix, shorter_than: bound }))
+
+  spec others = Policy { ..policy, rules: policy.rules.without(at) }
+  claim if password.size >= bound { policy.permits(password) == others.permits(password) }
+  claim if password.size < bound {
+    policy.permits(password)
+      == (others.permits(password) and Demand.mix(Requirement { mix }).holds(password))
+  }
+}

@@ -84,6 +84,12 @@ spec fn gives_demand(words: [List<u8>], demand: Demand) -> Bool {
   }
 }
 
+spec fn are_words(words: [List<u8>], first: Str, rest: [Str]) -> Bool {
+  words.size == rest.size + 1
+    and words[0] == first
+    and every at, word in rest { words[at + 1] == word }
+}
+
 // Says that the line is blank, a comment or a class, or else has its effect on the policy.
 spec fn is_heeded(line: Int, text: Str, max_length: Size?, rules: [Rule]) -> Bool {
   words = text.word_list()
@@ -219,6 +225,12 @@ fn Draft.set_max_length(edit self, operands: [Str]) {
 }
 
 fn Draft.mix(self, keyword: Keyword, operands: [Str]) -> Mix {
+  claim if succeeds {
+    every words: List<List<u8>> {
+      if are_words(words, keyword.word, operands) { gives_mix(words, result) }
+    }
+  }
+
   match (keyword, operands) {
     (:at_least, [count, name]) => :at_least(Quota { count: number(count), class: @class(name) })
     (:at_least_classes, [count, _, ..]) => :at_least_classes(@choice(number(count), operands[1..]))
@@ -231,6 +243,13 @@ fn Draft.mix(self, keyword: Keyword, operands: [Str]) -> Mix {
 
 // Reads the rule that follows `if-shorter-than NUMBER`.
 fn Draft.conditional_mix(self, words: [Str]) -> Mix {
+  require words.size > 0
+  claim if succeeds {
+    every same: List<List<u8>> {
+      if are_words(same, words[0], words[1..]) { gives_mix(same, result) }
+    }
+  }
+
   mixes = Keyword.all.filter(keyword => keyword.is_mix)
   keyword = mixes.first_where(each_one => each_one.word == words[0]) else fail BadLine {
     message: "if-shorter-than takes one of {listed(mixes)}, and not \"{words[0]}\"",
@@ -240,6 +259,12 @@ fn Draft.conditional_mix(self, words: [Str]) -> Mix {
 }
 
 fn Draft.demand(self, keyword: Keyword, operands: [Str]) -> Demand {
+  claim if succeeds {
+    every words: List<List<u8>> {
+      if are_words(words, keyword.word, operands) { gives_demand(words, result) }
+    }
+  }
+
   if keyword.is_mix { return :mix(Requirement { mix: @mix(keyword, operands) }) }
 
   match (keyword, operands) {

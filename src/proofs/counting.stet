@@ -48,7 +48,7 @@ pub spec fn is_first_layer(machine: Machine, layer: Layer) -> Bool {
   }
 }
 
-pub spec fn is_next_layer(machine: Machine, shorter: Layer, layer: Layer, left: Int) -> Bool {
+pub spec fn is_next_layer(machine: Machine, shorter: Layer, layer: Layer, left: Size) -> Bool {
   every owed in 0..machine.owed.states.size, recent in 0..machine.recent.states.size {
     if machine.is_needed(owed, left + 1) {
       ways_at(layer, owed, recent) == exact_sum(machine, shorter, owed, recent)
@@ -209,11 +209,11 @@ proof fn next_layer_is_right_at(
   machine: Machine,
   shorter: Layer,
   layer: Layer,
-  left: Int,
+  left: Size,
   place: Place,
   prefix: [Char],
 ) {
-  require left >= 0, is_right(machine, shorter, left), is_next_layer(machine, shorter, layer, left)
+  require is_right(machine, shorter, left), is_next_layer(machine, shorter, layer, left)
   require machine.is_at(place, prefix, prefix.size + left + 1),
     prefix.size + left + 1 <= machine.policy.max_length
   claim is_right_at(machine, layer, left + 1, place, prefix)
@@ -235,8 +235,8 @@ proof fn next_layer_is_right_at(
   }
 }
 
-pub proof fn next_layer_is_right(machine: Machine, shorter: Layer, layer: Layer, left: Int) {
-  require left >= 0, is_right(machine, shorter, left), is_next_layer(machine, shorter, layer, left)
+pub proof fn next_layer_is_right(machine: Machine, shorter: Layer, layer: Layer, left: Size) {
+  require is_right(machine, shorter, left), is_next_layer(machine, shorter, layer, left)
   claim is_right(machine, layer, left + 1)
 
   prove every place: Place, prefix: Prefix {
