@@ -33,6 +33,23 @@ measure 0 number long < password
 measure 0 password long "$(cat output)"
 cmp output password
 
+{ grep -v '^at-least' long; echo 'class symbol !-/ :-@ [-` {-~'; } > unmixed
+cat unmixed - > choice <<'END'
+at-least-classes 3 lower upper digit symbol
+starts-with lower upper
+ends-with lower upper
+END
+measure 0 generate choice
+grep -qx '[a-zA-Z][!-~]\{4000,4094\}[a-zA-Z]' output
+
+cat unmixed - > tiers <<'END'
+if-shorter-than 12 at-least 1 symbol
+if-shorter-than 16 at-least 1 digit
+if-shorter-than 20 at-least-classes 2 lower upper
+END
+measure 0 generate tiers
+grep -qx '[!-~]\{4000,4096\}' output
+
 sed 's/^max-length .*/max-length 256/' "$office" > banning
 awk 'BEGIN {
   srand(1)

@@ -103,3 +103,56 @@ number=1$(printf '%02959d' 0)
 expect_equal "$(cksum < input)" "1708953618 1501"
 expect_equal "$("$PROGRAM" number tight < input)" "$number"
 expect_equal "$("$PROGRAM" generate tight -n 2 | "$PROGRAM" number tight | grep -cx '[0-9]*')" 2
+
+# Rules on the mix of characters, at the size of a real policy.
+cat > common <<'END'
+class lower a-z
+class upper A-Z
+class digit 0-9
+class symbol !-/ :-@ [-` {-~
+max-length 128
+max-repeat 2
+END
+printf 'ban-any-case %s\n' password qwerty letmein welcome dragon monkey admin iloveyou sunshine \
+  football >> common
+
+cat common - > choice <<'END'
+at-least-classes 3 lower upper digit symbol
+starts-with lower upper
+ends-with lower upper
+END
+
+cat common - > tiers <<'END'
+if-shorter-than 12 at-least 1 symbol
+if-shorter-than 16 at-least 1 digit
+if-shorter-than 20 at-least-classes 2 lower upper
+END
+
+for policy in choice tiers; do
+  timeout 5 "$PROGRAM" count $policy > total
+  timeout 30 "$PROGRAM" report $policy > report
+  expect_equal "$(sed -n '2s/[^ ]* \([^ ]*\) .*/\1/p' report | tr -d ,)" "$(cat total)"
+  timeout 5 "$PROGRAM" generate $policy > input
+  expect_equal "$("$PROGRAM" password $policy "$("$PROGRAM" number $policy < input)")" "$(cat input)"
+done
+
+"$PROGRAM" generate choice -n 2000 --length 4 > passwords
+valid=$(grep -x '[a-zA-Z]..[a-zA-Z]' passwords \
+  | awk '(/[a-z]/) + (/[A-Z]/) + (/[0-9]/) + (/[^a-zA-Z0-9]/) >= 3' | wc -l)
+expect_equal "$valid" 2000
+
+# A digit is needed at 15 characters. At 16 about a sixth of the passwords have none.
+expect_equal "$("$PROGRAM" generate tiers -n 2000 --length 15 | grep -c '[0-9]')" 2000
+expect_between 1560 "$("$PROGRAM" generate tiers -n 2000 --length 16 | grep -c '[0-9]')" 1780
+
+# Numbers that are too large to matter change nothing, and take no time.
+printf 'at-most 1000000000 %s\n' lower upper digit symbol | cat choice - \
+  | sed 's/^starts-with/if-shorter-than 1000000000 &/' > huge
+expect_equal "$(timeout 5 "$PROGRAM" count huge)" "$("$PROGRAM" count choice)"
+
+# Rules for short passwords add little to the greatest length. Counting what they owe at every
+# length would take minutes.
+{ head -4 common; echo "max-length 10000"; } > plain
+printf 'if-shorter-than 30 at-least 5 %s\n' lower upper digit symbol | cat plain - > short-rules
+timeout 30 "$PROGRAM" count short-rules > total
+expect_equal "$(cut -c 1-19000 total)" "$("$PROGRAM" count plain | cut -c 1-19000)"
