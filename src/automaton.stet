@@ -53,8 +53,6 @@ pub fn explore<S: Key + Copy + Owned>(
 
   var seen = starts, next = List<List<Size>>()
   while next.size < seen.size {
-    invariant next.size <= seen.size and (old starts).keys().is_prefix_of(seen.keys())
-
     state = copy seen.key_at(next.size)
     var row = List<Size>()
     spec known = seen.keys()

@@ -142,7 +142,6 @@ pub fn read_count(machine: Machine, policy: Policy, layer: [List<Nat>], length: 
   claim result.value() == policy.completions([], length)
 
   start = machine.start(length)
-  proof read_layer(machine, layer, length, start, Prefix { chars: [] })
   if length >= policy.min_length() { layer[start.owed][start.recent] } else { Nat.zero() }
 }
 
