@@ -1,20 +1,27 @@
 # Notes
 
 ## Open questions about the spec
-None.
+- What should `report --length N` call a rule that bars no password of N characters, but bars some of
+  another length, as `min-length 8` does at 12? The ticket takes "Cost" over that length alone, which
+  could mean "redundant". But that would break rule 4, and invite deleting a rule that's needed. So
+  its cost is "nothing", as in the "At length" column, and "redundant" keeps its meaning.
 
 ## Rules that must always hold
 1. The total is exactly the number of passwords that my policy permits, however large it is. A
-   password that meets a choice of classes in several ways is counted once.
+   password that meets a choice of classes in several ways is counted once. The count at each length
+   is exact too, so those from 0 to `max-length` add up to the total.
 2. At any length, every number below the total gives a valid password, and no two give the same one.
 3. Every valid password has a number, and no other string has one.
-4. A rule is called redundant just when deleting its line leaves the count unchanged.
+4. A rule is called redundant just when deleting its line leaves the count unchanged. That's the
+   count over all lengths, even in a report on one.
 5. Every permitted password is as likely to be generated as any other.
 6. An impossible policy generates nothing.
 7. A policy line that can't be understood is refused, and never skipped or guessed at.
 8. No accepted policy has an easily misread character written directly in a class or a fragment.
 9. An `if-shorter-than N` line never changes which passwords of N or more characters are valid. Below
    N, it bars just what its rule would bar alone.
+10. In `report --length N`, a row's "Passwords without it" is what `count --length N` prints once that
+    line is deleted.
 
 ## Other rules that a user would notice
 - The empty password is valid, and counted, unless a rule bars it.
@@ -52,6 +59,10 @@ None.
   report warns of that whenever it flags more than one.
 - The report leaves out lengths that have no passwords, and shows the cost at the shortest length
   only if several lengths have some.
+- A `--length` above 2^56 is refused by every command that takes one. A report writes the length with
+  no commas.
+- Above `max-length`, every row of `report --length` has a count of 0, since `max-length` is never
+  removed.
 - `generate` never makes a password and throws it away, but random bits that come to the total or
   more are drawn again.
 - Very long passwords make `generate`, `password` and `number` slower, and are never refused for the
