@@ -187,3 +187,15 @@ pub fn total(policy: Policy) -> Nat {
 
   sum(by_length(policy))
 }
+
+// How many passwords of this length the policy permits.
+pub fn of_length(policy: Policy, length: Size) -> Nat {
+  claim result.value() == policy.completions([], length)
+
+  // It pays for no longer passwords, and for none at all if the length is too great.
+  claim before by_length(counted) { counted.max_length == length <= policy.max_length }
+  claim never uses next_layer except [by_length]
+
+  if length > policy.max_length { return Nat.zero() }
+  by_length(Policy { ..policy, max_length: length })[length]
+}

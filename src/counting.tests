@@ -11,6 +11,13 @@ test "each length's count is what listing every string finds" (small: SmallPolic
   expect total(small.parsed()) == nat(passwords.size)
 }
 
+test "the count at one length is what listing every string finds" (small: SmallPolicy) {
+  passwords = small.passwords()
+  for length in 0..=small.max_length + 2 {
+    expect of_length(small.parsed(), length) == nat(passwords.count(text => text.size == length))
+  }
+}
+
 test "if-shorter-than counts as its rule below the bound, and as no rule from there on" (
   small: SmallPolicy,
   mix: SmallMix,

@@ -17,10 +17,14 @@ data Options { command: Command }
 
 type Command =
   | report(policy: cli.File)  // print the totals, and what each rule costs
-  | count(policy: cli.File)  // print how many passwords the policy permits
+  | count(policy: cli.File, Scope)  // print how many passwords the policy permits
   | generate(policy: cli.File, Generate)  // print random passwords, all equally likely
   | password(policy: cli.File, number: Number)  // print the password that has this number, from 0
   | number(policy: cli.File)  // print the number of each password on standard input
+
+data Scope {
+  length: Size?,  // count the passwords of this length alone
+}
 
 data Generate {
   count: Size = 1,  // how many to print
@@ -30,6 +34,7 @@ data Generate {
 type Number = Text where it.size > 0 and it.bytes.all(byte => byte.is_digit()), "has to be digits"
 
 Options is cli.Cli { command as "COMMAND" }
+Scope is cli.Cli { length as "--length N" }
 Generate is cli.Cli { count as "-n --count N", length as "--length N" }
 
 // `refused` is an answer of no, and `unusable` means that the question couldn't be asked.
@@ -60,10 +65,18 @@ fn print_report(policy: Policy) {
   Console.print(report.text(policy, Audit(policy)))
 }
 
-fn print_count(policy: Policy) {
-  claim io.printed() == decimal(policy.count()) + ['\n']
+fn print_count(policy: Policy, length: Size?) {
+  claim io.printed() == decimal(policy.count_at(length)) + ['\n']
+  claim if length is not none { counting.total never called }
+  claim never uses counting.next_layer except [counting.total, counting.of_length]
 
-  Console.print(counting.total(policy).decimal())
+  count = if length is some(size) {
+    counting.of_length(policy, size)
+  } else {
+    counting.total(policy)
+  }
+
+  Console.print(count.decimal())
 }
 
 fn password_text(password: [Char]) -> Text {
@@ -254,7 +267,10 @@ spec fn is_read_from(file: cli.File, policy: Policy) -> Bool {
 fn run(command: Command) {
   // Each command gets the policy and the operands that were given.
   claim before print_report(policy) { command is :report(file) and is_read_from(file, policy) }
-  claim before print_count(policy) { command is :count(file) and is_read_from(file, policy) }
+  claim before print_count(policy, length) {
+    command is :count(file, given) and is_read_from(file, policy) and length == given.length
+  }
+
   claim before generate(policy, options) {
     command is :generate(file, given) and is_read_from(file, policy) and options == given
   }
@@ -300,7 +316,7 @@ fn run(command: Command) {
 
   match command {
     :report(file) => print_report(read_policy(file))
-    :count(file) => print_count(read_policy(file))
+    :count(file, scope) => print_count(read_policy(file), scope.length)
     :generate(file, options) => generate(read_policy(file), options)
     :password(file, number) => look_up_password(read_policy(file), number)
     :number(file) => look_up_numbers(read_policy(file))

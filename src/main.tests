@@ -331,18 +331,18 @@ test "count takes three of four classes" with scenarios {
   })
 }
 
-test "count takes tiers" with scenarios {
-  policy = """
-    {four_classes}
-    max-length 24
-    min-length 8
-    if-shorter-than 12 at-least 1 symbol
-    if-shorter-than 16 at-least 1 digit
-    if-shorter-than 20 at-least-classes 2 lower upper
-    """
+const tiered = """
+  {four_classes}
+  max-length 24
+  min-length 8
+  if-shorter-than 12 at-least 1 symbol
+  if-shorter-than 16 at-least 1 digit
+  if-shorter-than 20 at-least-classes 2 lower upper
+  """
 
+test "count takes tiers" with scenarios {
   with_tool(() => {
-    write_file("p", policy)
+    write_file("p", tiered)
     expect run_command("count p")
       == CommandResult { stdout: "228935631494193666998143411801564397339982790656\n" }
   })
@@ -489,5 +489,62 @@ test "a bad rule after if-shorter-than is reported, with its line" with scenario
     write_file("p", "{classes}\nmax-length 8\nif-shorter-than 6 at-least-classes 3 lower upper")
     expect run_command("count p")
       == failure(2, "p:4: at-least-classes asks for 3 classes, but names only 2")
+  })
+}
+
+test "count --length counts the passwords of that length alone" with scenarios {
+  with_tool(() => {
+    write_file("p", tiered)
+    expect run_command("count p --length 12")
+      == CommandResult { stdout: "335887876808164592271360\n" }
+  })
+}
+
+test "a length that has no passwords has a count of 0, however great it is" with scenarios {
+  with_tool(() => {
+    write_file("p", tiered)
+    for length in [0, 7, 25, 1_000_000_000, 72_057_594_037_927_936] {
+      expect run_command("count p --length {length}") == CommandResult { stdout: "0\n" }
+    }
+  })
+}
+
+test "count --length 0 asks about the empty password" with scenarios {
+  with_tool(() => {
+    write_file("p", "class lower ab\nmax-length 3\nat-most 1 lower\nban b\n")
+    expect run_command("count p --length 0") == CommandResult { stdout: "1\n" }
+  })
+}
+
+fn printed_count(arguments: Str) -> Nat {
+  run = run_command("count {arguments}")
+  expect run.exit_code == 0 and run.stderr == ""
+  Nat.parse_decimal(run.stdout.trim_end(), system.no_limit) else panic("count prints a number")
+}
+
+test "the counts at each length add up to the total" with scenarios {
+  with_tool(() => {
+    write_file("p", tiered)
+    var sum = Nat.zero()
+    for length in 0..=24 { sum = sum.add(printed_count("p --length {length}")) }
+    expect sum == printed_count("p")
+  })
+}
+
+test "a bad length is refused just as generate refuses it" with scenarios {
+  length = each("twelve", "-1", "1.5", "72057594037927937", "")
+  with_tool(() => {
+    write_file("p", tiered)
+    run = run_command("count p --length {length}")
+    expect run.exit_code == 2 and run.stdout == "" and run.stderr.contains("--length")
+    expect run == run_command("generate p --length {length}")
+  })
+}
+
+test "a bad policy is refused at any length" with scenarios {
+  with_tool(() => {
+    write_file("p", "{four_classes}\nmax-length 12\nat-least-classes 3 lower upper digit lower\n")
+    run = run_command("count p --length {each(8, 13)}")
+    expect run.exit_code == 2 and run.stdout == "" and run.stderr.contains("p:6")
   })
 }

@@ -72,6 +72,11 @@ pub spec fn Policy.count_shorter_than(self, length: Int) -> Int {
 
 pub spec fn Policy.count(self) -> Int { @count_shorter_than(@max_length + 1) }
 
+// How many valid passwords have this length, or any length if it's none.
+pub spec fn Policy.count_at(self, length: Size?) -> Int {
+  if length is some(size) { @completions([], size) } else { @count() }
+}
+
 pub spec fn Demand.holds(self, password: [Char]) -> Bool {
   match self {
     :min_length(length) => password.size >= length
