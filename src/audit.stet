@@ -45,6 +45,16 @@ pub fn Audit.new(policy: Policy) -> Audit {
   Audit { by_length, total, findings }
 }
 
+// No password is longer than the last length that was counted.
+fn count_among(by_length: [Nat], total: Nat, length: Size?) -> Nat {
+  size = length else return total
+  if size < by_length.size { by_length[size] } else { Nat.zero() }
+}
+
+// These give the count at one length, or the total if it's none.
+pub fn Audit.count_at(self, length: Size?) -> Nat { count_among(@by_length, @total, length) }
+pub fn Finding.count_at(self, length: Size?) -> Nat { count_among(@by_length, @total, length) }
+
 // The harm would be to drop a rule on the report's advice, and so let in a password that it barred.
 pub proof fn dropping_a_redundant_rule_is_safe(
   policy: Policy,

@@ -16,7 +16,7 @@ import ./report
 data Options { command: Command }
 
 type Command =
-  | report(policy: cli.File)  // print the totals, and what each rule costs
+  | report(policy: cli.File, Scope)  // print the totals, and what each rule costs
   | count(policy: cli.File, Scope)  // print how many passwords the policy permits
   | generate(policy: cli.File, Generate)  // print random passwords, all equally likely
   | password(policy: cli.File, number: Number)  // print the password that has this number, from 0
@@ -55,14 +55,14 @@ fn read_policy(file: cli.File) -> Policy {
   }
 }
 
-fn print_report(policy: Policy) {
+fn print_report(policy: Policy, length: Size?) {
   claim before Console.print(text) {
-    last Audit.new(policy) returned audit and last report.text(policy, audit) returned text
+    last Audit.new(policy) returned audit and last report.text(policy, audit, length) returned text
   }
 
   claim Console.print.calls.size == 1
 
-  Console.print(report.text(policy, Audit(policy)))
+  Console.print(report.text(policy, Audit(policy), length))
 }
 
 fn print_count(policy: Policy, length: Size?) {
@@ -266,7 +266,10 @@ spec fn is_read_from(file: cli.File, policy: Policy) -> Bool {
 
 fn run(command: Command) {
   // Each command gets the policy and the operands that were given.
-  claim before print_report(policy) { command is :report(file) and is_read_from(file, policy) }
+  claim before print_report(policy, length) {
+    command is :report(file, given) and is_read_from(file, policy) and length == given.length
+  }
+
   claim before print_count(policy, length) {
     command is :count(file, given) and is_read_from(file, policy) and length == given.length
   }
@@ -315,7 +318,7 @@ fn run(command: Command) {
       or look_up_numbers returned _)
 
   match command {
-    :report(file) => print_report(read_policy(file))
+    :report(file, scope) => print_report(read_policy(file), scope.length)
     :count(file, scope) => print_count(read_policy(file), scope.length)
     :generate(file, options) => generate(read_policy(file), options)
     :password(file, number) => look_up_password(read_policy(file), number)

@@ -532,10 +532,11 @@ test "the counts at each length add up to the total" with scenarios {
 }
 
 test "a bad length is refused just as generate refuses it" with scenarios {
+  command = each("count", "report")
   length = each("twelve", "-1", "1.5", "72057594037927937", "")
   with_tool(() => {
     write_file("p", tiered)
-    run = run_command("count p --length {length}")
+    run = run_command("{command} p --length {length}")
     expect run.exit_code == 2 and run.stdout == "" and run.stderr.contains("--length")
     expect run == run_command("generate p --length {length}")
   })
@@ -546,5 +547,177 @@ test "a bad policy is refused at any length" with scenarios {
     write_file("p", "{four_classes}\nmax-length 12\nat-least-classes 3 lower upper digit lower\n")
     run = run_command("count p --length {each(8, 13)}")
     expect run.exit_code == 2 and run.stdout == "" and run.stderr.contains("p:6")
+  })
+}
+
+test "report --length gives the costs at that length" with scenarios {
+  policy = """
+    {four_classes}
+    max-length 24
+    if-shorter-than 12 at-least 1 symbol
+    if-shorter-than 16 at-least 1 digit
+    if-shorter-than 20 at-least-classes 2 lower upper
+    max-repeat 2
+    """
+
+  stdout = """
+    Characters: 94
+    Passwords of length 11: 3,309,966,643,339,594,967,040 (71.49 bits)
+
+    Line  Rule                                               Cost         Passwords without it
+       6  if-shorter-than 12 at-least 1 symbol               0.02 bits    3,354,136,677,070,201,882,080
+       7  if-shorter-than 16 at-least 1 digit                0.51 bits    4,719,992,404,536,790,617,600
+       8  if-shorter-than 20 at-least-classes 2 lower upper  0.10 bits    3,546,134,154,133,698,827,520
+       9  max-repeat 2                                       < 0.01 bits  3,312,709,082,285,083,852,800
+
+    """
+
+  with_tool(() => {
+    write_file("p", policy)
+    expect run_command("report p --length 11") == CommandResult { stdout }
+  })
+}
+
+test "report --length still flags a redundant rule" with scenarios {
+  policy = """
+    class lower abc
+    class digit 12
+    class non-letter 12!
+    max-length 6
+    at-least 1 digit
+    at-least 1 non-letter
+    starts-with lower
+    if-shorter-than 5 ends-with lower digit
+    ban a1
+    """
+
+  stdout = """
+    Characters: 6
+    Passwords of length 4: 334 (8.38 bits)
+
+    Line  Rule                                     Cost       Passwords without it
+       5  at-least 1 digit                         0.25 bits  397
+       6  at-least 1 non-letter                    redundant  334
+       7  starts-with lower                        1.25 bits  793
+       8  if-shorter-than 5 ends-with lower digit  0.21 bits  385
+       9  ban a1                                   0.25 bits  396
+
+    """
+
+  with_tool(() => {
+    write_file("p", policy)
+    expect run_command("report p --length 4") == CommandResult { stdout }
+  })
+}
+
+test "report --length says when no password has that length" with scenarios {
+  policy = """
+    class lower ab
+    class digit 123
+    max-length 6
+    at-least 2 lower
+    at-least 2 digit
+    """
+
+  stdout = """
+    Characters: 5
+    Passwords of length 3: 0
+
+    Line  Rule              Cost        Passwords without it
+       4  at-least 2 lower  blocks all  81
+       5  at-least 2 digit  blocks all  44
+
+    No password of length 3 meets this policy.
+
+    """
+
+  with_tool(() => {
+    write_file("p", policy)
+    expect run_command("report p --length 3") == CommandResult { stdout }
+  })
+}
+
+test "a rule that's only needed at other lengths costs nothing, and isn't called redundant"
+    with scenarios {
+  policy = """
+    class lower ab
+    class digit 1
+    max-length 4
+    min-length 2
+    if-shorter-than 3 at-least 1 digit
+    ban aaaa
+    """
+
+  stdout = """
+    Characters: 3
+    Passwords of length 3: 27 (4.75 bits)
+
+    Line  Rule                                Cost     Passwords without it
+       4  min-length 2                        nothing  27
+       5  if-shorter-than 3 at-least 1 digit  nothing  27
+       6  ban aaaa                            nothing  27
+
+    """
+
+  with_tool(() => {
+    write_file("p", policy)
+    expect run_command("report p --length 3") == CommandResult { stdout }
+  })
+}
+
+test "report --length takes a length far above max-length" with scenarios {
+  policy = """
+    class x ab
+    max-length 2
+    ban a
+    ban a
+    min-length 1
+    """
+
+  stdout = """
+    Characters: 2
+    Passwords of length 1000000000: 0
+
+    Line  Rule          Cost       Passwords without it
+       3  ban a         redundant  0
+       4  ban a         redundant  0
+       5  min-length 1  nothing    0
+
+    No password of length 1000000000 meets this policy.
+
+    Removing any one redundant rule changes nothing. Two of them may cover for each other, so count
+    again after each removal.
+
+    """
+
+  with_tool(() => {
+    write_file("p", policy)
+    expect run_command("report p --length 1000000000") == CommandResult { stdout }
+  })
+}
+
+test "report --length has no table for a policy with no rules" with scenarios {
+  with_tool(() => {
+    write_file("p", "class x ab\nmax-length 10")
+    expect run_command("report p --length 10")
+      == CommandResult { stdout: "Characters: 2\nPasswords of length 10: 1,024 (10.00 bits)\n" }
+    expect run_command("report p --length 0")
+      == CommandResult { stdout: "Characters: 2\nPasswords of length 0: 1 (0.00 bits)\n" }
+  })
+}
+
+test "a row's recount is what count --length prints once its line is deleted" with scenarios {
+  length = each(0, 7, 8, 11, 12, 16, 20, 24, 25)
+  with_tool(() => {
+    write_file("p", tiered)
+    rows = run_command("report p --length {length}").stdout.lines()[4..8].map(row => "{row}")
+    lines = tiered.lines()
+    for at, row in rows {
+      line = at + 6
+      write_file("without", (lines[..line - 1] + lines[line..]).join("\n"))
+      expect row.words().first() == "{line}"
+      expect row.words().last()
+        == printed_count("without --length {length}").decimal().with_commas()
+    }
   })
 }

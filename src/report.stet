@@ -33,10 +33,13 @@ fn bits_lost(with_rule: Nat, without_rule: Nat) -> Text {
   if lost < 0.01 { "< 0.01 bits" } else { "{lost.to_fixed(2)} bits" }
 }
 
-fn cost(audit: Audit, finding: Finding) -> Text {
+// A rule that costs nothing at one length may be needed at another, so that doesn't make it
+// redundant.
+fn cost(audit: Audit, finding: Finding, length: Size?) -> Text {
   claim (result == "redundant") == finding.is_redundant
 
-  if finding.is_redundant { "redundant" } else { bits_lost(audit.total, finding.total) }
+  if finding.is_redundant { return "redundant" }
+  bits_lost(audit.count_at(length), finding.count_at(length))
 }
 
 // Returns the shortest length that has passwords, unless it's the only one. The longest passwords
@@ -58,72 +61,87 @@ fn length_table(audit: Audit) -> Text {
 }
 
 // Says that the row names this rule, calls it redundant only if it is, and ends with its recount.
-spec fn shows(row: [Text], rule: Rule, finding: Finding) -> Bool {
+spec fn shows(row: [Text], rule: Rule, finding: Finding, length: Size?) -> Bool {
   row.size >= 4
     and row[0] == signed_decimal(rule.line)
     and row[1] == rule.text
     and (row[2] == "redundant") == finding.is_redundant
-    and row[row.size - 1] == decimal_with_commas(finding.total.value())
+    and row[row.size - 1] == decimal_with_commas(finding.count_at(length).value())
 }
 
-fn rule_row(audit: Audit, shortest: Size?, rule: Rule, finding: Finding) -> List<Text> {
-  claim shows(result, rule, finding)
+fn rule_row(
+  audit: Audit,
+  length: Size?,
+  shortest: Size?,
+  rule: Rule,
+  finding: Finding,
+) -> List<Text> {
+  claim shows(result, rule, finding, length)
 
-  var row: List<Text> = ["{rule.line}", rule.text, cost(audit, finding)]
-  if shortest is some(length) {
-    row.push(bits_lost(audit.by_length[length], finding.by_length[length]))
+  var row: List<Text> = ["{rule.line}", rule.text, cost(audit, finding, length)]
+  if shortest is some(size) {
+    row.push(bits_lost(audit.by_length[size], finding.by_length[size]))
   }
 
-  row.push(exact(finding.total))
+  row.push(exact(finding.count_at(length)))
   row
 }
 
-fn rule_table(policy: Policy, audit: Audit) -> Text {
+fn rule_table(policy: Policy, audit: Audit, length: Size?) -> Text {
   require audit.findings.size == policy.rules.size
   claim last unicode.format_table returned laid_out and laid_out == result
   claim before unicode.format_table(rows, _) {
     rows.size == policy.rules.size + 1
-      and every at, rule in policy.rules { shows(rows[at + 1], rule, audit.findings[at]) }
+      and every at, rule in policy.rules { shows(rows[at + 1], rule, audit.findings[at], length) }
   }
 
-  shortest = shortest_of_several(audit)
+  shortest = if length is none { shortest_of_several(audit) } else { none }
   var header: List<Text> = ["Line", "Rule", "Cost"]
-  if shortest is some(length) { header.push("At length {length}") }
+  if shortest is some(size) { header.push("At length {size}") }
   header.push("Passwords without it")
 
   var rows: List<List<Text>> = [header]
   for at, rule in policy.rules {
-    rows.push(rule_row(audit, shortest, rule, audit.findings[at]))
+    rows.push(rule_row(audit, length, shortest, rule, audit.findings[at]))
   }
 
   unicode.format_table(rows, [:right])
 }
 
-fn impossible_note(audit: Audit) -> Str {
-  if audit.findings.all(finding => finding.is_redundant) {
+fn impossible_note(audit: Audit, length: Size?) -> Text {
+  if length is some(size) {
+    "No password of length {size} meets this policy."
+  } else if audit.findings.all(finding => finding.is_redundant) {
     "No password meets this policy, and removing just one rule wouldn't change that."
   } else {
     `No password meets this policy. Removing any rule marked "blocks all" would allow some.`
   }
 }
 
-pub fn text(policy: Policy, audit: Audit) -> Text {
-  // The total is the whole of its figure, so no more digits follow it.
+// With a length, the report is on the passwords of that length alone.
+pub fn text(policy: Policy, audit: Audit, length: Size? = none) -> Text {
+  // The count is the whole of its figure, so no more digits follow it.
   spec heading = "Characters: ".bytes
     + decimal_with_commas(policy.alphabet.size)
-    + "\nPasswords: ".bytes
-    + decimal_with_commas(audit.total.value())
+    + "\nPasswords".bytes
+    + (if length is some(size) { " of length ".bytes + decimal(size) } else { [] })
+    + ": ".bytes
+    + decimal_with_commas(audit.count_at(length).value())
   claim result.bytes.starts_with(heading)
   claim result.size == heading.size or result.bytes[heading.size] is ' ' | '\n'
-  claim policy.rules.is_empty() or rule_table(policy, audit) called
+  claim policy.rules.is_empty() or rule_table(policy, audit, length) called
 
-  var out = "Characters: {policy.alphabet.size.with_commas()}\nPasswords: {exact(audit.total)}"
-  if not audit.total.is_zero() {
-    out += " ({bits(audit.total).to_fixed(2)} bits)\n\n{length_table(audit).trim_end()}"
+  count = audit.count_at(length)
+  var out = "Characters: {policy.alphabet.size.with_commas()}\nPasswords"
+  if length is some(size) { out += " of length {size}" }
+  out += ": {exact(count)}"
+  if not count.is_zero() {
+    out += " ({bits(count).to_fixed(2)} bits)"
+    if length is none { out += "\n\n{length_table(audit).trim_end()}" }
   }
 
-  if not policy.rules.is_empty() { out += "\n\n{rule_table(policy, audit).trim_end()}" }
-  if audit.total.is_zero() { out += "\n\n{impossible_note(audit)}" }
+  if not policy.rules.is_empty() { out += "\n\n{rule_table(policy, audit, length).trim_end()}" }
+  if count.is_zero() { out += "\n\n{impossible_note(audit, length)}" }
   if audit.findings.count(finding => finding.is_redundant) > 1 { out += "\n\n{redundant_note}" }
   out
 }

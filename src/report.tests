@@ -55,3 +55,32 @@ test "every figure in a report is what listing every string finds" (small: Small
     expect row[2..] == figures + ["{others.size}"]
   }
 }
+
+test "every figure in a report on one length is what listing every string finds" (
+  small: SmallPolicy,
+) {
+  policy = small.parsed()
+  audit = Audit(policy)
+  passwords = small.passwords()
+  without_each = List.filled_by(small.rules.size, at => {
+    SmallPolicy { ..small, rules: small.rules[..at] + small.rules[at + 1..] }.passwords()
+  })
+
+  for length in 0..=small.max_length + 1 {
+    report = text(policy, audit, length)
+    count = passwords.count(password => password.size == length)
+    in_bits = if count > 0 { " ({F64(count).log2().to_fixed(2)} bits)" } else { "" }
+    expect report.lines()[1] == "Passwords of length {length}: {count}{in_bits}"
+    expect table_in(report, "Length").is_empty()
+    expect report.lines().filter(line => line.starts_with("No password")).join("\n")
+      == if count == 0 { "No password of length {length} meets this policy." } else { "" }
+
+    rows = table_in(report, "Line")
+    expect rows.size == small.rules.size
+    for at, others in without_each {
+      recount = others.count(password => password.size == length)
+      figure = if others == passwords { "redundant" } else { model_cost(count, recount) }
+      expect rows[at] == ["{at + 6}", "{small.file().lines()[at + 5]}", figure, "{recount}"]
+    }
+  }
+}
