@@ -13,6 +13,7 @@ import ./policy_file
 import ./report
 
 // Counts exactly how many passwords a policy permits.
+// With --length N, report, count and generate keep to the passwords of N characters.
 data Options { command: Command }
 
 type Command =

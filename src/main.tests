@@ -721,3 +721,10 @@ test "a row's recount is what count --length prints once its line is deleted" wi
     }
   })
 }
+
+test "the help lists --length" with scenarios {
+  with_tool(() => {
+    run = run_command(each("--help", "count --help", "report --help"))
+    expect run.exit_code == 0 and run.stdout.contains("--length N")
+  })
+}
