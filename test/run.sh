@@ -156,3 +156,20 @@ expect_equal "$(timeout 5 "$PROGRAM" count huge)" "$("$PROGRAM" count choice)"
 printf 'if-shorter-than 30 at-least 5 %s\n' lower upper digit symbol | cat plain - > short-rules
 timeout 30 "$PROGRAM" count short-rules > total
 expect_equal "$(cut -c 1-19000 total)" "$("$PROGRAM" count plain | cut -c 1-19000)"
+
+# `count --length` pays for no longer passwords, and for none if the length is too great.
+expect_equal "$(timeout 5 "$PROGRAM" count roomy --length 8)" 2965993125115544
+expect_equal "$(timeout 5 "$PROGRAM" count roomy --length 10001)" 0
+expect_equal "$(timeout 5 "$PROGRAM" count roomy --length 72057594037927936)" 0
+
+# Nor does it pay for a limit that only longer passwords could exceed.
+printf 'at-most 5000 %s\n' lower upper digit symbol | cat plain - > loose
+expect_equal "$(timeout 5 "$PROGRAM" count loose --length 4)" $((94 * 94 * 94 * 94))
+
+# Both commands work at the greatest length, and a huge one doesn't slow the report.
+number=1$(printf '%010000d' 0)
+expect_equal "$("$PROGRAM" count longest --length 10000)" "$number"
+"$PROGRAM" report longest --length 10000 > report
+expect_equal "$(sed -n 2p report | tr -d ,)" "Passwords of length 10000: $number (33219.28 bits)"
+timeout 30 "$PROGRAM" report tiers --length 72057594037927936 > report
+expect_equal "$(sed -n 2p report)" "Passwords of length 72057594037927936: 0"
