@@ -2,7 +2,7 @@
 import big { Nat }
 import parallel
 import ./counting
-import ./policy { Policy }
+import ./policy { Policy, none_are_too_long }
 
 part proofs/audit
 
@@ -54,6 +54,29 @@ fn count_among(by_length: [Nat], total: Nat, length: Size?) -> Nat {
 // These give the count at one length, or the total if it's none.
 pub fn Audit.count_at(self, length: Size?) -> Nat { count_among(@by_length, @total, length) }
 pub fn Finding.count_at(self, length: Size?) -> Nat { count_among(@by_length, @total, length) }
+
+// The harm would be for a report to disagree with `count`, which prints `Policy.count_at`.
+pub proof fn a_report_agrees_with_count(policy: Policy, audit: Audit, length: Size?) {
+  require counting.are_counts_of(policy, audit.by_length), audit.total.value() == policy.count()
+  claim audit.count_at(length).value() == policy.count_at(length)
+
+  if length is some(size) and size > policy.max_length { none_are_too_long(policy, [], size) }
+}
+
+// Or for a row to disagree with what it prints once that rule is deleted.
+pub proof fn a_recount_agrees_with_count(
+  policy: Policy,
+  at: Size,
+  finding: Finding,
+  length: Size?,
+) {
+  require finding.is_right(policy, at)
+
+  spec relaxed = Policy { ..policy, rules: policy.rules.without(at) }
+  claim finding.count_at(length).value() == relaxed.count_at(length)
+
+  if length is some(size) and size > policy.max_length { none_are_too_long(relaxed, [], size) }
+}
 
 // The harm would be to drop a rule on the report's advice, and so let in a password that it barred.
 pub proof fn dropping_a_redundant_rule_is_safe(

@@ -2,7 +2,7 @@
 import big { Nat }
 import ./likeness { Likeness }
 import ./machine { Machine, Place }
-import ./policy { Policy, Prefix }
+import ./policy { Policy, Prefix, none_are_too_long, shortening_keeps_the_count }
 
 part proofs/counting
 
@@ -196,6 +196,12 @@ pub fn of_length(policy: Policy, length: Size) -> Nat {
   claim before by_length(counted) { counted.max_length == length <= policy.max_length }
   claim never uses next_layer except [by_length]
 
-  if length > policy.max_length { return Nat.zero() }
-  by_length(Policy { ..policy, max_length: length })[length]
+  if length > policy.max_length {
+    proof none_are_too_long(policy, [], length)
+    return Nat.zero()
+  }
+
+  shortened = Policy { ..policy, max_length: length }
+  proof shortening_keeps_the_count(policy, shortened, [], length)
+  by_length(shortened)[length]
 }

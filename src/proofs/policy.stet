@@ -23,3 +23,39 @@ pub proof fn letters_are_in_order(alphabet: Alphabet, a: Int, b: Int) {
   require 0 <= a < alphabet.size, 0 <= b < alphabet.size
   claim (a < b) == (alphabet[a] < alphabet[b]) and (a == b) == (alphabet[a] == alphabet[b])
 }
+
+pub proof fn none_are_too_long(policy: Policy, prefix: [Char], left: Int) {
+  require left >= 0, prefix.size + left > policy.max_length
+  decreases left
+  claim policy.completions(prefix, left) == 0
+
+  if left > 0 {
+    prove every at in 0..policy.alphabet.size {
+      policy.completions(prefix + [policy.alphabet[at]], left - 1) == 0
+    } by {
+      none_are_too_long(policy, prefix + [policy.alphabet[at]], left - 1)
+    }
+  }
+}
+
+// Lowering max-length to a password's length doesn't change whether it's valid.
+pub proof fn shortening_keeps_the_count(
+  policy: Policy,
+  shortened: Policy,
+  prefix: [Char],
+  left: Int,
+) {
+  require identical(shortened, Policy { ..policy, max_length: shortened.max_length })
+  require left >= 0, prefix.size + left <= shortened.max_length <= policy.max_length
+  decreases left
+  claim shortened.completions(prefix, left) == policy.completions(prefix, left)
+
+  if left > 0 {
+    prove every at in 0..policy.alphabet.size {
+      shortened.completions(prefix + [shortened.alphabet[at]], left - 1)
+        == policy.completions(prefix + [policy.alphabet[at]], left - 1)
+    } by {
+      shortening_keeps_the_count(policy, shortened, prefix + [policy.alphabet[at]], left - 1)
+    }
+  }
+}
