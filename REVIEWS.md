@@ -62,3 +62,82 @@ warning, and were tried at a length of exactly 8.
 
 Already settled by the owner, and unchanged: `ban-any-case şi` permits `Şİ`, and `class abc def` has
 just three characters.
+
+## 2027-01-07, at d447c71
+A second review of the same code, so the bug above is still open. Two more were found, both in time or
+memory. No count, number or password was wrong.
+
+### What was tried
+- Every code point: all 1,111,856 that a class may hold get the right `number`, and 192 easily misread
+  ones are refused by name in a class and in both kinds of ban. `ban-any-case` agrees with Python's
+  case folding on each of 2,927 cased characters.
+- The three examples cut short at every byte, and 5,000 copies with a few bytes changed. None crashed,
+  and none of the 5,000 got a control character into a report or a message.
+- A policy through a link, with an odd file name, in UTF-16, twice in one file, and a report as a
+  policy. `number` on a terminal, driven a line at a time through pipes, and with its input closed.
+  Repeated, misplaced and misspelled options, and small runs under `ulimit -v`.
+- Many passwords at once from large alphabets, rules for short passwords under a long `max-length`,
+  very long fragments, and `report` with many rules at `max-length 10000`.
+
+The times below were taken with up to three runs going at once, on four cores.
+
+### Bug 1: rules for short passwords make long ones 25 times slower
+    class lower a-z
+    class upper A-Z
+    class digit 0-9
+    class symbol !-/ :-@ [-` {-~
+    min-length 8
+    max-length 4096
+    if-shorter-than 20 at-most 12 lower
+    if-shorter-than 20 at-most 12 upper
+    if-shorter-than 20 at-most 12 digit
+    if-shorter-than 20 at-most 12 symbol
+
+**Input:** `passcount generate POLICY --length 4096 -n 200`, with the policy above.
+
+**Right answer:** 200 passwords in seconds, and in little memory. Without the last four lines that
+takes 8 s and 13 MB, and `count --length 4096` prints the same number. With them, `count` takes just
+1 s and 19 MB. Large numbers in rules may be slow, but README.md (Size) says that after
+`if-shorter-than N` "all of that goes only for lengths below N", and that longer lengths only have to
+tell the rule's classes apart.
+
+**What it did:** it printed them after 202 s, and took 623 MB. With `max-length 1024`,
+`generate -n 1000` took 45 s and 557 MB, against 3 s and 14 MB without those lines.
+
+### Bug 2: a large alphabet makes each password slow
+    class lower a-z
+    class upper A-Z
+    class digit 0-9
+    class symbol !-/ :-@ [-` {-~
+    class han \u{4E00}-\u{9FFF}
+    min-length 8
+    max-length 64
+
+**Input:** `passcount generate POLICY -n 10000`, with the policy above.
+
+**Right answer:** 10,000 passwords in seconds. No rule tells one character from another, `count` takes
+0.01 s, and the same run takes 0.8 s without `class han`. Policies that permit Unicode are common, and
+neither README.md nor NOTES.md has the alphabet's size among the things that may be slow.
+
+**What it did:** it took 139 s. `number` is as slow: with `at-least 1 digit` added, it took 15 s on
+1,000 generated passwords. With every character that a class may hold, `generate -n 200` took 172 s,
+where `count` takes 0.2 s.
+
+### For the owner to decide
+These go on from the list above. Each exits with 0 and no warning.
+
+6. **Should a list of words on one ban line be taken as one fragment?** With
+   `ban-any-case password,qwerty`, `password` is valid. A long list also looks like a hang: 500 words of
+   six letters, joined by commas, made `count` take 131 s under `max-length 16`, though so long a
+   fragment bans nothing. On 500 lines they take 0.03 s.
+7. **Should other ways to write a range or a class be taken as characters?** `a..z`, `a…z`, `a～z`
+   (U+FF5E) and `aーz` (U+30FC, which a Japanese keyboard gives for the dash) are each three characters,
+   so `count` gives 6,561 at a length of 8, as it did for the en dash. With `class digit = 0-9`,
+   `password=` meets `at-least 1 digit`.
+8. **Should a range take in code points that Unicode hasn't assigned?** `class greek Α-Ω` counts 25
+   capitals, where Greek has 24. At a length of 1, `password POLICY 17` prints U+03A2, which is on no
+   keyboard, so `generate` can give a password that its user can't type.
+9. **Should README.md say that `report`'s memory grows with the number of rules?** It says "a few
+   [tables] for each core". Take the four classes, `max-length 10000`, and
+   `if-shorter-than N at-least 1 CLASS` for each class and each N from 10 to 19. `count` takes 48 MB,
+   and `report --length 12` takes 1.9 GB, or about 45 MB for each rule.
