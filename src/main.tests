@@ -74,6 +74,42 @@ test "a pasted dash or space is refused, and doesn't change the policy" with sce
   })
 }
 
+test "a range of symbols that takes in letters or digits is refused" with scenarios {
+  classes = "class lower a-z\nclass digit 0-9\nclass symbol .-_"
+  advice = `write .\-_ for just those three characters, or \u{2E}-_ for the range`
+  with_tool(() => {
+    write_file("dashed", "{classes}\nmin-length 8\nmax-length 8\nat-least 1 symbol\n")
+    expect run_command("number dashed", input: "assword1\n")
+      == failure(2, "dashed:3: .-_ would take in letters or digits: {advice}")
+  })
+}
+
+test "a range with spaces around its dash is refused" with scenarios {
+  advice = `write a range with no spaces, as in a-z, or the dash itself as \-`
+  with_tool(() => {
+    write_file("spaced", "min-length 8\nclass lower a - z\nmax-length 8\n")
+    expect run_command("count spaced")
+      == failure(2, "spaced:2: a dash between two words is unclear: {advice}")
+  })
+}
+
+test "a dash that can only mean one thing is accepted" with scenarios {
+  classes = [
+    `class three .\-_`,
+    `class wide \u{2E}-_`,
+    "class all !-~",
+    `class spaced \s-~`,
+    "class low !-@",
+    "class two _ -",
+  ]
+
+  rules = "max-length 2\nat-least 1 three\nstarts-with wide\nat-most 1 low\nat-most 1 two"
+  with_tool(() => {
+    write_file("clear", "{classes.join("\n")}\n{rules}")
+    expect run_command("count clear") == CommandResult { stdout: "266\n" }
+  })
+}
+
 test "an easily misread character can be written on purpose" with scenarios {
   odd = """
     # On purpose \u{2013}\u{a0}four characters
