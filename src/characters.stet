@@ -51,6 +51,16 @@ pub spec fn is_plain_to_see(word: [u8]) -> Bool {
   }
 }
 
+spec fn is_ascii_symbol(code: Int) -> Bool {
+  code is 0x21..=0x2f | 0x3a..=0x40 | 0x5b..=0x60 | 0x7b..=0x7e
+}
+
+// Says that a reader would take the word for symbols alone. A word with \s or \u{HEX} has a letter
+// in it, and the two ranges here are well known to hold more than symbols.
+spec fn looks_like_symbols(word: [u8]) -> Bool {
+  word != "!-~" and word != "!-@" and every byte in word { is_ascii_symbol(byte) }
+}
+
 fn is_easily_misread(c: Char) -> Bool {
   match unicode.category(c) {
     :space_separator | :format | :dash_punctuation => c > '\u{7f}'
@@ -132,6 +142,11 @@ pub fn range_or_list(word: Str) -> List<Char> {
   }
 
   claim if succeeds { is_plain_to_see(word) }
+
+  // The harm would be for a letter or a digit to count as a symbol.
+  claim if succeeds and looks_like_symbols(word) {
+    every c in result { is_ascii_symbol(Int(c)) }
+  }
 
   written = read_word(word)
   if written is [first, middle, last] and middle.is_dash() { return range(first.char, last.char) }

@@ -114,6 +114,11 @@ spec fn is_as_it_looks(words: [List<u8>]) -> Bool {
   }
 }
 
+// Says that the line isn't a class with a dash alone between two words of its characters.
+spec fn has_no_spaced_dash(words: [List<u8>]) -> Bool {
+  every at in 3..words.size - 1 { words[0] != "class" or words[at] != "-" }
+}
+
 fn listed(keywords: [Keyword]) -> Text { keywords.map(keyword => "{keyword.word}").join(", ") }
 
 fn keyword_of(word: Str) -> Keyword {
@@ -348,6 +353,11 @@ pub fn parse(text: Str) -> Policy {
   // So text that's pasted from a document can't change the policy unseen.
   claim if succeeds {
     every line in text.lines() { is_as_it_looks(line.word_list()) }
+  }
+
+  // So a range that's written with spaces isn't taken for three characters.
+  claim if succeeds {
+    every line in text.lines() { has_no_spaced_dash(line.word_list()) }
   }
 
   // So a password takes one line of output, and can't control a terminal.

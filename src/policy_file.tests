@@ -165,6 +165,59 @@ test "a class has the characters of all its words, and a rule gets the class tha
   expect Set.of(policy.alphabet) == members_of(classes.flat_map(words => words) + [Word.single])
 }
 
+fn class_of(words: Str) -> List<Char> { parse("max-length 1\nclass y {words}").alphabet }
+fn is_letter_or_digit(c: Char) -> Bool { c is '0'..='9' | 'A'..='Z' | 'a'..='z' }
+
+fn chars_between(first: Char, last: Char) -> List<Char> {
+  List.filled_by(Int(last) - Int(first) + 1, at => Char(u8(Int(first) + at)))
+}
+
+// Every way to write a printable ASCII character at the start of a word.
+fn spellings(c: Char) -> List<Text> {
+  by_code = "\\u\{{Int(c).hex(1)}}"
+  match c {
+    ' ' => [by_code, `\s`]
+    '#' | '\\' => [by_code, "\\{c}"]
+    '-' => [by_code, `\-`, "-"]
+    else => [by_code, "{c}"]
+  }
+}
+
+test "an ASCII range is refused just when its symbols hide a letter or digit" {
+  first = each(chars_between(' ', '~'))
+  for last in chars_between(first, '~') {
+    members = chars_between(first, last)
+    hides = [first, last].all(c => c != ' ' and not is_letter_or_digit(c))
+      and members.any(is_letter_or_digit)
+
+    for word in spellings(first).flat_map(from => spellings(last).map(to => "{from}-{to}")) {
+      if not hides or word == "!-~" or word == "!-@" or word.contains(`\u`) {
+        expect class_of(word) == members
+        continue
+      }
+
+      // Each way to write it that the message gives has the meaning that it says.
+      message = complaint("class y {word}")
+      (_, some(advice)) = message.cut_text(": write ") else panic("{word}: {message}")
+      expect class_of(advice.cut(' ').0) == Set.of([first, '-', last]).keys().sorted()
+      expect class_of(advice.cut_text(", or ").1.map(rest => rest.cut(' ').0) else "") == members
+    }
+  }
+}
+
+test "a dash that's a word of its own is refused just when it's between two others" (
+  drawn: List<Word?>,
+) {
+  words = drawn.map(word => "{word?.text else "-"}")
+  if words.is_empty() { return }
+  is_between = words.size > 2 and words[1..words.size - 1].has("-")
+  expect (complaint("class y {words.join(each(" ", "\t", "  "))}") != "accepted") == is_between
+
+  escaped = drawn.map(word => "{word?.text else `\-`}")
+  expect Set.of(class_of(escaped.join(" ")))
+    == Set.of(drawn.flat_map(word => (word?.members else "-").char_list()))
+}
+
 // What a class's first word may be made of, when somebody has forgotten the name.
 table Piece    | text: Str | is_symbol: Bool {
   letters      | "xyz"     | false
