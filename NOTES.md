@@ -22,6 +22,9 @@
    N, it bars just what its rule would bar alone.
 10. In `report --length N`, a row's "Passwords without it" is what `count --length N` prints once that
     line is deleted.
+11. No accepted class has a dash alone between two words of its characters. Nor has it a range from one
+    ASCII symbol to another that takes in a letter or digit, unless that's `!-~` or `!-@`, or has an
+    end written as `\u{HEX}`.
 
 ## Other rules that a user would notice
 - The empty password is valid, and counted, unless a rule bars it.
@@ -36,6 +39,7 @@
   `a-zA-Z` and `x-ray` are both refused as names.
 - A class's first word is its name, with no colon. So `class abc ABC` has just the three capitals.
 - A dash inside a class's word is refused unless the word is one range, so `a-zA-Z` is an error.
+  A dash alone is just a dash if it's the first or last word of a class's characters.
 - A word that starts with `#` is refused unless it begins a comment line.
 - A line ends with LF or CR LF. Any other line break inside it, such as a lone CR, is refused, even
   in a comment.

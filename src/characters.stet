@@ -6,6 +6,7 @@ pub table Problem | message: Str {
   malformed_code  | `\u needs one to six hexadecimal digits in braces, as in \u{A0}`
   not_a_character | `\u{HEX} can't be a surrogate (D800 to DFFF), or above 10FFFF`
   unclear_dash    | `write a range such as a-z as a word of its own, and a dash among other characters as \-`
+  spaced_dash     | `a dash between two words is unclear: write a range with no spaces, as in a-z, or the dash itself as \-`
   backward_range  | "a range has to go from the lower character to the higher"
   unprintable     | "a password can't hold a control character, or any other that's unsafe to print"
 }
@@ -22,6 +23,23 @@ pub fn Misread.message(self) -> Text {
   }
 
   "U+{code} is easily misread: {advice}"
+}
+
+// A range such as .-_, which reads as three symbols but takes in letters or digits.
+pub data WideRange { first: Char, last: Char }
+
+pub fn WideRange.message(self) -> Text {
+  first = spelled(@first)
+  last = spelled(@last)
+  as_list = "write {first}\\-{last} for just those three characters"
+  as_range = "{spelled(@first, by_code: true)}-{last} for the range"
+  "{first}-{last} would take in letters or digits: {as_list}, or {as_range}"
+}
+
+// Returns a way to write the character anywhere in a word.
+fn spelled(c: Char, by_code: Bool = false) -> Text {
+  if by_code or is_easily_misread(c) { return "\\u\{{Int(c).hex(1).upper_ascii()}}" }
+  if c == ' ' { `\s` } else if c is '-' | '#' | '\\' { "\\{c}" } else { "{c}" }
 }
 
 // A character as it was written. One that was escaped never has a special meaning.
@@ -55,10 +73,14 @@ spec fn is_ascii_symbol(code: Int) -> Bool {
   code is 0x21..=0x2f | 0x3a..=0x40 | 0x5b..=0x60 | 0x7b..=0x7e
 }
 
+spec fn are_symbols(text: [u8]) -> Bool {
+  every byte in text { is_ascii_symbol(byte) }
+}
+
 // Says that a reader would take the word for symbols alone. A word with \s or \u{HEX} has a letter
 // in it, and the two ranges here are well known to hold more than symbols.
 spec fn looks_like_symbols(word: [u8]) -> Bool {
-  word != "!-~" and word != "!-@" and every byte in word { is_ascii_symbol(byte) }
+  word != "!-~" and word != "!-@" and are_symbols(word)
 }
 
 fn is_easily_misread(c: Char) -> Bool {
@@ -67,6 +89,8 @@ fn is_easily_misread(c: Char) -> Bool {
     else => c == minus_sign
   }
 }
+
+fn is_symbol(c: Char) -> Bool { c is '!'..='/' | ':'..='@' | '['..='`' | '{'..='~' }
 
 fn is_printable(c: Char) -> Bool { not c.is_unsafe_to_print() and c != byte_order_mark }
 
@@ -102,11 +126,18 @@ fn read_word(word: Str) -> List<Written> {
   }
 
   claim if succeeds { is_plain_to_see(word) }
+  claim if succeeds and are_symbols(word) {
+    every written in result { is_symbol(written.char) }
+  }
 
   if word.char_list().first_where(is_easily_misread) is some(char) { fail Misread { char } }
 
   var written = List<Written>(), rest = word
   while rest.next_char() is some(c) {
+    invariant if are_symbols(word) {
+      are_symbols(rest) and every done in written { is_symbol(done.char) }
+    }
+
     is_escaped = c == '\\'
     char = if is_escaped { read_escape(edit rest) } else { c }
     written.push(Written { char: printable(char), is_escaped })
@@ -149,7 +180,19 @@ pub fn range_or_list(word: Str) -> List<Char> {
   }
 
   written = read_word(word)
-  if written is [first, middle, last] and middle.is_dash() { return range(first.char, last.char) }
+  if written is [first, middle, last] and middle.is_dash() {
+    members = range(first.char, last.char)
+
+    // An end that's written as \s or \u{HEX} has a letter in it, so that range is let through.
+    if word is not "!-~" | "!-@"
+        and word.char_list().all(is_symbol)
+        and not members.all(is_symbol) {
+      fail WideRange { first: first.char, last: last.char }
+    }
+
+    return members
+  }
+
   for at in 1..written.size - 1 {
     if written[at].is_dash() { fail Problem.unclear_dash }
   }
@@ -212,11 +255,6 @@ test "a bad escape for a code point is refused" {
   }
 
   expect literal(`\U{41}`) fails Problem.unknown_escape
-}
-
-fn spelled(c: Char, by_code: Bool) -> Text {
-  if by_code or is_easily_misread(c) { return "\\u\{{Int(c).hex(1)}}" }
-  if c == ' ' { `\s` } else if c is '-' | '#' | '\\' { "\\{c}" } else { "{c}" }
 }
 
 test "any characters read back from a word that escapes them, or else are refused" (

@@ -207,6 +207,10 @@ fn Draft.add_class(edit self, operands: [Str]) {
     every at in 1..operands.size { characters.is_plain_to_see(operands[at]) }
   }
 
+  claim if succeeds {
+    every at in 2..operands.size - 1 { operands[at] != "-" }
+  }
+
   [name, _, ..] = operands else fail misuse(:class)
   check_name(name.char_list())
   if @classes.has(name) {
@@ -215,6 +219,10 @@ fn Draft.add_class(edit self, operands: [Str]) {
 
   var members = Set<Char>()
   for word in operands[1..] { members.extend(characters.range_or_list(word)) }
+  for at in 2..operands.size - 1 {
+    if operands[at] == "-" { fail characters.Problem.spaced_dash }
+  }
+
   @classes[name] = members
 }
 
@@ -292,6 +300,7 @@ fn is_line_break(c: Char) -> Bool { c is '\n'..='\r' | '\u{85}' | '\u{2028}' | '
 fn Draft.add_line(edit self, line: Int, text: Str) {
   claim if succeeds { is_heeded(line, text, @max_length, @rules) }
   claim if succeeds { is_as_it_looks(text.word_list()) }
+  claim if succeeds { has_no_spaced_dash(text.word_list()) }
   claim old @max_length is none or @max_length == old @max_length
   claim identical(@rules, old @rules)
     or (@rules.last() is some(rule)
@@ -375,6 +384,7 @@ pub fn parse(text: Str) -> Policy {
     // Each rule so far came from its own line.
     invariant every rule in draft.rules { is_written_in(rule, lines) }
     invariant every line in lines[..index] { is_as_it_looks(line.word_list()) }
+    invariant every line in lines[..index] { has_no_spaced_dash(line.word_list()) }
 
     line = index + 1
     draft.add_line(line, line_text) catch e {
@@ -382,6 +392,7 @@ pub fn parse(text: Str) -> Policy {
         BadLine(bad) => Mistake { line, message: bad.message }
         characters.Problem(problem) => Mistake { line, message: problem.message }
         characters.Misread(misread) => Mistake { line, message: misread.message() }
+        characters.WideRange(range) => Mistake { line, message: range.message() }
       }
     }
   }
