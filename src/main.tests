@@ -74,6 +74,24 @@ test "a pasted dash or space is refused, and doesn't change the policy" with sce
   })
 }
 
+test "an invisible character can't disable a ban" with scenarios {
+  advice = `retype or remove it, or write \u{FE0F} if it's meant`
+  with_tool(() => {
+    write_file("pasted", "class lower a-z\nmin-length 8\nmax-length 8\nban pass\u{fe0f}\n")
+    expect run_command("{each("number", "report")} pasted", input: "password\n")
+      == failure(2, "pasted:4: U+FE0F is easily misread: {advice}")
+  })
+}
+
+test "an invisible character may be in a comment, an escape or the middle of a range"
+    with scenarios {
+  class = "class x a\\u\{FE0F} \u{3163}-\u{3165}"
+  with_tool(() => {
+    write_file("meant", "# \u{fe0f} is fine here\n{class}\nmax-length 2\nban a\\u\{fe0f}\n")
+    expect run_command("count meant") == CommandResult { stdout: "30\n" }
+  })
+}
+
 test "a range of symbols that takes in letters or digits is refused" with scenarios {
   classes = "class lower a-z\nclass digit 0-9\nclass symbol .-_"
   advice = `write .\-_ for just those three characters, or \u{2E}-_ for the range`
