@@ -59,12 +59,17 @@ pub spec fn fits_on_a_line(c: Char) -> Bool {
   c is not '\n' | '\r' | '\u{feff}' and not c.is_unsafe_to_print()
 }
 
+spec fn is_unseen_mark_or_letter(c: Char) -> Bool {
+  Int(c) is 0x34f | 0x115f | 0x1160 | 0x17b4 | 0x17b5 | 0x180b..=0x180f | 0x3164 | 0xfe00..=0xfe0f | 0xffa0 | 0xe0100..=0xe01ef
+}
+
 // Says that the word has nothing that's invisible, or that passes for an ASCII space or dash.
 pub spec fn is_plain_to_see(word: [u8]) -> Bool {
   opaque
   word.utf8() is some(text) and every c in text.char_list() {
     Int(c) < 128
       or (c != '\u{2212}'
+        and not is_unseen_mark_or_letter(c)
         and unicode.category(c) is not :space_separator | :format | :dash_punctuation)
   }
 }

@@ -104,11 +104,11 @@ spec fn is_written_in(rule: Rule, lines: [Str]) -> Bool {
   1 <= rule.line <= lines.size and gives_demand(lines[rule.line - 1].word_list(), rule.demand)
 }
 
-// Says that the line's class or fragment, if it has one, holds nothing that's easily misread.
+// Says that the line's class or fragment, if it has one, holds nothing that's easily misread. That
+// goes for a class's name too, which could otherwise swallow the word after it.
 spec fn is_as_it_looks(words: [List<u8>]) -> Bool {
   every at, word in words {
-    if (at >= 2 and words[0] == "class")
-        or (at >= 1 and (words[0] == "ban" or words[0] == "ban-any-case")) {
+    if at >= 1 and (words[0] == "class" or words[0] == "ban" or words[0] == "ban-any-case") {
       characters.is_plain_to_see(word)
     }
   }

@@ -252,11 +252,15 @@ test "wherever a character is put in a file, each rule is safe to print" (drawn:
   }
 }
 
+// Unicode's own list of what's invisible is the judge here, and not the program's.
 fn easily_misread() -> List<Char> {
   var found: List<Char> = ['\u{2212}']
   for code in 0x80..=0x10ffff {
     c = Char.of(u32(code)) else continue
-    if unicode.category(c).label is "Zs" | "Cf" | "Pd" { found.push(c) }
+    label = unicode.category(c).label
+    if label is "Zs" | "Cf" | "Pd" or (unicode.is_default_ignorable(c) and label != "Cn") {
+      found.push(c)
+    }
   }
 
   found
@@ -282,6 +286,25 @@ test "every easily misread character is refused by name, in any class or fragmen
       message = complaint(place.replace("?", "{c}"))
       expect message.starts_with("U+{code} is easily misread")
       expect message.contains("write \\u\{{code}}") == can_be_meant
+    }
+  }
+}
+
+test "an easily misread character can't hide in a class's name" {
+  for c in easily_misread() {
+    for name in ["{c}", "y{c}", "lower{c}a-z"] {
+      expect complaint("class {name} A-Z").starts_with("a class needs a name")
+    }
+  }
+}
+
+test "the neighbors of an easily misread character may be written directly" {
+  misread = Set.of(easily_misread())
+  for c in misread {
+    for code in [Int(c) - 1, Int(c) + 1] {
+      neighbor = Char.of(u32(code)) else continue
+      if misread.has(neighbor) or neighbor.is_unsafe_to_print() { continue }
+      expect class_of("{neighbor}") == [neighbor]
     }
   }
 }
