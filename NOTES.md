@@ -17,7 +17,8 @@
 5. Every permitted password is as likely to be generated as any other.
 6. An impossible policy generates nothing.
 7. A policy line that can't be understood is refused, and never skipped or guessed at.
-8. No accepted policy has an easily misread character written directly in a class or a fragment.
+8. No accepted policy has an easily misread character written directly in a class or a fragment, or
+   in a class's name.
 9. An `if-shorter-than N` line never changes which passwords of N or more characters are valid. Below
    N, it bars just what its rule would bar alone.
 10. In `report --length N`, a row's "Passwords without it" is what `count --length N` prints once that

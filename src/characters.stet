@@ -14,8 +14,10 @@ pub table Problem | message: Str {
 // An easily misread character that was written directly.
 pub data Misread { char: Char }
 
+pub fn Misread.code(self) -> Text { Int(@char).hex(4).upper_ascii() }
+
 pub fn Misread.message(self) -> Text {
-  code = Int(@char).hex(4).upper_ascii()
+  code = @code()
   advice: Text = if is_printable(@char) {
     "retype or remove it, or write \\u\{{code}} if it's meant"
   } else {
@@ -60,7 +62,8 @@ pub spec fn fits_on_a_line(c: Char) -> Bool {
 }
 
 spec fn is_unseen_mark_or_letter(c: Char) -> Bool {
-  Int(c) is 0x34f | 0x115f | 0x1160 | 0x17b4 | 0x17b5 | 0x180b..=0x180f | 0x3164 | 0xfe00..=0xfe0f | 0xffa0 | 0xe0100..=0xe01ef
+  Int(c) is 0x34f | 0x115f | 0x1160 | 0x17b4 | 0x17b5 | 0x180b..=0x180f | 0x3164 | 0xfe00..=0xfe0f
+    | 0xffa0 | 0xe0100..=0xe01ef
 }
 
 // Says that the word has nothing that's invisible, or that passes for an ASCII space or dash.
@@ -91,8 +94,22 @@ spec fn looks_like_symbols(word: [u8]) -> Bool {
 fn is_easily_misread(c: Char) -> Bool {
   match unicode.category(c) {
     :space_separator | :format | :dash_punctuation => c > '\u{7f}'
-    else => c == minus_sign
+    else => c == minus_sign or is_invisible(c)
   }
+}
+
+// Unicode files these as marks or letters, though they show as nothing or as a space. They're the
+// grapheme joiner, two Khmer vowels, the Hangul fillers and the variation selectors.
+fn is_invisible(c: Char) -> Bool {
+  c is '\u{34f}' | '\u{17b4}' | '\u{17b5}'
+    or c is '\u{115f}' | '\u{1160}' | '\u{3164}' | '\u{ffa0}'
+    or c is '\u{180b}'..='\u{180f}' | '\u{fe00}'..='\u{fe0f}' | '\u{e0100}'..='\u{e01ef}'
+}
+
+pub fn first_misread(word: Str) -> Misread? {
+  claim if result is none { is_plain_to_see(word) }
+
+  Misread { char: try word.char_list().first_where(is_easily_misread) }
 }
 
 fn is_symbol(c: Char) -> Bool { c is '!'..='/' | ':'..='@' | '['..='`' | '{'..='~' }
@@ -135,7 +152,7 @@ fn read_word(word: Str) -> List<Written> {
     every written in result { is_symbol(written.char) }
   }
 
-  if word.char_list().first_where(is_easily_misread) is some(char) { fail Misread { char } }
+  if first_misread(word) is some(misread) { fail misread }
 
   var written = List<Written>(), rest = word
   while rest.next_char() is some(c) {

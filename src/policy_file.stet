@@ -192,7 +192,10 @@ fn fits_in_a_name(c: Char) -> Bool {
 }
 
 // If the name has been forgotten, to take the first word for one would lose its characters.
-fn check_name(name: [Char]) {
+fn check_name(word: Str) {
+  claim if succeeds { characters.is_plain_to_see(word) }
+
+  name = word.char_list()
   if name is [_, '-', _, ..] {
     fail BadLine { message: "a class needs a name before its first range" }
   }
@@ -200,11 +203,17 @@ fn check_name(name: [Char]) {
   if not (unicode.is_letter(name[0]) and name.all(fits_in_a_name)) {
     fail BadLine { message: "a class needs a name first: a letter, then letters, digits, - or _" }
   }
+
+  if characters.first_misread(word) is some(misread) {
+    fail BadLine {
+      message: "a class needs a name without U+{misread.code()}, which is easily misread",
+    }
+  }
 }
 
 fn Draft.add_class(edit self, operands: [Str]) {
   claim if succeeds {
-    every at in 1..operands.size { characters.is_plain_to_see(operands[at]) }
+    every word in operands { characters.is_plain_to_see(word) }
   }
 
   claim if succeeds {
@@ -212,7 +221,7 @@ fn Draft.add_class(edit self, operands: [Str]) {
   }
 
   [name, _, ..] = operands else fail misuse(:class)
-  check_name(name.char_list())
+  check_name(name)
   if @classes.has(name) {
     fail BadLine { message: "there's already a class named \"{name}\"" }
   }
