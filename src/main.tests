@@ -1,4 +1,5 @@
 // These tests run the real main on a simulated machine.
+import tasks
 import server/scenarios { CommandResult, run_command, write_file }
 import ./small_policies { SmallPolicy }
 
@@ -780,5 +781,34 @@ test "the help lists --length" with scenarios {
   with_tool(() => {
     run = run_command(each("--help", "count --help", "report --help"))
     expect run.exit_code == 0 and run.stdout.contains("--length N")
+  })
+}
+
+// A test fails if a command takes more than this. Its time is counted in calls and loop passes, so
+// it's the same on any machine.
+fn with_frugal_tool(cpu: Duration, megabytes: Int, scene: fn()) {
+  limits = tasks.Limits { cpu: :total(cpu), memory: megabytes << 20 }
+  scenarios.run(
+    () => tasks.isolated(limits, f: () => main()) catch _ { 102 },
+    autostart: false,
+    scene,
+  )
+}
+
+fn for_each_class(rule: Str) -> Text {
+  ["lower", "upper", "digit", "symbol"].map(class => "{rule} {class}").join("\n")
+}
+
+test "a short lookup doesn't pay for limits that only long passwords can exceed" with scenarios {
+  with_frugal_tool(200ms, 16, () => {
+    write_file("p", "{four_classes}\nmin-length 8\nmax-length 100\n{for_each_class("at-most 50")}")
+    expect run_command("number p", input: "Abcdef1!\nshort\ncorrect-horse-42\n!!!!!!!!\n")
+      == CommandResult {
+        exit_code: 1,
+        stdout: "2120459501948804\ninvalid: it breaks min-length 8 (line 5)\n26820471609387985821966654609179\n0\n",
+        stderr: "passcount: 1 invalid password\n",
+      }
+
+    expect run_command("password p 2120459501948804") == CommandResult { stdout: "Abcdef1!\n" }
   })
 }

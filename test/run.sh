@@ -173,3 +173,22 @@ expect_equal "$("$PROGRAM" count longest --length 10000)" "$number"
 expect_equal "$(sed -n 2p report | tr -d ,)" "Passwords of length 10000: $number (33219.28 bits)"
 timeout 30 "$PROGRAM" report tiers --length 72057594037927936 > report
 expect_equal "$(sed -n 2p report)" "Passwords of length 72057594037927936: 0"
+
+# Runs the program for at most this many seconds. Each such run takes a small part of that.
+within() {
+  seconds=$1
+  shift
+  timeout "$seconds" "$PROGRAM" "$@"
+}
+
+# A short lookup doesn't pay for limits that only long passwords can exceed, and nor does refusing a
+# line. With those limits, each would take gigabytes.
+{ head -4 common; echo "min-length 8"; } > four
+{ cat four; echo "max-length 100"; printf 'at-most 50 %s\n' lower upper digit symbol; } > halves
+expect_equal "$(echo 'Abcdef1!' | within 2 number halves)" 2120459501948804
+expect_equal "$(echo short | within 2 number halves 2> /dev/null)" \
+  "invalid: it breaks min-length 8 (line 5)"
+password=$(printf '%050d' 0)
+expect_equal "$(within 2 password halves "$(echo "$password" | within 2 number halves)")" "$password"
+{ cat rules; echo "max-length 64"; printf 'at-most 32 %s\n' lower upper digit non-letter; } > halves
+expect_equal "$(within 2 password halves 0)" '!!"!!0Aa'
