@@ -812,3 +812,37 @@ test "a short lookup doesn't pay for limits that only long passwords can exceed"
     expect run_command("password p 2120459501948804") == CommandResult { stdout: "Abcdef1!\n" }
   })
 }
+
+type ShortLength = Int where 1 <= it <= 24
+type MaxLength = Int where 24 <= it <= 10_000
+
+// A limit for each class, which is this far above a password's length.
+type Slack = at_most(u8) | at_most_if_short(u8, MaxLength) | max_repeat(u16)
+
+fn Slack.rule(self, length: Int) -> Text {
+  match self {
+    :at_most(slack) => "at-most {length + slack}"
+    :at_most_if_short(slack, bound) => "if-shorter-than {bound} at-most {length + slack}"
+    :max_repeat(slack) => "max-repeat {length + slack}"
+  }
+}
+
+test "a lookup is as cheap under any max-length as under the password's own length" (
+  length: ShortLength,
+  max_length: MaxLength,
+  slacks: (Slack, Slack),
+) with scenarios {
+  rules = [slacks.0, slacks.1].map(slack => for_each_class(slack.rule(length))).join("\n")
+  password = "Ab1!".repeat(6).first_bytes(length)
+  with_frugal_tool(200ms, 16, () => {
+    write_file("tight", "{four_classes}\n{rules}\nmax-length {length}")
+    write_file("roomy", "{four_classes}\n{rules}\nmax-length {max_length}")
+    run = run_command("number tight", input: password)
+    expect run.exit_code == 0 and run_command("number roomy", input: password) == run
+    expect run_command("password roomy {run.stdout.trim()}").stdout == "{password}\n"
+
+    // An invalid line needs no counting, however long it is.
+    expect run_command("number roomy", input: "é".repeat(max_length)).stdout
+      == "invalid: it has a character that's in no class\n"
+  })
+}
