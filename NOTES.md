@@ -72,6 +72,7 @@
   more are drawn again.
 - Very long passwords make `generate`, `password` and `number` slower, and are never refused for the
   memory that they'd take. Runs that fit in 500 MB aren't slowed to save memory.
+- `password` and `number` cost about what they would if `max-length` were the length of the password.
 - `number` reads passwords from standard input, to keep them out of the shell's history. It prints
   one line for each, which for an invalid one gives the first thing wrong and never the password.
   That's its length, then a character in no class, and then the first line that it breaks. A rule

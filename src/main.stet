@@ -7,6 +7,7 @@ import ./audit { Audit }
 import ./counting
 import ./draw
 import ./layers { Layers }
+import ./lookups { Numbers }
 import ./numbering { Numbering, rank }
 import ./policy { Objection, Policy }
 import ./policy_file
@@ -100,11 +101,6 @@ fn choices(policy: Policy, options: Generate) -> Policy {
   if options.length is some(length) { policy.with_length(length) } else { policy }
 }
 
-// Nearly all of the time and memory goes on the layers of counts, of which each length has one.
-spec fn counted_no_further_than(length: Int) -> Bool {
-  Numbering.count_one_further.calls.size <= length
-}
-
 fn generate(policy: Policy, options: Generate) {
   // So a policy that permits nothing generates nothing.
   claim before Console.print(line) {
@@ -122,8 +118,10 @@ fn generate(policy: Policy, options: Generate) {
 
   claim succeeds == (choices(policy, options).count() > 0)
   claim Console.print.calls.size == if succeeds { options.count } else { 0 }
+
+  // Nearly all of the time and memory goes on the layers of counts, of which each length has one.
   claim if options.length is some(length) {
-    counted_no_further_than(if length <= policy.max_length { length } else { 0 })
+    Numbering.count_one_further.calls.size <= if length <= policy.max_length { length } else { 0 }
   }
 
   var numbering = Numbering(choices(policy, options))
@@ -148,14 +146,12 @@ fn look_up_password(policy: Policy, digits: Number) {
 
   claim succeeds == (value_of_digits(digits, 10) < policy.count())
   claim Console.print.calls.size == if succeeds { 1 } else { 0 }
-  claim before Console.print(line) { counted_no_further_than(line.char_list().size) }
+  claim before Console.print(line) { numbering.counted_no_further_than(line.char_list().size) }
 
   number = Nat.parse_decimal(digits, system.no_limit) else panic("a Number is all digits")
-  var numbering = Numbering(policy)
-  password = numbering.password(number) else {
-    total = numbering.total()
-    if total.is_zero() { fail Failure.refused(impossible_message) }
-    fail Failure.refused("the number has to be below {total}")
+  password = lookups.password(policy, number) catch out_of_range {
+    if out_of_range.total.is_zero() { fail Failure.refused(impossible_message) }
+    fail Failure.refused("the number has to be below {out_of_range.total}")
   }
 
   Console.print(password_text(password))
@@ -192,16 +188,17 @@ spec fn is_answer(policy: Policy, line: [u8], answer: [u8]) -> Bool {
 }
 
 // Prints the line's number or what's wrong with it, and returns true if it's a valid password.
-fn answer_line(edit numbering: Numbering, line: [u8]) -> Bool {
-  claim before Console.print(answer) { is_answer(old numbering.policy, line, answer) }
+fn answer_line(edit numbers: Numbers, line: [u8]) -> Bool {
+  claim before Console.print(answer) { is_answer(old numbers.policy, line, answer) }
   claim Console.print.calls.size == 1
-  claim result == is_valid(numbering.policy, line)
-  claim identical(numbering.policy, old numbering.policy)
-  claim numbering.reach() == max(old numbering.reach(), valid_length(numbering.policy, line))
-  claim Numbering.count_one_further.calls.size == numbering.reach() - old numbering.reach()
+  claim result == is_valid(numbers.policy, line)
+  claim identical(numbers.policy, old numbers.policy)
+  claim before Numbering.count_one_further(counted) {
+    counted.reach() < valid_length(old numbers.policy, line)
+  }
 
-  number = number_text(edit numbering, line) catch objection {
-    Console.print("invalid: {explain(numbering.policy, objection)}")
+  number = number_text(edit numbers, line) catch objection {
+    Console.print("invalid: {explain(numbers.policy, objection)}")
     return false
   }
 
@@ -211,12 +208,6 @@ fn answer_line(edit numbering: Numbering, line: [u8]) -> Bool {
 
 spec fn has_read_invalid(policy: Policy) -> Bool {
   any io.Reader.read_line returned some(line) { not is_valid(policy, line) }
-}
-
-// Says that some line so far called for counting this far.
-spec fn has_needed(policy: Policy, length: Int) -> Bool {
-  length == 0
-    or any io.Reader.read_line returned some(line) { valid_length(policy, line) >= length }
 }
 
 // Prints a line for each line of input, so that the two can be matched up.
@@ -237,18 +228,21 @@ fn look_up_numbers(policy: Policy) {
   }
 
   claim if succeeds { io.Reader.read_line never failed }
-  claim has_needed(policy, Numbering.count_one_further.calls.size)
 
-  var numbering = Numbering(policy), input = io.stdin(), invalid = 0
+  // It only counts as far as the line at hand calls for.
+  claim before Numbering.count_one_further(counted) {
+    last io.Reader.read_line returned some(line) and counted.reach() < valid_length(policy, line)
+  }
+
+  var numbers = Numbers(policy), input = io.stdin(), invalid = 0
   loop {
     invariant invalid >= 0 and (invalid > 0) == has_read_invalid(policy)
     invariant Console.print.calls.size == io.Reader.read_line.calls.size
-    invariant identical(numbering.policy, policy) and has_needed(policy, numbering.reach())
-    invariant Numbering.count_one_further.calls.size == numbering.reach()
+    invariant identical(numbers.policy, policy)
 
     next = input.read_line() catch e { fail Failure.unusable("{e.unquoted()}") }
     line = next else break
-    if not answer_line(edit numbering, line) { invalid += 1 }
+    if not answer_line(edit numbers, line) { invalid += 1 }
   }
 
   if invalid > 0 {
@@ -256,9 +250,9 @@ fn look_up_numbers(policy: Policy) {
   }
 }
 
-fn number_text(edit numbering: Numbering, line: [u8]) -> Text {
+fn number_text(edit numbers: Numbers, line: [u8]) -> Text {
   password = line.utf8() else fail Objection.outside_alphabet
-  numbering.number_of(password.char_list()).decimal()
+  numbers.number_of(password.char_list()).decimal()
 }
 
 spec fn is_read_from(file: cli.File, policy: Policy) -> Bool {

@@ -26,6 +26,12 @@ pub type Numbering {
 // The greatest length that has been counted so far.
 pub spec fn Numbering.reach(self) -> Int { @layers.reach() }
 
+// Says that no numbering has made a layer for a greater length than this. `counted` is the
+// numbering as the call left it.
+pub spec fn counted_no_further_than(length: Int) -> Bool {
+  every Numbering.count_one_further(counted) returned _ { counted.reach() <= length }
+}
+
 pub fn Numbering.new(policy: Policy, allowance: Allowance = default_allowance) -> Numbering {
   claim identical(result.policy, policy) and result.reach() == 0
 
@@ -49,6 +55,7 @@ fn Numbering.count_up_to(edit self, length: Size) {
   proved require length <= @policy.max_length
   claim identical(@policy, old @policy) and @reach() == max(old @reach(), length)
   claim Numbering.count_one_further.calls.size == @reach() - old @reach()
+  claim counted_no_further_than(length)
 
   while @counts.size <= length { @count_one_further() }
 }
@@ -154,6 +161,7 @@ pub fn Numbering.password(edit self, number: Nat) -> List<Char>? {
   claim @reach()
     == max(old @reach(), if result is some(found) { found.size } else { @policy.max_length })
   claim Numbering.count_one_further.calls.size == @reach() - old @reach()
+  claim counted_no_further_than(@reach())
 
   var rest = copy number
   for length in 0..@policy.max_length + 1 {
@@ -178,6 +186,7 @@ pub fn Numbering.number_of(edit self, password: [Char]) -> Nat {
   claim identical(@policy, old @policy)
   claim @reach() == max(old @reach(), if succeeds { password.size } else { 0 })
   claim Numbering.count_one_further.calls.size == @reach() - old @reach()
+  claim before Numbering.count_one_further(counted) { counted.reach() < password.size }
 
   if @policy.objection_to(password) is some(objection) { fail objection }
 

@@ -64,7 +64,7 @@ proof fn first_number_after_one_more(policy: Policy, prefix: [Char], length: Int
   )
 }
 
-proof fn shorter_counts_grow(policy: Policy, low: Int, high: Int) {
+pub proof fn shorter_counts_grow(policy: Policy, low: Int, high: Int) {
   require 0 <= low <= high
   decreases high
   claim policy.count_shorter_than(low) <= policy.count_shorter_than(high)
@@ -100,7 +100,7 @@ proof fn is_in_block(policy: Policy, password: [Char], size: Int) {
   }
 }
 
-proof fn rank_is_in_its_length(policy: Policy, password: [Char]) {
+pub proof fn rank_is_in_its_length(policy: Policy, password: [Char]) {
   require policy.permits(password)
   claim policy.count_shorter_than(password.size)
     <= rank(policy, password)

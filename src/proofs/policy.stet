@@ -19,6 +19,11 @@ pub spec fn is_ending(part: [Char], text: [Char]) -> Bool {
 // `every prefix: Prefix` ranges over texts of any length.
 pub spec data Prefix { chars: List<Char> }
 
+// Says that this is `whole`, but for a max-length that's no higher.
+pub spec fn Policy.is_shortened_from(self, whole: Policy) -> Bool {
+  identical(self, Policy { ..whole, max_length: @max_length }) and @max_length <= whole.max_length
+}
+
 pub proof fn letters_are_in_order(alphabet: Alphabet, a: Int, b: Int) {
   require 0 <= a < alphabet.size, 0 <= b < alphabet.size
   claim (a < b) == (alphabet[a] < alphabet[b]) and (a == b) == (alphabet[a] == alphabet[b])

@@ -1,0 +1,125 @@
+// Looks up passwords and numbers, without paying for limits that only longer passwords can exceed.
+//
+// A machine has to track each limit that some password up to max-length can exceed, which can make
+// it huge. But lowering max-length changes no remaining password's number, so a lookup is done
+// under a lower one.
+import big { Nat }
+import ./debts
+import ./numbering {
+  Numbering, block_start, first_number, rank, rank_is_in_its_length, shorter_counts_grow,
+}
+import ./policy { Demand, Policy, shortening_keeps_the_count }
+
+part proofs/lookups
+
+// The number isn't below the total.
+pub data OutOfRange { total: Nat }
+
+// Returns the number in a limit that some password can exceed.
+fn limit_in(demand: Demand, max_length: Size) -> Int? {
+  match demand {
+    :mix(requirement) => {
+      :at_most(quota) = requirement.mix else return none
+      if debts.is_out_of_reach(requirement, max_length) { none } else { quota.count }
+    }
+    :max_repeat(limit) => limit.most
+    :min_length(_) | :ban(_) | :ban_any_case(_) => none
+  }
+}
+
+// Returns the policy with a max-length of at least `length`. That's as high as it can be without
+// bringing another limit within reach, so that longer lookups seldom have to start again.
+fn shortened_for(policy: Policy, length: Size) -> Policy {
+  proved require length <= policy.max_length
+  claim result.is_shortened_from(policy) and length <= result.max_length
+  claim every rule in policy.rules {
+    match rule.demand {
+      :mix(requirement) => debts.is_out_of_reach(requirement, result.max_length)
+        == debts.is_out_of_reach(requirement, length)
+      :max_repeat(limit) => (limit.most < result.max_length) == (limit.most < length)
+      else => true
+    }
+  }
+
+  var max_length = policy.max_length
+  for rule in policy.rules {
+    if limit_in(rule.demand, policy.max_length) is some(most) and length <= most < max_length {
+      max_length = most
+    }
+  }
+
+  Policy { ..policy, max_length }
+}
+
+// Returns the password that has this number.
+pub fn password(policy: Policy, number: Nat) -> List<Char> {
+  claim succeeds == (number.value() < policy.count())
+  claim if succeeds {
+    policy.permits(result) and rank(policy, result) == number.value()
+  }
+
+  claim if succeeds { numbering.counted_no_further_than(result.size) }
+
+  var length = min(policy.min_length(), policy.max_length)
+  spec var passed = 0
+  loop {
+    // The passwords that are shorter than `passed` all have lower numbers.
+    invariant passed <= length <= policy.max_length
+    invariant 0 <= passed and policy.count_shorter_than(passed) <= number.value()
+    invariant numbering.counted_no_further_than(passed)
+
+    var so_far = Numbering(shortened_for(policy, length))
+    proof keeps_the_first_numbers(policy, so_far.policy)
+    if so_far.password(number) is some(found) {
+      proof keeps_rank(policy, so_far.policy, found)
+      proof is_at_least(policy, found, passed)
+      return found
+    }
+
+    if so_far.policy.max_length == policy.max_length { fail OutOfRange { total: so_far.total() } }
+    length = so_far.policy.max_length + 1
+    spec passed = length
+  }
+}
+
+// Finds the numbers of many passwords, and keeps its counts from one to the next.
+pub type Numbers {
+  pub readonly policy: Policy,
+  so_far: Numbering? = none,  // none until a password is valid
+}
+  claim if @so_far is some(so_far) { so_far.policy.is_shortened_from(@policy) }
+
+pub fn Numbers.new(policy: Policy) -> Numbers {
+  claim identical(result.policy, policy)
+
+  Numbers { policy }
+}
+
+// Returns the password's number, or fails with the policy's objection to it.
+pub fn Numbers.number_of(edit self, password: [Char]) -> Nat {
+  claim succeeds == @policy.permits(password)
+  claim if succeeds { result.value() == rank(@policy, password) }
+  claim identical(@policy, old @policy)
+  claim before Numbering.count_one_further(counted) {
+    (old @policy).permits(password) and counted.reach() < password.size
+  }
+
+  // Unless another limit has come within reach, it only counts the lengths that are new.
+  claim if succeeds and old @so_far is some(so_far) and password.size <= so_far.policy.max_length {
+    Numbering.count_one_further.calls.size == max(password.size - so_far.reach(), 0)
+  }
+
+  if @policy.objection_to(password) is some(objection) { fail objection }
+
+  if edit @so_far is some(so_far) and password.size <= so_far.policy.max_length {
+    proof keeps_rank(@policy, so_far.policy, password)
+    return so_far.number_of(password)
+  }
+
+  @so_far = none  // This frees the old layers before the new ones are counted.
+  var longer = Numbering(shortened_for(@policy, password.size))
+  proof keeps_rank(@policy, longer.policy, password)
+  number = longer.number_of(password)
+  @so_far = longer
+  number
+}
