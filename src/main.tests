@@ -846,3 +846,26 @@ test "a lookup is as cheap under any max-length as under the password's own leng
       == "invalid: it has a character that's in no class\n"
   })
 }
+
+const han = `class han \u{4E00}-\u{9FFF}`
+
+test "a large alphabet keeps its numbers" with scenarios {
+  passwords = "密码密码ab\u{9fff}7\n一丁Z9\u{9ffe}~一!\u{8000}\n"
+  numbers = "40716714428660122856053235737397\n403400151038852908598658834947580654\n"
+  with_tool(() => {
+    write_file("p", "{four_classes}\n{han}\nmin-length 8\nmax-length 64\nat-least 1 digit")
+    expect run_command("number p", input: passwords) == CommandResult { stdout: numbers }
+    expect numbers.lines().map(number => run_command("password p {number}").stdout).join("")
+      == passwords
+  })
+}
+
+test "a large alphabet doesn't slow each password" with scenarios {
+  rules = each("", "at-least 1 digit\nmax-repeat 2")
+  with_frugal_tool(2s, 32, () => {
+    write_file("p", "{four_classes}\n{han}\nmin-length 8\nmax-length 64\n{rules}")
+    passwords = run_command("generate p -n 30").stdout
+    run = run_command("number p", input: passwords)
+    expect run.exit_code == 0 and run.stdout.lines().size == 30
+  })
+}

@@ -192,3 +192,12 @@ password=$(printf '%050d' 0)
 expect_equal "$(within 2 password halves "$(echo "$password" | within 2 number halves)")" "$password"
 { cat rules; echo "max-length 64"; printf 'at-most 32 %s\n' lower upper digit non-letter; } > halves
 expect_equal "$(within 2 password halves 0)" '!!"!!0Aa'
+
+# A large alphabet adds little to each password. Going through it a character at a time would take
+# minutes.
+{ cat four; echo "max-length 64"; printf '%s\n' 'class han \u{4E00}-\u{9FFF}'; } > han
+printf 'at-least 1 digit\nmax-repeat 2\n' | cat han - > han-rules
+for policy in han han-rules; do
+  within 20 generate $policy -n 10000 > passwords
+  expect_equal "$(within 20 number $policy < passwords | sort -u | grep -cx '[0-9]*')" 10000
+done
