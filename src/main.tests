@@ -869,3 +869,34 @@ test "a large alphabet doesn't slow each password" with scenarios {
     expect run.exit_code == 0 and run.stdout.lines().size == 30
   })
 }
+
+// A class of every so many of the Chinese characters, so that like ones needn't be neighbors.
+type Scattered { first: u8, step: Step, rule: ScatteredRule }
+type Step = Int where 1 <= it <= 40
+
+table ScatteredRule | text: Str {
+  at_least          | "at-least 1"
+  max_repeat        | "max-repeat 1"
+  starts_with       | "starts-with"
+}
+
+fn Scattered.lines(self) -> Text {
+  var members = ""
+  for code in 0x4e00 + Int(@first)..0xa000 by @step {
+    members.push_char(Char.of(u32(code)) else panic("it's no surrogate"))
+  }
+
+  "class some {members}\n{@rule.text} some"
+}
+
+test "a lookup is quick however the rules split a large alphabet" (scattered: Scattered)
+    with scenarios {
+  set_time_limit(120s)
+  with_frugal_tool(2s, 32, () => {
+    write_file("p", "{four_classes}\n{han}\nmax-length 64\n{scattered.lines()}")
+    passwords = run_command("generate p -n 30").stdout
+    run = run_command("number p", input: passwords)
+    expect run.exit_code == 0 and run.stdout.lines().size == 30
+    expect run_command("password p {run.stdout.lines()[0]}").stdout == "{passwords.lines()[0]}\n"
+  })
+}
