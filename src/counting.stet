@@ -3,6 +3,7 @@ import big { Nat }
 import ./likeness { Likeness }
 import ./machine { Machine, Place }
 import ./policy { Policy, Prefix, none_are_too_long, shortening_keeps_the_count }
+import ./stretches { Share, Stretch }
 
 part proofs/counting
 
@@ -22,14 +23,27 @@ pub fn first_layer(machine: Machine) -> Layer {
   })
 }
 
-// Counts the ways to finish that begin with a letter of this kind, as if it never repeated the
-// last. Such a count is called *rough*.
+// Counts the ways to finish that begin with one of these letters, as if it never repeated the last.
+// Such a count is called *rough*.
+inline fn rough_for_share(
+  machine: Machine,
+  shorter: [List<Nat>],
+  owed: Size,
+  recent: Size,
+  share: Share,
+) -> Nat {
+  claim result.value()
+    == share.letters * ways_through(machine, shorter, owed, recent, share.kind, share.kind)
+
+  Share { kind, letters } = share
+  each_letter = shorter[machine.owed.next[owed][kind]][machine.recent.next[recent][kind]]
+  if letters == 1 { each_letter } else { each_letter.mul(Nat.from_u64(u64(letters))) }
+}
+
 fn rough_for_kind(machine: Machine, shorter: Layer, owed: Size, recent: Size, kind: Size) -> Nat {
   claim result.value() == kind_part(machine, shorter, owed, recent, kind)
 
-  each_letter = shorter[machine.owed.next[owed][kind]][machine.recent.next[recent][kind]]
-  size = machine.kind_sizes[kind]
-  if size == 1 { each_letter } else { each_letter.mul(Nat.from_u64(u64(size))) }
+  rough_for_share(machine, shorter, owed, recent, Share { kind, letters: machine.kind_sizes[kind] })
 }
 
 fn rough_from_scratch(machine: Machine, shorter: Layer, owed: Size, recent: Size) -> Nat {
@@ -103,7 +117,13 @@ fn rough_row(machine: Machine, likenesses: [Likeness?], shorter: Layer, owed: Si
 }
 
 // One of the letters in `rough` does repeat the last, so this moves it to where it really leads.
-fn with_repeat(machine: Machine, shorter: Layer, owed: Size, recent: Size, rough: Nat) -> Nat {
+fn with_repeat(
+  machine: Machine,
+  shorter: [List<Nat>],
+  owed: Size,
+  recent: Size,
+  rough: Nat,
+) -> Nat {
   claim result.value() == rough.value() + repeat_change(machine, shorter, owed, recent)
 
   kind = machine.run_kind(recent) else return rough
@@ -133,6 +153,24 @@ pub fn next_layer(machine: Machine, likenesses: [Likeness?], shorter: Layer, lef
       []
     }
   })
+}
+
+// How many ways there are to go on from `place` with a letter of the stretch, and then finish.
+pub fn ways_within(machine: Machine, shorter: [List<Nat>], place: Place, stretch: Stretch) -> Nat {
+  proved require machine.has_place(place), stretches.is_right(machine, stretch)
+  claim result.value() == letters_part(machine, shorter, place, stretch.start, stretch.end)
+
+  var ways = Nat.zero()
+  for share in stretch.shares {
+    ways = ways.add(rough_for_share(machine, shorter, place.owed, place.recent, share))
+  }
+
+  proof sum_by_shares(machine, shorter, place, stretch)
+  if place.previous is some(last) and stretch.start <= last < stretch.end {
+    with_repeat(machine, shorter, place.owed, place.recent, ways)
+  } else {
+    ways
+  }
 }
 
 // How many passwords have this length, given the layer for that many letters.

@@ -5,6 +5,7 @@ import ./layers { Allowance, Layers, are_within, default_allowance }
 import ./likeness { Likeness }
 import ./machine { Machine, Place }
 import ./policy { Policy, Prefix, letters_are_in_order }
+import ./stretches { Level, Stretch }
 
 part proofs/numbering
 
@@ -13,10 +14,12 @@ pub type Numbering {
   pub readonly policy: Policy,
   machine: Machine,
   likenesses: List<Likeness?>,
+  levels: List<Level>,
   layers: Layers,     // for each number of letters that's left
   counts: List<Nat>,  // of the passwords of each length
 }
   claim identical(@machine.policy, @policy) and likeness.are_right(@machine, @likenesses)
+  claim stretches.are_right(@machine, @levels)
   claim @layers.reach() <= @policy.max_length and @counts.size == @layers.reach() + 1
   claim @layers.are_right(@machine)
   claim are_within(@layers.held(), default_allowance, @layers.reach())
@@ -38,7 +41,14 @@ pub fn Numbering.new(policy: Policy, allowance: Allowance = default_allowance) -
   machine = Machine(policy)
   layers = Layers(machine, allowance)
   count = counting.read_count(machine, policy, layers.get(0), 0)
-  Numbering { policy, likenesses: likeness.find_all(machine), machine, layers, counts: [count] }
+  Numbering {
+    policy,
+    likenesses: likeness.find_all(machine),
+    levels: stretches.find_all(machine),
+    machine,
+    layers,
+    counts: [count],
+  }
 }
 
 fn Numbering.count_one_further(edit self) {
@@ -94,6 +104,25 @@ fn Numbering.ways_after(
   layer[next.owed][next.recent]
 }
 
+// The same, for all the letters of a stretch together.
+fn Numbering.ways_within(
+  self,
+  place: Place,
+  prefix: [Char],
+  stretch: Stretch,
+  left: Size,
+  layer: [List<Nat>],
+) -> Nat {
+  proved require counting.is_right(@machine, layer, left)
+  proved require @can_go_on(place, prefix, left), stretches.is_right(@machine, stretch)
+  claim result.value()
+    == block_start(@policy, prefix, left, stretch.end)
+      - block_start(@policy, prefix, left, stretch.start)
+
+  proof @blocks_of_letters(place, prefix, left, layer, stretch.start, stretch.end)
+  counting.ways_within(@machine, layer, place, stretch)
+}
+
 // Each letter has a block of numbers, one for each way to finish after it. This returns the letter
 // whose block holds `number`, and how far into that block it is.
 fn Numbering.next_letter(
@@ -110,14 +139,28 @@ fn Numbering.next_letter(
   claim result.1.value() < @policy.completions(prefix + [@policy.alphabet[result.0]], left)
 
   layer = @layers.get(left)
-  var rest = copy number
-  for letter in 0..@policy.alphabet.size {
+  var rest = copy number, passed: Size = 0
+  for level in @levels {
+    invariant passed <= @policy.alphabet.size
+      and number.value() == block_start(@policy, prefix, left, passed) + rest.value()
+
+    while level.starting_at(passed) is some(stretch) {
+      invariant passed <= @policy.alphabet.size
+        and number.value() == block_start(@policy, prefix, left, passed) + rest.value()
+
+      rest = rest.checked_sub(@ways_within(place, prefix, stretch, left, layer)) else break
+      passed = stretch.end
+    }
+  }
+
+  for letter in passed..@policy.alphabet.size {
     invariant number.value() == block_start(@policy, prefix, left, letter) + rest.value()
 
     ways = @ways_after(place, prefix, letter, left, layer)
     rest = rest.checked_sub(ways) else return (letter, rest)
   }
 
+  proof blocks_fill_the_count(@policy, prefix, left)
   prove false  // The panic below can't happen.
   panic("the number is below the count of ways to finish")
 }
@@ -197,7 +240,7 @@ pub fn Numbering.number_of(edit self, password: [Char]) -> Nat {
       == @policy.count_shorter_than(password.size)
         + first_number(@policy, password[..done], password.size)
 
-    letter = @policy.alphabet.find(c) else panic("a valid password keeps to the alphabet")
+    letter = @policy.letter_of(c) else panic("a valid password keeps to the alphabet")
     left = password.size - done - 1
     @layers.restore(@machine, @likenesses, left)
     number = number.add(@numbers_before(place, password[..done], letter, left))
@@ -215,8 +258,15 @@ fn Numbering.numbers_before(self, place: Place, prefix: [Char], letter: Size, le
   claim result.value() == block_start(@policy, prefix, left, letter)
 
   layer = @layers.get(left)
-  var count = Nat.zero()
-  for earlier in 0..letter {
+  var count = Nat.zero(), passed: Size = 0
+  for level in @levels {
+    while level.starting_at(passed) is some(stretch) and stretch.end <= letter {
+      count = count.add(@ways_within(place, prefix, stretch, left, layer))
+      passed = stretch.end
+    }
+  }
+
+  for earlier in passed..letter {
     count = count.add(@ways_after(place, prefix, earlier, left, layer))
   }
 

@@ -95,3 +95,29 @@ test "lookups may go back and forth between tiers, however little memory is allo
     expect tight.password(total.shr(times)) == password
   }
 }
+
+// Picks a class from 150 letters, which is enough for two levels of stretches.
+data Wide { first: u8, size: u8, step: u8 }
+
+test "in a large alphabet too, the numbers list the valid passwords in order" (wide: Wide) {
+  alphabet = List.filled_by(150, at => Char.of(u32(0x4e00 + at)) else panic("it's no surrogate"))
+  var marked = Set<Char>()
+  for at in 0..=Int(wide.size) { marked.add(alphabet[(wide.first + at * wide.step) % 150]) }
+  rules = "max-length 2\nmin-length 2\nends-with marked\nmax-repeat 1"
+  classes =
+    "class all {alphabet[0]}-{alphabet[149]}\nclass marked {marked.map(c => "{c}").join("")}"
+  var numbering = Numbering(policy_file.parse("{classes}\n{rules}")), next = 0
+  for first in alphabet {
+    for second in alphabet {
+      if first == second or not marked.has(second) { continue }
+      if next % 7 == 0 {
+        expect numbering.password(nat(next)) == [first, second]
+        expect numbering.number_of([first, second]) == nat(next)
+      }
+
+      next += 1
+    }
+  }
+
+  expect numbering.total() == nat(next)
+}

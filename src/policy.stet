@@ -195,6 +195,14 @@ fn Demand.is_met_by(self, password: [Char]) -> Bool {
   }
 }
 
+// Returns the character's position in the alphabet.
+pub fn Policy.letter_of(self, c: Char) -> Size? {
+  claim result == @alphabet.find(c)
+
+  at = @alphabet.partition_point(other => other < c)
+  if @alphabet.get(at) == c { at } else { none }
+}
+
 // Returns the first thing that's wrong with the password, or none if it's valid.
 pub fn Policy.objection_to(self, password: [Char]) -> Objection? {
   claim (result is none) == @permits(password)
@@ -205,7 +213,7 @@ pub fn Policy.objection_to(self, password: [Char]) -> Objection? {
   }
 
   if password.size > @max_length { return :too_long }
-  if not password.all(c => @alphabet.has(c)) { return :outside_alphabet }
+  if not password.all(c => @letter_of(c) is not none) { return :outside_alphabet }
   :broken(try @rules.find_where(rule => not rule.demand.is_met_by(password)))
 }
 

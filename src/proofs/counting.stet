@@ -142,7 +142,7 @@ proof fn sum_by_kinds(kind_of: [Size], kinds: Int, f: fn(Int) -> Int) {
 }
 
 // The ways to finish after this letter.
-spec fn letter_part(machine: Machine, shorter: Layer, place: Place, letter: Int) -> Int {
+pub spec fn letter_part(machine: Machine, shorter: Layer, place: Place, letter: Int) -> Int {
   kind = machine.kind_of.get(letter) else return 0
   ways_through(machine, shorter, place.owed, place.recent, kind, kind)
     + if place.previous is some(previous) and previous == letter {
@@ -191,6 +191,104 @@ proof fn sum_by_letters(machine: Machine, shorter: Layer, place: Place) {
   }
 }
 
+// The ways to finish after any letter from `start` up to `end`.
+pub spec fn letters_part(
+  machine: Machine,
+  shorter: Layer,
+  place: Place,
+  start: Int,
+  end: Int,
+) -> Int {
+  range_list(start, end).sum(letter => letter_part(machine, shorter, place, letter))
+}
+
+// A sum over shares can be taken a kind at a time too.
+proof fn shares_by_kinds(shares: [Share], kinds: Int, f: fn(Int) -> Int) {
+  require every share in shares { share.kind < kinds }
+  decreases shares.size
+  claim shares.sum(share => share.letters * f(share.kind))
+    == range_list(0, kinds).sum(kind => stretches.letters_in(shares, kind) * f(kind))
+
+  if shares.last() is some(last) {
+    before = shares[..shares.size - 1]
+    shares_by_kinds(before, kinds, f)
+    sum_differs_at(
+      range_list(0, kinds),
+      last.kind,
+      kind => stretches.letters_in(shares, kind) * f(kind),
+      kind => stretches.letters_in(before, kind) * f(kind),
+    )
+  }
+}
+
+proof fn sum_over_letters(machine: Machine, shorter: Layer, place: Place, start: Int, end: Int) {
+  require machine.has_place(place), 0 <= start <= end <= machine.kind_of.size
+  decreases end - start
+  claim letters_part(machine, shorter, place, start, end)
+    == machine.kind_of[start..end].sum(
+      kind => ways_through(machine, shorter, place.owed, place.recent, kind, kind)
+    )
+      + if place.previous is some(last) and start <= last < end {
+        repeat_change(machine, shorter, place.owed, place.recent)
+      } else {
+        0
+      }
+
+  if start < end { sum_over_letters(machine, shorter, place, start, end - 1) }
+}
+
+proof fn sum_by_shares(machine: Machine, shorter: Layer, place: Place, stretch: Stretch) {
+  require machine.has_place(place), stretches.is_right(machine, stretch)
+  claim letters_part(machine, shorter, place, stretch.start, stretch.end)
+    == stretch.shares.sum(
+      share => share.letters
+        * ways_through(machine, shorter, place.owed, place.recent, share.kind, share.kind)
+    )
+      + if place.previous is some(last) and stretch.start <= last < stretch.end {
+        repeat_change(machine, shorter, place.owed, place.recent)
+      } else {
+        0
+      }
+
+  kinds = machine.kind_of[stretch.start..stretch.end]
+  sum_over_letters(machine, shorter, place, stretch.start, stretch.end)
+  sum_by_kinds(
+    kinds,
+    machine.kind_sizes.size,
+    kind => ways_through(machine, shorter, place.owed, place.recent, kind, kind),
+  )
+  shares_by_kinds(
+    stretch.shares,
+    machine.kind_sizes.size,
+    kind => ways_through(machine, shorter, place.owed, place.recent, kind, kind),
+  )
+}
+
+// The shorter layer is right for the prefix with any one more letter.
+pub proof fn read_letter(
+  machine: Machine,
+  shorter: Layer,
+  left: Size,
+  place: Place,
+  prefix: [Char],
+  letter: Size,
+) {
+  require is_right(machine, shorter, left), letter < machine.policy.alphabet.size
+  require machine.is_at(place, prefix, prefix.size + left + 1),
+    prefix.size + left + 1 <= machine.policy.max_length
+  claim machine.policy.completions(prefix + [machine.policy.alphabet[letter]], left)
+    == if machine.policy.allows_length(prefix.size + left + 1) {
+      letter_part(machine, shorter, place, letter)
+    } else {
+      0
+    }
+
+  machine.step_is_right(place, prefix, prefix.size + left + 1, letter)
+  read_layer(machine, shorter, left, machine.step(place, letter), Prefix {
+    chars: prefix + [machine.policy.alphabet[letter]],
+  })
+}
+
 pub proof fn first_layer_is_right(machine: Machine, layer: Layer) {
   require is_first_layer(machine, layer)
   claim is_right(machine, layer, 0)
@@ -226,12 +324,7 @@ proof fn next_layer_is_right_at(
     policy.completions(prefix + [policy.alphabet[letter]], left)
       == if is_allowed { letter_part(machine, shorter, place, letter) } else { 0 }
   } by {
-    machine.step_is_right(place, prefix, prefix.size + left + 1, letter)
-
-    // The shorter layer is already right for the prefix with one more letter.
-    read_layer(machine, shorter, left, machine.step(place, letter), Prefix {
-      chars: prefix + [policy.alphabet[letter]],
-    })
+    read_letter(machine, shorter, left, place, prefix, letter)
   }
 }
 

@@ -35,6 +35,28 @@ spec fn Numbering.can_go_on(self, place: Place, prefix: [Char], left: Int) -> Bo
     and @layers.holds(left)
 }
 
+proof fn Numbering.blocks_of_letters(
+  self,
+  place: Place,
+  prefix: [Char],
+  left: Size,
+  layer: [List<Nat>],
+  start: Size,
+  end: Size,
+) {
+  require counting.is_right(@machine, layer, left), @can_go_on(place, prefix, left)
+  require start <= end <= @policy.alphabet.size
+  decreases end - start
+  claim @machine.has_place(place)
+  claim counting.letters_part(@machine, layer, place, start, end)
+    == block_start(@policy, prefix, left, end) - block_start(@policy, prefix, left, start)
+
+  if start < end {
+    @blocks_of_letters(place, prefix, left, layer, start, end - 1)
+    counting.read_letter(@machine, layer, left, place, prefix, end - 1)
+  }
+}
+
 proof fn blocks_fill_the_count(policy: Policy, prefix: [Char], left: Int) {
   require left >= 0
   claim block_start(policy, prefix, left, policy.alphabet.size)
