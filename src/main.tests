@@ -900,3 +900,32 @@ test "a lookup is quick however the rules split a large alphabet" (scattered: Sc
     expect run_command("password p {run.stdout.lines()[0]}").stdout == "{passwords.lines()[0]}\n"
   })
 }
+
+fn with_short_limits(max_length: Int) -> Text {
+  limits = for_each_class("if-shorter-than 20 at-most 12")
+  "{four_classes}\nmin-length 8\nmax-length {max_length}\n{limits}"
+}
+
+test "limits on short passwords keep their numbers" with scenarios {
+  passwords = ["a".repeat(19), "a".repeat(20), "z".repeat(21), "a".repeat(12)]
+  answers = """
+    invalid: it breaks if-shorter-than 20 at-most 12 lower (line 7)
+    2027536139730377626138992164399825907136
+    263903008644958550445156392754655704496851
+    332632478030438495542720
+
+    """
+
+  with_tool(() => {
+    write_file("p", with_short_limits(4096))
+    run = run_command("number p", input: passwords.join("\n"))
+    expect run.exit_code == 1 and run.stdout == answers
+  })
+}
+
+test "limits on short passwords don't slow those of one great length" with scenarios {
+  with_frugal_tool(500ms, 16, () => {
+    write_file("p", with_short_limits(4096))
+    expect run_command("generate p --length 300").stdout.size == 301
+  })
+}

@@ -201,3 +201,12 @@ for policy in han han-rules; do
   within 20 generate $policy -n 10000 > passwords
   expect_equal "$(within 20 number $policy < passwords | sort -u | grep -cx '[0-9]*')" 10000
 done
+
+# Limits on short passwords add little to long ones, whether or not a length is asked for. With a row
+# for each of their states in every layer, each of these would take minutes.
+{ cat four; echo "max-length 4096"; } > long
+printf 'if-shorter-than 20 at-most 12 %s\n' lower upper digit symbol | cat long - > short-limits
+expect_equal "$(within 30 generate short-limits --length 4096 -n 200 | grep -cx '[!-~]*')" 200
+within 30 generate short-limits -n 200 > passwords
+expect_equal "$(within 30 number short-limits < passwords | sort -u | grep -cx '[0-9]*')" 200
+expect_equal "$("$PROGRAM" count short-limits --length 4096)" "$("$PROGRAM" count long --length 4096)"
