@@ -45,6 +45,29 @@ test "what only short passwords owe isn't counted for long ones" {
   expect rows == [4, 4, 2, 2, 1, 1]
 }
 
+fn rows_of_each_layer(policy: Policy) -> List<Int> {
+  machine = Machine(policy)
+  likenesses = likeness.find_all(machine)
+  var layer = first_layer(machine), rows: List<Int> = [layer.size]
+  for left in 0..policy.max_length {
+    layer = next_layer(machine, likenesses, layer, left)
+    rows.push(layer.size)
+  }
+
+  rows
+}
+
+test "from its bound on, a rule for short passwords adds no row to a layer" (
+  small: SmallPolicy,
+  mixes: (SmallMix, SmallMix),
+) {
+  without = rows_of_each_layer(small.parsed())
+  for bound in 0..=small.max_length {
+    lines = "if-shorter-than {bound} {mixes.0.line()}\nif-shorter-than {bound / 2} {mixes.1.line()}"
+    expect rows_of_each_layer(policy_file.parse(small.file() + lines))[bound..] == without[bound..]
+  }
+}
+
 test "a contradiction among short passwords leaves the longer ones permitted" {
   rules = "if-shorter-than 3 at-least 1 x\nif-shorter-than 4 at-most 0 x"
   counts = by_length(policy_file.parse("class x a\nclass y b\nmax-length 4\n{rules}"))

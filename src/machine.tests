@@ -1,5 +1,5 @@
 import ./policy_file
-import ./small_policies { SmallPolicy }
+import ./small_policies { Few, SmallMix, SmallPolicy }
 
 fn is_accepted(machine: Machine, policy: Policy, text: Str) -> Bool {
   var place = machine.start(text.char_count())
@@ -41,6 +41,17 @@ test "a rule whose number is too large to matter leaves the machine as it was" {
   start = "class x ab\nclass y a\nmax-length 9\n"
   machine = Machine(policy_file.parse(start + rule))
   expect machine.kind_sizes == [2] and machine.owed.states.size == 1
+}
+
+test "a rule for passwords that are too short anyway leaves the machine as it was" (
+  small: SmallPolicy,
+  mix: SmallMix,
+  bound: Few,
+) {
+  start = "{small.file()}min-length {bound}\n"
+  without = Machine(policy_file.parse(start))
+  machine = Machine(policy_file.parse("{start}if-shorter-than {bound} {mix.line()}"))
+  expect machine.kind_sizes == without.kind_sizes and machine.owed.next == without.owed.next
 }
 
 test "once a choice is met, the machine forgets which classes met it" {

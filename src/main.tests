@@ -929,3 +929,15 @@ test "limits on short passwords don't slow those of one great length" with scena
     expect run_command("generate p --length 300").stdout.size == 301
   })
 }
+
+test "one length costs nothing for any rule that's only for shorter passwords" (
+  most: ShortLength,
+  bound: ShortLength,
+) with scenarios {
+  rules = for_each_class("if-shorter-than {bound} {each("at-most", "at-least")} {most}")
+  with_frugal_tool(200ms, 16, () => {
+    write_file("p", "{four_classes}\nmax-length 4096\n{rules}")
+    expect run_command("count p --length 24").stdout == "{Nat.from_u64(94).pow(24)}\n"
+    expect run_command("generate p --length 24").stdout.size == 25
+  })
+}
