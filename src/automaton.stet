@@ -1,6 +1,6 @@
 // Numbers the states that a step function can reach, so that a step becomes a lookup in a table.
 
-// The states to start from come first, and `next[state][symbol]` is where a symbol leads.
+// `next[state][symbol]` is where a symbol leads.
 pub data Automaton<S> { states: List<S>, next: List<List<Size>> }
 
 // Every state has a transition for every symbol.
@@ -37,36 +37,58 @@ pub trait Steps<S> {
     claim @is_step(state, symbol, result)
 }
 
-// The starts keep their positions, and the other states are numbered breadth first.
+// Says that nothing leads out of the first `extent` states.
+pub spec fn is_closed(next: [List<Size>], extent: Int) -> Bool {
+  0 <= extent <= next.size and every state in 0..extent {
+    every target in next[state] { target < extent }
+  }
+}
+
+// An automaton that's being built, with every state that its starts so far can reach.
+pub data Explored<S: Key + Copy> { seen: Set<S> = Set(), next: List<List<Size>> = [] }
+
+pub spec fn Explored.follows(self, symbols: Int, steps: any Steps<S>) -> Bool {
+  @next.size == @seen.size and every state, row in @next {
+    row.size == symbols and every symbol, target in row {
+      target < @seen.size and steps.is_step(@seen.keys()[state], symbol, @seen.keys()[target])
+    }
+  }
+}
+
+// Returns the start's position. Any new states that it can reach are added breadth first.
 pub fn explore<S: Key + Copy + Owned>(
-  take starts: Set<S>,
+  edit found: Explored<S>,
+  take start: S,
   symbols: Size,
   steps: any Steps<S>,
-) -> Automaton<S> {
-  require starts.size > 0
-  claim result.is_complete(symbols) and (old starts).keys().is_prefix_of(result.states)
-  claim every state, row in result.next {
-    every symbol, target in row {
-      steps.is_step(result.states[state], symbol, result.states[target])
-    }
-  }
+) -> Size {
+  proved require found.follows(symbols, steps)
+  claim found.follows(symbols, steps)
+  claim result < found.seen.size and found.seen.keys()[result] == old start
+  claim if old found.seen.size == 0 { result == 0 }
+  claim (old found.seen).keys().is_prefix_of(found.seen.keys())
+  claim (old found.next).is_prefix_of(found.next)
 
-  var seen = starts, next = List<List<Size>>()
-  while next.size < seen.size {
-    state = copy seen.key_at(next.size)
+  position = intern(edit found.seen, start)
+  while found.next.size < found.seen.size {
+    state = copy found.seen.key_at(found.next.size)
     var row = List<Size>()
-    spec known = seen.keys()
+    spec known = found.seen.keys()
     for symbol in 0..symbols {
-      invariant known.is_prefix_of(seen.keys()) and row.size == symbol
+      invariant known.is_prefix_of(found.seen.keys()) and row.size == symbol
       invariant every done, target in row {
-        target < seen.size and steps.is_step(state, done, seen.keys()[target])
+        target < found.seen.size and steps.is_step(state, done, found.seen.keys()[target])
       }
 
-      row.push(intern(edit seen, steps.step(state, symbol)))
+      row.push(intern(edit found.seen, steps.step(state, symbol)))
     }
 
-    next.push(row)
+    found.next.push(row)
   }
 
-  Automaton { states: seen.keys(), next }
+  position
+}
+
+pub fn Explored.finish(take self) -> Automaton<S> {
+  Automaton { states: @seen.keys(), next: @next }
 }

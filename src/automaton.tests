@@ -10,11 +10,13 @@ Hand is Steps<Int> {
 }
 
 test "finds each reachable state once" {
-  clock = explore(Set.of([0]), 2, Hand {})
-  expect clock.states == [0, 4, 8]
-  expect clock.next == [[0, 1], [1, 2], [2, 0]]
+  var clock = Explored<Int> {}
+  expect explore(edit clock, 0, 2, Hand {}) == 0
+  expect clock.finish() == Automaton { states: [0, 4, 8], next: [[0, 1], [1, 2], [2, 0]] }
 }
 
-test "several starts keep their positions, and share the states that they reach" {
-  expect explore(Set.of([4, 1, 0]), 2, Hand {}).states == [4, 1, 0, 8, 5, 9]
+test "what a start reaches comes before what only later ones do, and they share their states" {
+  var clock = Explored<Int> {}
+  expect [4, 1, 0].map(start => explore(edit clock, start, 2, Hand {})) == [0, 3, 2]
+  expect clock.finish().states == [4, 8, 0, 1, 5, 9]
 }

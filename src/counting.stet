@@ -2,14 +2,13 @@
 import big { Nat }
 import ./likeness { Likeness }
 import ./machine { Machine, Place }
-import ./policy { Policy, Prefix, none_are_too_long, shortening_keeps_the_count }
+import ./policy { Policy, Prefix, agreement_keeps_the_count, none_are_too_long }
 import ./stretches { Share, Stretch }
 
 part proofs/counting
 
-// `layer[owed][recent]` is how many ways there are to finish with some fixed number of letters. A
-// row is empty if the machine says that it isn't needed, and no row that's needed leads to such a
-// one.
+// `layer[owed][recent]` is how many ways there are to finish with some fixed number of letters. It
+// only has rows within the machine's extent for that many, and those lead to no others.
 pub type Layer = List<List<Nat>>
 
 // The layer for no more letters.
@@ -146,13 +145,7 @@ pub fn next_layer(machine: Machine, likenesses: [Likeness?], shorter: Layer, lef
   proved require likeness.are_right(machine, likenesses)
   claim is_next_layer(machine, shorter, result, left)
 
-  List.filled_by(machine.owed.states.size, owed => {
-    if machine.is_needed(owed, left + 1) {
-      next_row(machine, likenesses, shorter, owed)
-    } else {
-      []
-    }
-  })
+  List.filled_by(machine.extent(left + 1), owed => next_row(machine, likenesses, shorter, owed))
 }
 
 // How many ways there are to go on from `place` with a letter of the stretch, and then finish.
@@ -239,7 +232,7 @@ pub fn of_length(policy: Policy, length: Size) -> Nat {
     return Nat.zero()
   }
 
-  shortened = Policy { ..policy, max_length: length }
-  proof shortening_keeps_the_count(policy, shortened, [], length)
-  by_length(shortened)[length]
+  narrowed = policy.with_length(length)
+  proof agreement_keeps_the_count(policy, narrowed, [], length)
+  by_length(narrowed)[length]
 }

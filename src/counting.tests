@@ -39,7 +39,7 @@ test "what only short passwords owe isn't counted for long ones" {
   var layer = first_layer(machine), rows = List<Int>()
   for left in 0..6 {
     layer = next_layer(machine, likenesses, layer, left)
-    rows.push(layer.count(row => not row.is_empty()))
+    rows.push(layer.size)
   }
 
   expect rows == [4, 4, 2, 2, 1, 1]

@@ -101,19 +101,6 @@ pub fn after(owed: Owed, pays: [Payment]) -> Owed {
   debts
 }
 
-// The greatest length of a password that could owe this, since only rules that apply are owed to.
-pub fn horizon(owed: Owed, requirements: [Requirement], max_length: Size) -> Int {
-  claim is_horizon(result, owed, requirements, max_length)
-
-  debts = owed else return max_length
-  var longest: Int = max_length
-  for at, debt in debts {
-    if debt is not :paid { longest = min(longest, requirements[at].longest(max_length)) }
-  }
-
-  longest
-}
-
 // Returns true if a password may end with this debt.
 fn Debt.is_settled(self) -> Bool {
   match self {

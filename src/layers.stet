@@ -12,7 +12,7 @@ pub const default_allowance = 512 * 1024 * 1024
 // Tests allow less, so that small policies have gaps too.
 pub type Allowance = Int where 0 <= it <= default_allowance
 
-// Each count is a list of 8-byte limbs, and the list itself takes 24, as does even an empty row.
+// Each count is a list of 8-byte limbs, and the list itself takes 24, as does a row.
 // This leaves out what the allocator adds, so no layer is dropped until the program really takes
 // more than the allowance.
 spec fn bytes_in(layer: Layer) -> Int {

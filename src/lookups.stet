@@ -8,7 +8,7 @@ import ./debts
 import ./numbering {
   Numbering, block_start, first_number, rank, rank_is_in_its_length, shorter_counts_grow,
 }
-import ./policy { Demand, Policy, shortening_keeps_the_count }
+import ./policy { Demand, Policy, agreement_keeps_the_count }
 
 part proofs/lookups
 

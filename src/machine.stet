@@ -4,7 +4,7 @@
 // The machine has two halves, for what's owed and for the ending. It stays small, even for a huge
 // alphabet, because it only tells apart *kinds* of letter, and whether a letter repeats the last.
 // Where it starts depends on how long the password will be, since that decides which rules apply.
-import ./automaton { Automaton, Steps, explore, intern }
+import ./automaton { Automaton, Explored, Steps, explore, intern, is_closed }
 import ./debts { Owed, Payment }
 import ./endings { Ending, Restrictions, Traits }
 import ./policy { Policy, Prefix, Requirement, letters_are_in_order }
@@ -23,8 +23,7 @@ pub type Machine {
   pub readonly kind_of: List<Size>,     // for each letter
   pub readonly kind_sizes: List<Size>,  // for each kind, how many letters have it
   pub readonly owed: Automaton<Owed>,
-  starts: List<Size>,   // for each length, a state of `owed`
-  horizons: List<Int>,  // for each state of `owed`, the longest password that's ever in it
+  starts: List<Start>,  // for each length
   pub readonly recent: Automaton<Recent?>,
   pub readonly policy: ProofOnly<Policy>,
   source: ProofOnly<Source>,
@@ -36,9 +35,12 @@ pub type Machine {
   claim @source.kinds.size == @kind_sizes.size
   claim @source.is_from(@policy, @kind_of)
   claim @source.gave_owed(@owed) and @source.gave_starts(@owed, @starts, @policy.max_length)
-  claim @horizons.size == @owed.states.size
-    and @source.gave_horizons(@owed, @horizons, @policy.max_length)
+  claim @starts.size == @policy.max_length + 1 and are_nested(@starts, @owed.next)
   claim @source.gave_recent(@recent)
+
+// `owed` is the state that a password of some length starts in. It keeps to the first `extent`
+// states, as does any longer one.
+data Start { owed: Size, extent: Size }
 
 // What a machine was built from.
 data Source { requirements: List<Requirement>, restrictions: Restrictions, kinds: List<Kind> }
@@ -61,12 +63,15 @@ fn recent_after(
   Recent { ending, run_kind: if ending.run > 0 { kind } else { none } }
 }
 
-// A limit that no password can exceed is left out, so that its size costs nothing.
+// Leaves out a limit that no password can exceed, and a rule for passwords that are too short
+// anyway, so that they cost nothing.
 fn requirements_of(policy: Policy) -> List<Requirement> {
   claim are_requirements_of(result, policy)
 
+  min_length = policy.min_length()
   policy.rules.filter_map(rule => {
     :mix(requirement) = rule.demand else return none
+    if requirement.longest(policy.max_length) < min_length { return none }
     if debts.is_out_of_reach(requirement, policy.max_length) { none } else { requirement }
   })
 }
@@ -115,21 +120,33 @@ OwedSteps is Steps<Owed> {
   fn step(self, state: Owed, kind: Size) -> Owed { debts.after(state, @kinds[kind].pays) }
 }
 
-// Also returns the state to start from for each length.
-fn explore_owed(source: Source, max_length: Size) -> (Automaton<Owed>, List<Size>) {
+// Also returns the start for each length. It goes from the longest down, so the states that only
+// short passwords need come last.
+fn explore_owed(source: Source, max_length: Size) -> (Automaton<Owed>, List<Start>) {
   claim result.0.is_complete(source.kinds.size) and source.gave_owed(result.0)
   claim source.gave_starts(result.0, result.1, max_length)
+  claim result.1.size == max_length + 1 and are_nested(result.1, result.0.next)
 
-  var seen = Set<Owed>(), starts = List<Size>()
-  for length in 0..max_length + 1 {
-    invariant starts.size == length and every done, start in starts {
-      start < seen.size and debts.tracks(seen.keys()[start], source.requirements, done, [])
+  steps = OwedSteps { kinds: source.kinds }
+  var found = Explored<Owed> {}, starts = List.filled(max_length + 1, Start { owed: 0, extent: 0 })
+  for length in reverse 0..max_length + 1 {
+    invariant found.follows(source.kinds.size, steps) and starts.size == max_length + 1
+    invariant every done in length..starts.size {
+      starts[done].owed < starts[done].extent
+        and is_closed(found.next, starts[done].extent)
+        and debts.tracks(found.seen.keys()[starts[done].owed], source.requirements, done, [])
     }
 
-    starts.push(intern(edit seen, debts.at_start(source.requirements, max_length, length)))
+    invariant every short in length..starts.size, long in short..starts.size {
+      starts[long].extent <= starts[short].extent
+    }
+
+    first = debts.at_start(source.requirements, max_length, length)
+    owed = explore(edit found, first, source.kinds.size, steps)
+    starts[length] = Start { owed, extent: found.seen.size }
   }
 
-  (explore(seen, source.kinds.size, OwedSteps { kinds: source.kinds }), starts)
+  (found.finish(), starts)
 }
 
 data RecentSteps { source: read Source }
@@ -147,8 +164,10 @@ RecentSteps is Steps<Recent?> {
 fn explore_recent(source: Source) -> Automaton<Recent?> {
   claim result.is_complete(source.kinds.size + 1) and source.gave_recent(result)
 
+  var found = Explored<Recent?> {}
   start: Recent? = Recent {}
-  explore(Set.of([start]), source.kinds.size + 1, RecentSteps { source })
+  _ = explore(edit found, start, source.kinds.size + 1, RecentSteps { source })
+  found.finish()
 }
 
 pub fn Machine.new(policy: Policy) -> Machine {
@@ -162,9 +181,6 @@ pub fn Machine.new(policy: Policy) -> Machine {
   Machine {
     kind_sizes: tally(kind_of, source.kinds.size),
     kind_of,
-    horizons: owed.states.map(
-      state => debts.horizon(state, source.requirements, policy.max_length)
-    ),
     owed,
     starts,
     recent: explore_recent(source),
@@ -178,16 +194,15 @@ pub fn Machine.start(self, length: Size) -> Place {
   proved require length <= @policy.max_length
   claim @is_at(result, [], length)
 
-  Place { owed: @starts[length] }
+  Place { owed: @starts[length].owed }
 }
 
-// Returns false if no password is ever in this state with so many letters left. So a rule for short
-// passwords adds little to the cost of long ones.
-pub fn Machine.is_needed(self, owed: Size, left: Int) -> Bool {
-  require owed < @owed.states.size
-  claim never panics
+// A password that has so many letters left is always in one of this many first states of `owed`. So
+// a rule for short passwords adds no state for long ones.
+pub fn Machine.extent(self, left: Size) -> Size {
+  claim result == @extent_at(left)
 
-  left <= @horizons[owed]
+  @starts[left].extent
 }
 
 pub fn Machine.repeat_symbol(self) -> Size { @kind_sizes.size }

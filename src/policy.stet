@@ -237,8 +237,9 @@ pub fn Policy.min_length(self) -> Size {
 
 // Returns a policy that permits just those of this one's passwords that have this length.
 pub fn Policy.with_length(self, length: Size) -> Policy {
-  claim every password: List<Char> {
-    result.permits(password) == (@permits(password) and password.size == length)
+  claim result.alphabet == @alphabet
+  claim every password: Prefix {
+    result.permits(password.chars) == (@permits(password.chars) and password.chars.size == length)
   }
 
   var rules = copy @rules

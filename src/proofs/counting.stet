@@ -49,10 +49,8 @@ pub spec fn is_first_layer(machine: Machine, layer: Layer) -> Bool {
 }
 
 pub spec fn is_next_layer(machine: Machine, shorter: Layer, layer: Layer, left: Size) -> Bool {
-  every owed in 0..machine.owed.states.size, recent in 0..machine.recent.states.size {
-    if machine.is_needed(owed, left + 1) {
-      ways_at(layer, owed, recent) == exact_sum(machine, shorter, owed, recent)
-    }
+  every owed in 0..machine.extent_at(left + 1), recent in 0..machine.recent.states.size {
+    ways_at(layer, owed, recent) == exact_sum(machine, shorter, owed, recent)
   }
 }
 

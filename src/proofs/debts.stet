@@ -51,20 +51,6 @@ pub spec fn tracks(owed: Owed, requirements: [Requirement], length: Int, prefix:
   }
 }
 
-// Says that no password that's longer than `horizon` ever owes this.
-pub spec fn is_horizon(
-  horizon: Int,
-  owed: Owed,
-  requirements: [Requirement],
-  max_length: Int,
-) -> Bool {
-  every length: Size, prefix: Prefix {
-    if length <= max_length and tracks(owed, requirements, length, prefix.chars) {
-      length <= horizon
-    }
-  }
-}
-
 spec fn is_payment(pays: [Bool], mix: Mix, c: Char) -> Bool {
   match mix {
     :at_least(quota) | :at_most(quota) => pays == [quota.class.has(c)]

@@ -8,7 +8,7 @@ proof fn keeps_shorter_counts(whole: Policy, short: Policy, length: Int) {
 
   if length > 0 {
     keeps_shorter_counts(whole, short, length - 1)
-    shortening_keeps_the_count(whole, short, [], length - 1)
+    agreement_keeps_the_count(whole, short, [], length - 1)
   }
 }
 
@@ -19,7 +19,7 @@ proof fn keeps_block_start(whole: Policy, short: Policy, prefix: [Char], left: I
 
   if 0 < letter <= whole.alphabet.size {
     keeps_block_start(whole, short, prefix, left, letter - 1)
-    shortening_keeps_the_count(whole, short, prefix + [whole.alphabet[letter - 1]], left)
+    agreement_keeps_the_count(whole, short, prefix + [whole.alphabet[letter - 1]], left)
   }
 }
 

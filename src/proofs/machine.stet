@@ -1,10 +1,17 @@
 // Why the machine accepts exactly the passwords that its policy permits.
 part of machine
 
+spec fn is_for_no_allowed_length(requirement: Requirement, policy: Policy) -> Bool {
+  every length: Size {
+    if length <= policy.max_length and policy.allows_length(length) { requirement.exempts(length) }
+  }
+}
+
 spec fn are_requirements_of(requirements: [Requirement], policy: Policy) -> Bool {
   every rule in policy.rules {
     if rule.demand is :mix(requirement) {
       debts.is_out_of_reach(requirement, policy.max_length)
+        or is_for_no_allowed_length(requirement, policy)
         or any kept in requirements { identical(kept, requirement) }
     } else {
       true
@@ -37,10 +44,11 @@ spec fn Source.is_from(self, policy: Policy, kind_of: [Size]) -> Bool {
     }
 }
 
-spec fn Source.gave_starts(self, owed: Automaton<Owed>, starts: [Size], max_length: Int) -> Bool {
+spec fn Source.gave_starts(self, owed: Automaton<Owed>, starts: [Start], max_length: Int) -> Bool {
   opaque
   starts.size == max_length + 1 and every length, start in starts {
-    start < owed.states.size and debts.tracks(owed.states[start], @requirements, length, [])
+    start.owed < owed.states.size
+      and debts.tracks(owed.states[start.owed], @requirements, length, [])
   }
 }
 
@@ -61,16 +69,13 @@ spec fn Source.gave_owed(self, owed: Automaton<Owed>) -> Bool {
   }
 }
 
-spec fn Source.gave_horizons(
-  self,
-  owed: Automaton<Owed>,
-  horizons: [Int],
-  max_length: Int,
-) -> Bool {
+// Says that a password never leaves its start's extent, and that a longer one's is no greater.
+spec fn are_nested(starts: [Start], next: [List<Size>]) -> Bool {
   opaque
-  horizons.size == owed.states.size and every at, state in owed.states {
-    debts.is_horizon(horizons[at], state, @requirements, max_length)
-  }
+  every start in starts { start.owed < start.extent and is_closed(next, start.extent) }
+    and every short in 0..starts.size, long in short..starts.size {
+      starts[long].extent <= starts[short].extent
+    }
 }
 
 spec fn ending_of(state: Recent?) -> Ending? { (try state).ending }
@@ -110,6 +115,13 @@ spec fn Source.gave_recent(self, recent: Automaton<Recent?>) -> Bool {
     }
 }
 
+// This has a value for any number, as the claims on layers need.
+pub spec fn Machine.extent_at(self, left: Int) -> Int {
+  claim result <= @owed.states.size
+
+  if 0 <= left < @starts.size { @starts[left].extent } else { 0 }
+}
+
 // Says that the place's states exist, and that any run in progress is of its last letter's kind.
 pub spec fn Machine.has_place(self, place: Place) -> Bool {
   place.owed < @owed.states.size
@@ -125,6 +137,7 @@ pub spec fn Machine.has_place(self, place: Place) -> Bool {
 pub spec fn Machine.is_at(self, place: Place, prefix: [Char], length: Int) -> Bool {
   opaque
   @has_place(place)
+    and place.owed < @extent_at(length)
     and debts.tracks(@owed.states[place.owed], @source.requirements, length, prefix)
     and @source.restrictions.tracks(ending_of(@recent.states[place.recent]), prefix)
     and (if @recent.states[place.recent] is some(recent) {
@@ -141,8 +154,8 @@ pub spec fn Machine.is_at(self, place: Place, prefix: [Char], length: Int) -> Bo
 }
 
 pub proof fn Machine.place_is_needed(self, place: Place, prefix: Prefix, length: Size, left: Int) {
-  require @is_at(place, prefix.chars, length), left <= length <= @policy.max_length
-  claim @has_place(place) and @is_needed(place.owed, left)
+  require @is_at(place, prefix.chars, length), 0 <= left <= length <= @policy.max_length
+  claim @has_place(place) and place.owed < @extent_at(left)
 }
 
 pub proof fn Machine.step_has_place(self, place: Place, letter: Size) {
@@ -177,6 +190,7 @@ pub proof fn Machine.step_is_right(self, place: Place, prefix: [Char], length: S
     )
   }
 
+  prove next.owed < @extent_at(length) by { unfold are_nested(@starts, @owed.next) }
   if place.previous is some(previous) { letters_are_in_order(@policy.alphabet, previous, letter) }
   is_repeat = place.previous == letter and @run_kind(place.recent) is not none
   symbol = if is_repeat { @kind_sizes.size } else { kind }

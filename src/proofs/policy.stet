@@ -43,24 +43,27 @@ pub proof fn none_are_too_long(policy: Policy, prefix: [Char], left: Int) {
   }
 }
 
-// Lowering max-length to a password's length doesn't change whether it's valid.
-pub proof fn shortening_keeps_the_count(
-  policy: Policy,
-  shortened: Policy,
-  prefix: [Char],
-  left: Int,
-) {
-  require identical(shortened, Policy { ..policy, max_length: shortened.max_length })
-  require left >= 0, prefix.size + left <= shortened.max_length <= policy.max_length
+// Two policies that permit the same passwords of one length have the same counts for that length.
+pub proof fn agreement_keeps_the_count(a: Policy, b: Policy, prefix: [Char], left: Int) {
+  require a.alphabet == b.alphabet, left >= 0
+  require every password: Prefix {
+    if password.chars.size == prefix.size + left {
+      a.permits(password.chars) == b.permits(password.chars)
+    }
+  }
+
   decreases left
-  claim shortened.completions(prefix, left) == policy.completions(prefix, left)
+  claim a.completions(prefix, left) == b.completions(prefix, left)
 
   if left > 0 {
-    prove every at in 0..policy.alphabet.size {
-      shortened.completions(prefix + [shortened.alphabet[at]], left - 1)
-        == policy.completions(prefix + [policy.alphabet[at]], left - 1)
+    prove every at in 0..a.alphabet.size {
+      a.completions(prefix + [a.alphabet[at]], left - 1)
+        == b.completions(prefix + [b.alphabet[at]], left - 1)
     } by {
-      shortening_keeps_the_count(policy, shortened, prefix + [policy.alphabet[at]], left - 1)
+      agreement_keeps_the_count(a, b, prefix + [a.alphabet[at]], left - 1)
     }
+  } else {
+    spec password = Prefix { chars: prefix }
+    prove a.permits(password.chars) == b.permits(password.chars)
   }
 }
