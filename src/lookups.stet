@@ -5,9 +5,7 @@
 // under a lower one.
 import big { Nat }
 import ./debts
-import ./numbering {
-  Numbering, block_start, first_number, rank, rank_is_in_its_length, shorter_counts_grow,
-}
+import ./numbering { Numbering, block_start, first_number, rank, rank_is_in_its_length }
 import ./policy { Demand, Policy, agreement_keeps_the_count }
 
 part proofs/lookups
@@ -118,7 +116,7 @@ pub fn Numbers.number_of(edit self, password: [Char]) -> Nat {
 
   @so_far = none  // This frees the old layers before the new ones are counted.
   var longer = Numbering(shortened_for(@policy, password.size))
-  proof keeps_rank(@policy, longer.policy, password)
+  proof keeps_rank(@policy, longer.policy, password)  // Its number is the same under both.
   number = longer.number_of(password)
   @so_far = longer
   number

@@ -130,7 +130,6 @@ fn explore_owed(source: Source, max_length: Size) -> (Automaton<Owed>, List<Star
   steps = OwedSteps { kinds: source.kinds }
   var found = Explored<Owed> {}, starts = List.filled(max_length + 1, Start { owed: 0, extent: 0 })
   for length in reverse 0..max_length + 1 {
-    invariant found.follows(source.kinds.size, steps) and starts.size == max_length + 1
     invariant every done in length..starts.size {
       starts[done].owed < starts[done].extent
         and is_closed(found.next, starts[done].extent)

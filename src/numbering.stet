@@ -154,6 +154,7 @@ fn Numbering.next_letter(
   }
 
   for letter in passed..@policy.alphabet.size {
+    // `rest` is how far the number lies beyond the blocks of the earlier letters.
     invariant number.value() == block_start(@policy, prefix, left, letter) + rest.value()
 
     ways = @ways_after(place, prefix, letter, left, layer)

@@ -282,6 +282,8 @@ pub proof fn read_letter(
     }
 
   machine.step_is_right(place, prefix, prefix.size + left + 1, letter)
+
+  // The letter leads to the longer prefix's place, for which the layer is right.
   read_layer(machine, shorter, left, machine.step(place, letter), Prefix {
     chars: prefix + [machine.policy.alphabet[letter]],
   })
@@ -316,6 +318,8 @@ proof fn next_layer_is_right_at(
 
   policy = machine.policy
   is_allowed = policy.allows_length(prefix.size + left + 1)
+
+  // The place is within the extent, so the layer has a row for it.
   machine.place_is_needed(place, Prefix { chars: prefix }, prefix.size + left + 1, left + 1)
   sum_by_letters(machine, shorter, place)
   prove every letter in 0..policy.alphabet.size {

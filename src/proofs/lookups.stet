@@ -50,7 +50,6 @@ proof fn keeps_the_first_numbers(whole: Policy, short: Policy) {
   claim short.count() == whole.count_shorter_than(short.max_length + 1) <= whole.count()
 
   keeps_shorter_counts(whole, short, short.max_length + 1)
-  shorter_counts_grow(whole, short.max_length + 1, whole.max_length + 1)
 }
 
 // A password isn't shorter than those whose numbers it comes after.
@@ -60,5 +59,4 @@ proof fn is_at_least(policy: Policy, password: [Char], length: Int) {
   claim length <= password.size
 
   rank_is_in_its_length(policy, password)
-  if password.size < length { shorter_counts_grow(policy, password.size + 1, length) }
 }

@@ -86,7 +86,7 @@ proof fn first_number_after_one_more(policy: Policy, prefix: [Char], length: Int
   )
 }
 
-pub proof fn shorter_counts_grow(policy: Policy, low: Int, high: Int) {
+proof fn shorter_counts_grow(policy: Policy, low: Int, high: Int) {
   require 0 <= low <= high
   decreases high
   claim policy.count_shorter_than(low) <= policy.count_shorter_than(high)

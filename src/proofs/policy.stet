@@ -62,8 +62,5 @@ pub proof fn agreement_keeps_the_count(a: Policy, b: Policy, prefix: [Char], lef
     } by {
       agreement_keeps_the_count(a, b, prefix + [a.alphabet[at]], left - 1)
     }
-  } else {
-    spec password = Prefix { chars: prefix }
-    prove a.permits(password.chars) == b.permits(password.chars)
   }
 }
