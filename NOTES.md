@@ -1,10 +1,7 @@
 # Notes
 
 ## Open questions about the spec
-- What should `report --length N` call a rule that bars no password of N characters, but bars some of
-  another length, as `min-length 8` does at 12? The ticket takes "Cost" over that length alone, which
-  could mean "redundant". But that would break rule 4, and invite deleting a rule that's needed. So
-  its cost is "nothing", as in the "At length" column, and "redundant" keeps its meaning.
+None.
 
 ## Rules that must always hold
 1. The total is exactly the number of passwords that my policy permits, however large it is. A
@@ -64,6 +61,8 @@
   report warns of that whenever it flags more than one.
 - The report leaves out lengths that have no passwords, and shows the cost at the shortest length
   only if several lengths have some.
+- In `report --length`, a rule that's needed only at other lengths costs "nothing", and isn't called
+  redundant.
 - A `--length` above 2^56 is refused by every command that takes one. A report writes the length with
   no commas.
 - Above `max-length`, every row of `report --length` has a count of 0, since `max-length` is never
@@ -72,7 +71,6 @@
   more are drawn again.
 - Very long passwords make `generate`, `password` and `number` slower, and are never refused for the
   memory that they'd take. Runs that fit in 500 MB aren't slowed to save memory.
-- `password` and `number` cost about what they would if `max-length` were the length of the password.
 - `number` reads passwords from standard input, to keep them out of the shell's history. It prints
   one line for each, which for an invalid one gives the first thing wrong and never the password.
   That's its length, then a character in no class, and then the first line that it breaks. A rule

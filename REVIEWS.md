@@ -141,3 +141,7 @@ These go on from the list above. Each exits with 0 and no warning.
    [tables] for each core". Take the four classes, `max-length 10000`, and
    `if-shorter-than N at-least 1 CLASS` for each class and each N from 10 to 19. `count` takes 48 MB,
    and `report --length 12` takes 1.9 GB, or about 45 MB for each rule.
+
+## What came of these
+The three bugs have been fixed, and the files of items 1, 2 and 4 are now refused. The owner left the
+other items as they are: README.md gives 3 and 6 to 9 as limits, and NOTES.md has 5 as a rule.
