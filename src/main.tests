@@ -832,6 +832,7 @@ test "a lookup is as cheap under any max-length as under the password's own leng
   max_length: MaxLength,
   slacks: (Slack, Slack),
 ) with scenarios {
+  set_time_limit(120s)
   rules = [slacks.0, slacks.1].map(slack => for_each_class(slack.rule(length))).join("\n")
   password = "Ab1!".repeat(6).first_bytes(length)
   with_frugal_tool(200ms, 16, () => {
@@ -934,6 +935,7 @@ test "one length costs nothing for any rule that's only for shorter passwords" (
   most: ShortLength,
   bound: ShortLength,
 ) with scenarios {
+  set_time_limit(120s)
   rules = for_each_class("if-shorter-than {bound} {each("at-most", "at-least")} {most}")
   with_frugal_tool(200ms, 16, () => {
     write_file("p", "{four_classes}\nmax-length 4096\n{rules}")

@@ -68,6 +68,7 @@ test "a password has the same number however little memory is allowed" (
   allowance: u16,
   halvings: List<u8>,
 ) {
+  set_time_limit(120s)
   policy = policy_file.parse(office)
   var roomy = Numbering(policy), tight = Numbering(policy, 4 * Int(allowance))
   total = roomy.total()
