@@ -1,208 +1,64 @@
-// These tests run the real main on a simulated machine.
+// These tests run the real main on a simulated machine. This file has the ways to run it, and the
+// tests that span several commands. The rest are in commands/, which has a file for each command,
+// one for reading a policy, and one for speed.
 import tasks
 import server/scenarios { CommandResult, run_command, write_file }
+import ./commands/policies {
+  for_each_class, four_classes, han, impossible, small, tiered, with_short_limits,
+}
 import ./small_policies { SmallPolicy }
 
-// This permits 1a, a1, 1a1, 1aa, a1a and aa1.
-const small = """
-  class letter a
-  class digit 1
-  min-length 1
-  max-length 3
-  at-least 1 letter
-  at-least 1 digit
-  ban 11
-  """
-
-const impossible = "class digit 0-9\nmax-length 3\nat-least 4 digit\nban 00"
-
-fn with_tool(scene: fn()) {
+// The machine starts with two policy files, named small and impossible.
+pub fn with_tool(scene: fn()) {
   files = [("small", small.bytes), ("impossible", impossible.bytes)]
   scenarios.run(main, autostart: false, files: files, scene)
 }
 
-fn failure(exit_code: Int, message: Str) -> CommandResult {
+// A test fails if a command takes more than this. Its time is counted in calls and loop passes, so
+// it's the same on any machine.
+pub fn with_frugal_tool(cpu: Duration, megabytes: Int, scene: fn()) {
+  limits = tasks.Limits { cpu: :total(cpu), memory: megabytes << 20 }
+  scenarios.run(
+    () => tasks.isolated(limits, f: () => main()) catch _ { 102 },
+    autostart: false,
+    scene,
+  )
+}
+
+pub fn failure(exit_code: Int, message: Str) -> CommandResult {
   CommandResult { exit_code, stderr: "passcount: {message}\n" }
 }
 
-test "count prints the total alone" with scenarios {
+pub fn printed_count(arguments: Str) -> Nat {
+  run = run_command("count {arguments}")
+  expect run.exit_code == 0 and run.stderr == ""
+  Nat.parse_decimal(run.stdout.trim_end(), system.no_limit) else panic("count prints a number")
+}
+
+// Returns how many times each password was generated.
+pub fn generated(arguments: Str) -> Map<Text, Int> {
+  run = run_command("generate {arguments}")
+  expect run.exit_code == 0 and run.stderr == ""
+  var times = Map<Text, Int>()
+  for password in run.stdout.lines() { times.increment(password) }
+  times
+}
+
+test "the help lists --length" with scenarios {
   with_tool(() => {
-    expect run_command("count small") == CommandResult { stdout: "6\n" }
-    expect run_command("count impossible") == CommandResult { stdout: "0\n" }
+    run = run_command(each("--help", "count --help", "report --help"))
+    expect run.exit_code == 0 and run.stdout.contains("--length N")
   })
 }
 
-test "a policy that can't be read is reported, with the line at fault" with scenarios {
+test "a bad length is refused just as generate refuses it" with scenarios {
+  command = each("count", "report")
+  length = each("twelve", "-1", "1.5", "72057594037927937", "")
   with_tool(() => {
-    write_file("bad", "class x a\nban")
-    write_file("short", "class x a")
-    expect run_command("count bad") == failure(2, "bad:2: expected ban FRAGMENT")
-    expect run_command("count short") == failure(2, "short: a policy needs a max-length")
-    expect run_command("count missing") == failure(2, "missing: no such file or folder")
-  })
-}
-
-test "characters where a class's name belongs aren't left out of the count" with scenarios {
-  line = each("class a-zA-Z 0-9", `class \s-~ é`, "class !?$ 0-9", "class letter\u{a0}a-z A-Z")
-  with_tool(() => {
-    write_file("unnamed", "{line}\nmax-length 2")
-    run = run_command("count unnamed")
-    expect run.exit_code == 2 and run.stdout == ""
-    expect run.stderr.starts_with("passcount: unnamed:1: a class needs a name")
-  })
-}
-
-test "a class's name can't carry a command to the terminal" with scenarios {
-  with_tool(() => {
-    write_file("escape", "class x\u{1b}[2J a-z\nmax-length 2\nat-least 1 x\u{1b}[2J")
-    run = run_command("number escape", input: "\n")
-    expect run.exit_code == 2 and run.stdout == "" and not run.stderr.contains("\u{1b}")
-  })
-}
-
-test "a pasted dash or space is refused, and doesn't change the policy" with scenarios {
-  (command, text, line, code) = each(
-    ("count", "class lower a\u{2013}z\nmin-length 8\nmax-length 8\n", 1, "2013"),
-    ("number", "class lower a-z\nmin-length 4\nmax-length 4\nban pass\u{a0}\n", 4, "00A0"),
-    ("generate", "class symbol !?\u{200b}\nmin-length 2\nmax-length 2\n", 1, "200B"),
-  )
-
-  advice = "retype or remove it, or write \\u\{{code}} if it's meant"
-  with_tool(() => {
-    write_file("pasted", text)
-    expect run_command("{command} pasted", input: "pass\n")
-      == failure(2, "pasted:{line}: U+{code} is easily misread: {advice}")
-  })
-}
-
-test "an invisible character can't disable a ban" with scenarios {
-  advice = `retype or remove it, or write \u{FE0F} if it's meant`
-  with_tool(() => {
-    write_file("pasted", "class lower a-z\nmin-length 8\nmax-length 8\nban pass\u{fe0f}\n")
-    expect run_command("{each("number", "report")} pasted", input: "password\n")
-      == failure(2, "pasted:4: U+FE0F is easily misread: {advice}")
-  })
-}
-
-test "an invisible character may be in a comment, an escape or the middle of a range"
-    with scenarios {
-  class = "class x a\\u\{FE0F} \u{3163}-\u{3165}"
-  with_tool(() => {
-    write_file("meant", "# \u{fe0f} is fine here\n{class}\nmax-length 2\nban a\\u\{fe0f}\n")
-    expect run_command("count meant") == CommandResult { stdout: "30\n" }
-  })
-}
-
-test "a range of symbols that takes in letters or digits is refused" with scenarios {
-  classes = "class lower a-z\nclass digit 0-9\nclass symbol .-_"
-  advice = `write .\-_ for just those three characters, or \u{2E}-_ for the range`
-  with_tool(() => {
-    write_file("dashed", "{classes}\nmin-length 8\nmax-length 8\nat-least 1 symbol\n")
-    expect run_command("number dashed", input: "assword1\n")
-      == failure(2, "dashed:3: .-_ would take in letters or digits: {advice}")
-  })
-}
-
-test "a range with spaces around its dash is refused" with scenarios {
-  advice = `write a range with no spaces, as in a-z, or the dash itself as \-`
-  with_tool(() => {
-    write_file("spaced", "min-length 8\nclass lower a - z\nmax-length 8\n")
-    expect run_command("count spaced")
-      == failure(2, "spaced:2: a dash between two words is unclear: {advice}")
-  })
-}
-
-test "a dash that can only mean one thing is accepted" with scenarios {
-  classes = [
-    `class three .\-_`,
-    `class wide \u{2E}-_`,
-    "class all !-~",
-    `class spaced \s-~`,
-    "class low !-@",
-    "class two _ -",
-  ]
-
-  rules = "max-length 2\nat-least 1 three\nstarts-with wide\nat-most 1 low\nat-most 1 two"
-  with_tool(() => {
-    write_file("clear", "{classes.join("\n")}\n{rules}")
-    expect run_command("count clear") == CommandResult { stdout: "266\n" }
-  })
-}
-
-test "an easily misread character can be written on purpose" with scenarios {
-  odd = """
-    # On purpose \u{2013}\u{a0}four characters
-    class odd a\\u\{2013}z \\u\{a0}
-    min-length 2
-    max-length 2
-    ban a\\u\{0000A0}
-    """
-
-  with_tool(() => {
-    write_file("odd", odd)
-    expect run_command("count odd") == CommandResult { stdout: "15\n" }
-    expect run_command("report odd").stdout.contains(`5  ban a\u{0000A0}  `)
-    expect run_command("password odd 14") == CommandResult { stdout: "\u{2013}\u{2013}\n" }
-
-    // Passwords are taken literally.
-    expect run_command("number odd", input: "a\u{2013}\na\u{a0}\na\\u\{7A}").stdout.lines() == [
-      "2",
-      `invalid: it breaks ban a\u{0000A0} (line 5)`,
-      "invalid: it's longer than max-length 2",
-    ]
-
-    write_file("latin", "class latin \\u\{A0}-ÿ a\\u\{2D}z\nmin-length 1\nmax-length 1\n")
-    expect run_command("count latin") == CommandResult { stdout: "99\n" }
-  })
-}
-
-test "an escape can't give a control character or a surrogate" with scenarios {
-  text =
-    each("class odd a\\u\{1B}\nmax-length 1\n", "class lower a-z\nmax-length 1\nban \\u\{D800}\n")
-  with_tool(() => {
-    write_file("bad", text)
-    run = run_command("count bad")
-    expect run.exit_code == 2 and run.stdout == ""
-  })
-}
-
-test "password takes any number below the total" with scenarios {
-  with_tool(() => {
-    expect run_command("password small 0") == CommandResult { stdout: "1a\n" }
-    expect run_command("password small 5") == CommandResult { stdout: "aa1\n" }
-    expect run_command("password small 6") == failure(1, "the number has to be below 6")
-    expect run_command("password impossible 0") == failure(1, "no password meets the policy")
-    expect run_command("password small -1").exit_code == 2
-  })
-}
-
-test "number answers each line, and says why a password is invalid" with scenarios {
-  with_tool(() => {
-    expect run_command("number small", input: "1a\naa1") == CommandResult { stdout: "0\n5\n" }
-
-    answers = """
-      invalid: it breaks ban 11 (line 7)
-      1
-      invalid: it's longer than max-length 3
-      invalid: it has a character that's in no class
-      invalid: it has a character that's in no class
-
-      """
-
-    expect run_command("number small", input: concat(["a11\na1\na1a1\nb1\n", [0xff]]))
-      == CommandResult { ..failure(1, "4 invalid passwords"), stdout: answers }
-  })
-}
-
-test "number takes Windows line endings, a blank line, or no input" with scenarios {
-  with_tool(() => {
-    expect run_command("number small") == CommandResult {}
-    expect run_command("number small", input: "\u{feff}1a\r\naa1\r\n")
-      == CommandResult { stdout: "0\n5\n" }
-
-    stdout = "invalid: it breaks min-length 1 (line 3)\n0\n"
-    expect run_command("number small", input: "\n1a\n")
-      == CommandResult { ..failure(1, "1 invalid password"), stdout }
+    write_file("p", tiered)
+    run = run_command("{command} p --length {length}")
+    expect run.exit_code == 2 and run.stdout == "" and run.stderr.contains("--length")
+    expect run == run_command("generate p --length {length}")
   })
 }
 
@@ -241,50 +97,6 @@ test "a number of any size is read and printed exactly" with scenarios {
   })
 }
 
-test "the last password of 1,500 characters has the last number" with scenarios {
-  long = """
-    class lower a-z
-    class upper A-Z
-    class digit 0-9
-    class all !-~
-    max-length 1500
-    at-least 1 lower
-    at-least 1 upper
-    at-least 1 digit
-    max-repeat 2
-    """
-
-  total = counting.total(policy_file.parse(long))
-  last = (total.checked_sub(Nat.from_u64(1)) else panic("there are passwords")).decimal()
-  expect last.size == 2960 and last.starts_with("420301201935") and last.ends_with("127722953439")
-  with_tool(() => {
-    write_file("long", long)
-    expect run_command("password long {last}")
-      == CommandResult { stdout: `~~}`.repeat(499) + "zZ9\n" }
-  })
-}
-
-fn generated(arguments: Str) -> Map<Text, Int> {
-  run = run_command("generate {arguments}")
-  expect run.exit_code == 0 and run.stderr == ""
-  var times = Map<Text, Int>()
-  for password in run.stdout.lines() { times.increment(password) }
-  times
-}
-
-test "generate gives every valid password about as often, and no other" with scenarios {
-  with_tool(() => {
-    expect generated("small").values() == [1]
-    expect generated("small -n 0").is_empty()
-    expect generated("small -n 100 --length 2").keys().sorted() == ["1a", "a1"]
-
-    times = generated("small -n 3000")
-    expect times.keys().sorted() == ["1a", "1a1", "1aa", "a1", "a1a", "aa1"]
-    expect times.values().sum() == 3000
-    expect times.all((_, n) => 380 < n < 620)  // This is six standard deviations each way.
-  })
-}
-
 test "a password is printed as it is, with its spaces and its characters of any width"
     with scenarios {
   symbols: List<Text> = [" ", "\"", "\\", "é", "\u{301}", "語", "🔑"]
@@ -301,13 +113,65 @@ test "a password is printed as it is, with its spaces and its characters of any 
   })
 }
 
-test "an impossible policy or length generates nothing" with scenarios {
+test "count prints the total alone" with scenarios {
   with_tool(() => {
-    expect run_command("generate impossible") == failure(1, "no password meets the policy")
-    for length in [0, 1, 4] {
-      expect run_command("generate small --length {length}")
-        == failure(1, "no password meets the policy at length {length}")
+    expect run_command("count small") == CommandResult { stdout: "6\n" }
+    expect run_command("count impossible") == CommandResult { stdout: "0\n" }
+  })
+}
+
+test "count takes three of four classes" with scenarios {
+  policy = """
+    {four_classes}
+    max-length 14
+    min-length 8
+    at-least-classes 3 lower upper digit symbol
+    """
+
+  with_tool(() => {
+    write_file("p", policy)
+    expect run_command("count p") == CommandResult { stdout: "4239385974078289109930409984\n" }
+  })
+}
+
+test "count takes tiers" with scenarios {
+  with_tool(() => {
+    write_file("p", tiered)
+    expect run_command("count p")
+      == CommandResult { stdout: "228935631494193666998143411801564397339982790656\n" }
+  })
+}
+
+test "count --length counts the passwords of that length alone" with scenarios {
+  with_tool(() => {
+    write_file("p", tiered)
+    expect run_command("count p --length 12")
+      == CommandResult { stdout: "335887876808164592271360\n" }
+  })
+}
+
+test "a length that has no passwords has a count of 0, however great it is" with scenarios {
+  with_tool(() => {
+    write_file("p", tiered)
+    for length in [0, 7, 25, 1_000_000_000, 72_057_594_037_927_936] {
+      expect run_command("count p --length {length}") == CommandResult { stdout: "0\n" }
     }
+  })
+}
+
+test "count --length 0 asks about the empty password" with scenarios {
+  with_tool(() => {
+    write_file("p", "class lower ab\nmax-length 3\nat-most 1 lower\nban b\n")
+    expect run_command("count p --length 0") == CommandResult { stdout: "1\n" }
+  })
+}
+
+test "the counts at each length add up to the total" with scenarios {
+  with_tool(() => {
+    write_file("p", tiered)
+    var sum = Nat.zero()
+    for length in 0..=24 { sum = sum.add(printed_count("p --length {length}")) }
+    expect sum == printed_count("p")
   })
 }
 
@@ -365,44 +229,6 @@ test "report says when no single rule makes a policy impossible" with scenarios 
   })
 }
 
-const four_classes = """
-  class lower a-z
-  class upper A-Z
-  class digit 0-9
-  class symbol !-/ :-@ [-` \{-~
-  """
-
-test "count takes three of four classes" with scenarios {
-  policy = """
-    {four_classes}
-    max-length 14
-    min-length 8
-    at-least-classes 3 lower upper digit symbol
-    """
-
-  with_tool(() => {
-    write_file("p", policy)
-    expect run_command("count p") == CommandResult { stdout: "4239385974078289109930409984\n" }
-  })
-}
-
-const tiered = """
-  {four_classes}
-  max-length 24
-  min-length 8
-  if-shorter-than 12 at-least 1 symbol
-  if-shorter-than 16 at-least 1 digit
-  if-shorter-than 20 at-least-classes 2 lower upper
-  """
-
-test "count takes tiers" with scenarios {
-  with_tool(() => {
-    write_file("p", tiered)
-    expect run_command("count p")
-      == CommandResult { stdout: "228935631494193666998143411801564397339982790656\n" }
-  })
-}
-
 test "report gives each rule on the mix one row, and removes it whole" with scenarios {
   policy = """
     class lower abc
@@ -442,166 +268,6 @@ test "report gives each rule on the mix one row, and removes it whole" with scen
   with_tool(() => {
     write_file("p", policy)
     expect run_command("report p") == CommandResult { stdout }
-  })
-}
-
-test "number names the first line that's broken, of those that apply at that length"
-    with scenarios {
-  policy = """
-    class lower ab
-    class digit 1
-    class symbol !
-    max-length 5
-    starts-with lower
-    if-shorter-than 4 at-least-classes 3 lower digit symbol
-    at-most 1 digit
-    ends-with lower digit
-    ban bb
-    """
-
-  stdout = """
-    0
-    1
-    invalid: it breaks starts-with lower (line 5)
-    invalid: it breaks if-shorter-than 4 at-least-classes 3 lower digit symbol (line 6)
-    invalid: it breaks if-shorter-than 4 at-least-classes 3 lower digit symbol (line 6)
-    23
-    invalid: it breaks if-shorter-than 4 at-least-classes 3 lower digit symbol (line 6)
-    invalid: it breaks at-most 1 digit (line 7)
-    invalid: it breaks ends-with lower digit (line 8)
-    invalid: it breaks starts-with lower (line 5)
-    invalid: it breaks ban bb (line 9)
-    242
-
-    """
-
-  with_tool(() => {
-    write_file("p", policy)
-    expect run_command(
-      "number p",
-      input: "a!1\nb!1\n\na\na1a\naaaa\na11\na11a\na1!\n1abb\nabba\nbaba1\n",
-    ) == CommandResult { ..failure(1, "8 invalid passwords"), stdout }
-  })
-}
-
-test "password takes rules whose numbers are 0 or huge" with scenarios {
-  policy = """
-    class lower ab
-    class digit 12
-    max-length 4
-    if-shorter-than 3 at-least 1000000000 digit
-    at-most 1000000000 lower
-    if-shorter-than 1000000000 ends-with digit
-    if-shorter-than 4 at-most 0 lower
-    if-shorter-than 0 starts-with lower
-    at-least-classes 0 lower
-    """
-
-  with_tool(() => {
-    write_file("p", policy)
-    expect run_command("password p 13") == CommandResult { stdout: "11a2\n" }
-  })
-}
-
-test "generate --length obeys the rules that apply at that length" with scenarios {
-  policy = """
-    class lower a
-    class digit 7
-    max-length 6
-    starts-with lower
-    at-most 1 digit
-    if-shorter-than 5 ends-with digit
-    if-shorter-than 4 at-most 0 digit
-    """
-
-  with_tool(() => {
-    write_file("p", policy)
-    expect run_command("generate p --length 4 -n 3")
-      == CommandResult { stdout: "aaa7\naaa7\naaa7\n" }
-    expect run_command("generate p --length 3")
-      == failure(1, "no password meets the policy at length 3")
-  })
-}
-
-test "generate doesn't favor a password that meets a choice in several ways" with scenarios {
-  with_tool(() => {
-    classes = "class x ab\nclass y bc\nclass z b\nclass other d"
-    write_file("p", "{classes}\nmax-length 1\nat-least-classes 1 x y z")
-    times = generated("p -n 3000")
-    expect times.keys().sorted() == ["a", "b", "c"]
-    expect times.all((_, n) => 845 < n < 1155)  // This is six standard deviations each way.
-  })
-}
-
-test "a bad rule after if-shorter-than is reported, with its line" with scenarios {
-  with_tool(() => {
-    write_file("p", "class lower a-z\nmax-length 20\nif-shorter-than 16 ban pass")
-    mixes = "at-least, at-least-classes, at-most, starts-with, ends-with"
-    expect run_command("count p")
-      == failure(2, "p:3: if-shorter-than takes one of {mixes}, and not \"ban\"")
-
-    classes = "class lower a-z\nclass upper A-Z"
-    write_file("p", "{classes}\nmax-length 8\nif-shorter-than 6 at-least-classes 3 lower upper")
-    expect run_command("count p")
-      == failure(2, "p:4: at-least-classes asks for 3 classes, but names only 2")
-  })
-}
-
-test "count --length counts the passwords of that length alone" with scenarios {
-  with_tool(() => {
-    write_file("p", tiered)
-    expect run_command("count p --length 12")
-      == CommandResult { stdout: "335887876808164592271360\n" }
-  })
-}
-
-test "a length that has no passwords has a count of 0, however great it is" with scenarios {
-  with_tool(() => {
-    write_file("p", tiered)
-    for length in [0, 7, 25, 1_000_000_000, 72_057_594_037_927_936] {
-      expect run_command("count p --length {length}") == CommandResult { stdout: "0\n" }
-    }
-  })
-}
-
-test "count --length 0 asks about the empty password" with scenarios {
-  with_tool(() => {
-    write_file("p", "class lower ab\nmax-length 3\nat-most 1 lower\nban b\n")
-    expect run_command("count p --length 0") == CommandResult { stdout: "1\n" }
-  })
-}
-
-fn printed_count(arguments: Str) -> Nat {
-  run = run_command("count {arguments}")
-  expect run.exit_code == 0 and run.stderr == ""
-  Nat.parse_decimal(run.stdout.trim_end(), system.no_limit) else panic("count prints a number")
-}
-
-test "the counts at each length add up to the total" with scenarios {
-  with_tool(() => {
-    write_file("p", tiered)
-    var sum = Nat.zero()
-    for length in 0..=24 { sum = sum.add(printed_count("p --length {length}")) }
-    expect sum == printed_count("p")
-  })
-}
-
-test "a bad length is refused just as generate refuses it" with scenarios {
-  command = each("count", "report")
-  length = each("twelve", "-1", "1.5", "72057594037927937", "")
-  with_tool(() => {
-    write_file("p", tiered)
-    run = run_command("{command} p --length {length}")
-    expect run.exit_code == 2 and run.stdout == "" and run.stderr.contains("--length")
-    expect run == run_command("generate p --length {length}")
-  })
-}
-
-test "a bad policy is refused at any length" with scenarios {
-  with_tool(() => {
-    write_file("p", "{four_classes}\nmax-length 12\nat-least-classes 3 lower upper digit lower\n")
-    run = run_command("count p --length {each(8, 13)}")
-    expect run.exit_code == 2 and run.stdout == "" and run.stderr.contains("p:6")
   })
 }
 
@@ -777,27 +443,210 @@ test "a row's recount is what count --length prints once its line is deleted" wi
   })
 }
 
-test "the help lists --length" with scenarios {
+test "generate gives every valid password about as often, and no other" with scenarios {
   with_tool(() => {
-    run = run_command(each("--help", "count --help", "report --help"))
-    expect run.exit_code == 0 and run.stdout.contains("--length N")
+    expect generated("small").values() == [1]
+    expect generated("small -n 0").is_empty()
+    expect generated("small -n 100 --length 2").keys().sorted() == ["1a", "a1"]
+
+    times = generated("small -n 3000")
+    expect times.keys().sorted() == ["1a", "1a1", "1aa", "a1", "a1a", "aa1"]
+    expect times.values().sum() == 3000
+    expect times.all((_, n) => 380 < n < 620)  // This is six standard deviations each way.
   })
 }
 
-// A test fails if a command takes more than this. Its time is counted in calls and loop passes, so
-// it's the same on any machine.
-fn with_frugal_tool(cpu: Duration, megabytes: Int, scene: fn()) {
-  limits = tasks.Limits { cpu: :total(cpu), memory: megabytes << 20 }
-  scenarios.run(
-    () => tasks.isolated(limits, f: () => main()) catch _ { 102 },
-    autostart: false,
-    scene,
-  )
+test "generate doesn't favor a password that meets a choice in several ways" with scenarios {
+  with_tool(() => {
+    classes = "class x ab\nclass y bc\nclass z b\nclass other d"
+    write_file("p", "{classes}\nmax-length 1\nat-least-classes 1 x y z")
+    times = generated("p -n 3000")
+    expect times.keys().sorted() == ["a", "b", "c"]
+    expect times.all((_, n) => 845 < n < 1155)  // This is six standard deviations each way.
+  })
 }
 
-fn for_each_class(rule: Str) -> Text {
-  ["lower", "upper", "digit", "symbol"].map(class => "{rule} {class}").join("\n")
+test "an impossible policy or length generates nothing" with scenarios {
+  with_tool(() => {
+    expect run_command("generate impossible") == failure(1, "no password meets the policy")
+    for length in [0, 1, 4] {
+      expect run_command("generate small --length {length}")
+        == failure(1, "no password meets the policy at length {length}")
+    }
+  })
 }
+
+test "generate --length obeys the rules that apply at that length" with scenarios {
+  policy = """
+    class lower a
+    class digit 7
+    max-length 6
+    starts-with lower
+    at-most 1 digit
+    if-shorter-than 5 ends-with digit
+    if-shorter-than 4 at-most 0 digit
+    """
+
+  with_tool(() => {
+    write_file("p", policy)
+    expect run_command("generate p --length 4 -n 3")
+      == CommandResult { stdout: "aaa7\naaa7\naaa7\n" }
+    expect run_command("generate p --length 3")
+      == failure(1, "no password meets the policy at length 3")
+  })
+}
+
+test "password takes any number below the total" with scenarios {
+  with_tool(() => {
+    expect run_command("password small 0") == CommandResult { stdout: "1a\n" }
+    expect run_command("password small 5") == CommandResult { stdout: "aa1\n" }
+    expect run_command("password small 6") == failure(1, "the number has to be below 6")
+    expect run_command("password impossible 0") == failure(1, "no password meets the policy")
+    expect run_command("password small -1").exit_code == 2
+  })
+}
+
+test "password takes rules whose numbers are 0 or huge" with scenarios {
+  policy = """
+    class lower ab
+    class digit 12
+    max-length 4
+    if-shorter-than 3 at-least 1000000000 digit
+    at-most 1000000000 lower
+    if-shorter-than 1000000000 ends-with digit
+    if-shorter-than 4 at-most 0 lower
+    if-shorter-than 0 starts-with lower
+    at-least-classes 0 lower
+    """
+
+  with_tool(() => {
+    write_file("p", policy)
+    expect run_command("password p 13") == CommandResult { stdout: "11a2\n" }
+  })
+}
+
+test "the last password of 1,500 characters has the last number" with scenarios {
+  long = """
+    class lower a-z
+    class upper A-Z
+    class digit 0-9
+    class all !-~
+    max-length 1500
+    at-least 1 lower
+    at-least 1 upper
+    at-least 1 digit
+    max-repeat 2
+    """
+
+  total = counting.total(policy_file.parse(long))
+  last = (total.checked_sub(Nat.from_u64(1)) else panic("there are passwords")).decimal()
+  expect last.size == 2960 and last.starts_with("420301201935") and last.ends_with("127722953439")
+  with_tool(() => {
+    write_file("long", long)
+    expect run_command("password long {last}")
+      == CommandResult { stdout: `~~}`.repeat(499) + "zZ9\n" }
+  })
+}
+
+test "number answers each line, and says why a password is invalid" with scenarios {
+  with_tool(() => {
+    expect run_command("number small", input: "1a\naa1") == CommandResult { stdout: "0\n5\n" }
+
+    answers = """
+      invalid: it breaks ban 11 (line 7)
+      1
+      invalid: it's longer than max-length 3
+      invalid: it has a character that's in no class
+      invalid: it has a character that's in no class
+
+      """
+
+    expect run_command("number small", input: concat(["a11\na1\na1a1\nb1\n", [0xff]]))
+      == CommandResult { ..failure(1, "4 invalid passwords"), stdout: answers }
+  })
+}
+
+test "number takes Windows line endings, a blank line, or no input" with scenarios {
+  with_tool(() => {
+    expect run_command("number small") == CommandResult {}
+    expect run_command("number small", input: "\u{feff}1a\r\naa1\r\n")
+      == CommandResult { stdout: "0\n5\n" }
+
+    stdout = "invalid: it breaks min-length 1 (line 3)\n0\n"
+    expect run_command("number small", input: "\n1a\n")
+      == CommandResult { ..failure(1, "1 invalid password"), stdout }
+  })
+}
+
+test "number names the first line that's broken, of those that apply at that length"
+    with scenarios {
+  policy = """
+    class lower ab
+    class digit 1
+    class symbol !
+    max-length 5
+    starts-with lower
+    if-shorter-than 4 at-least-classes 3 lower digit symbol
+    at-most 1 digit
+    ends-with lower digit
+    ban bb
+    """
+
+  stdout = """
+    0
+    1
+    invalid: it breaks starts-with lower (line 5)
+    invalid: it breaks if-shorter-than 4 at-least-classes 3 lower digit symbol (line 6)
+    invalid: it breaks if-shorter-than 4 at-least-classes 3 lower digit symbol (line 6)
+    23
+    invalid: it breaks if-shorter-than 4 at-least-classes 3 lower digit symbol (line 6)
+    invalid: it breaks at-most 1 digit (line 7)
+    invalid: it breaks ends-with lower digit (line 8)
+    invalid: it breaks starts-with lower (line 5)
+    invalid: it breaks ban bb (line 9)
+    242
+
+    """
+
+  with_tool(() => {
+    write_file("p", policy)
+    expect run_command(
+      "number p",
+      input: "a!1\nb!1\n\na\na1a\naaaa\na11\na11a\na1!\n1abb\nabba\nbaba1\n",
+    ) == CommandResult { ..failure(1, "8 invalid passwords"), stdout }
+  })
+}
+
+test "a large alphabet keeps its numbers" with scenarios {
+  passwords = "密码密码ab\u{9fff}7\n一丁Z9\u{9ffe}~一!\u{8000}\n"
+  numbers = "40716714428660122856053235737397\n403400151038852908598658834947580654\n"
+  with_tool(() => {
+    write_file("p", "{four_classes}\n{han}\nmin-length 8\nmax-length 64\nat-least 1 digit")
+    expect run_command("number p", input: passwords) == CommandResult { stdout: numbers }
+    expect numbers.lines().map(number => run_command("password p {number}").stdout).join("")
+      == passwords
+  })
+}
+
+test "limits on short passwords keep their numbers" with scenarios {
+  passwords = ["a".repeat(19), "a".repeat(20), "z".repeat(21), "a".repeat(12)]
+  answers = """
+    invalid: it breaks if-shorter-than 20 at-most 12 lower (line 7)
+    2027536139730377626138992164399825907136
+    263903008644958550445156392754655704496851
+    332632478030438495542720
+
+    """
+
+  with_tool(() => {
+    write_file("p", with_short_limits(4096))
+    run = run_command("number p", input: passwords.join("\n"))
+    expect run.exit_code == 1 and run.stdout == answers
+  })
+}
+
+type ShortLength = Int where 1 <= it <= 24
+type MaxLength = Int where 24 <= it <= 10_000
 
 test "a short lookup doesn't pay for limits that only long passwords can exceed" with scenarios {
   with_frugal_tool(200ms, 16, () => {
@@ -812,9 +661,6 @@ test "a short lookup doesn't pay for limits that only long passwords can exceed"
     expect run_command("password p 2120459501948804") == CommandResult { stdout: "Abcdef1!\n" }
   })
 }
-
-type ShortLength = Int where 1 <= it <= 24
-type MaxLength = Int where 24 <= it <= 10_000
 
 // A limit for each class, which is this far above a password's length.
 type Slack = at_most(u8) | at_most_if_short(u8, MaxLength) | max_repeat(u16)
@@ -845,19 +691,6 @@ test "a lookup is as cheap under any max-length as under the password's own leng
     // An invalid line needs no counting, however long it is.
     expect run_command("number roomy", input: "é".repeat(max_length)).stdout
       == "invalid: it has a character that's in no class\n"
-  })
-}
-
-const han = `class han \u{4E00}-\u{9FFF}`
-
-test "a large alphabet keeps its numbers" with scenarios {
-  passwords = "密码密码ab\u{9fff}7\n一丁Z9\u{9ffe}~一!\u{8000}\n"
-  numbers = "40716714428660122856053235737397\n403400151038852908598658834947580654\n"
-  with_tool(() => {
-    write_file("p", "{four_classes}\n{han}\nmin-length 8\nmax-length 64\nat-least 1 digit")
-    expect run_command("number p", input: passwords) == CommandResult { stdout: numbers }
-    expect numbers.lines().map(number => run_command("password p {number}").stdout).join("")
-      == passwords
   })
 }
 
@@ -899,28 +732,6 @@ test "a lookup is quick however the rules split a large alphabet" (scattered: Sc
     run = run_command("number p", input: passwords)
     expect run.exit_code == 0 and run.stdout.lines().size == 30
     expect run_command("password p {run.stdout.lines()[0]}").stdout == "{passwords.lines()[0]}\n"
-  })
-}
-
-fn with_short_limits(max_length: Int) -> Text {
-  limits = for_each_class("if-shorter-than 20 at-most 12")
-  "{four_classes}\nmin-length 8\nmax-length {max_length}\n{limits}"
-}
-
-test "limits on short passwords keep their numbers" with scenarios {
-  passwords = ["a".repeat(19), "a".repeat(20), "z".repeat(21), "a".repeat(12)]
-  answers = """
-    invalid: it breaks if-shorter-than 20 at-most 12 lower (line 7)
-    2027536139730377626138992164399825907136
-    263903008644958550445156392754655704496851
-    332632478030438495542720
-
-    """
-
-  with_tool(() => {
-    write_file("p", with_short_limits(4096))
-    run = run_command("number p", input: passwords.join("\n"))
-    expect run.exit_code == 1 and run.stdout == answers
   })
 }
 
