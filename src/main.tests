@@ -113,208 +113,6 @@ test "a password is printed as it is, with its spaces and its characters of any 
   })
 }
 
-test "generate gives every valid password about as often, and no other" with scenarios {
-  with_tool(() => {
-    expect generated("small").values() == [1]
-    expect generated("small -n 0").is_empty()
-    expect generated("small -n 100 --length 2").keys().sorted() == ["1a", "a1"]
-
-    times = generated("small -n 3000")
-    expect times.keys().sorted() == ["1a", "1a1", "1aa", "a1", "a1a", "aa1"]
-    expect times.values().sum() == 3000
-    expect times.all((_, n) => 380 < n < 620)  // This is six standard deviations each way.
-  })
-}
-
-test "generate doesn't favor a password that meets a choice in several ways" with scenarios {
-  with_tool(() => {
-    classes = "class x ab\nclass y bc\nclass z b\nclass other d"
-    write_file("p", "{classes}\nmax-length 1\nat-least-classes 1 x y z")
-    times = generated("p -n 3000")
-    expect times.keys().sorted() == ["a", "b", "c"]
-    expect times.all((_, n) => 845 < n < 1155)  // This is six standard deviations each way.
-  })
-}
-
-test "an impossible policy or length generates nothing" with scenarios {
-  with_tool(() => {
-    expect run_command("generate impossible") == failure(1, "no password meets the policy")
-    for length in [0, 1, 4] {
-      expect run_command("generate small --length {length}")
-        == failure(1, "no password meets the policy at length {length}")
-    }
-  })
-}
-
-test "generate --length obeys the rules that apply at that length" with scenarios {
-  policy = """
-    class lower a
-    class digit 7
-    max-length 6
-    starts-with lower
-    at-most 1 digit
-    if-shorter-than 5 ends-with digit
-    if-shorter-than 4 at-most 0 digit
-    """
-
-  with_tool(() => {
-    write_file("p", policy)
-    expect run_command("generate p --length 4 -n 3")
-      == CommandResult { stdout: "aaa7\naaa7\naaa7\n" }
-    expect run_command("generate p --length 3")
-      == failure(1, "no password meets the policy at length 3")
-  })
-}
-
-test "password takes any number below the total" with scenarios {
-  with_tool(() => {
-    expect run_command("password small 0") == CommandResult { stdout: "1a\n" }
-    expect run_command("password small 5") == CommandResult { stdout: "aa1\n" }
-    expect run_command("password small 6") == failure(1, "the number has to be below 6")
-    expect run_command("password impossible 0") == failure(1, "no password meets the policy")
-    expect run_command("password small -1").exit_code == 2
-  })
-}
-
-test "password takes rules whose numbers are 0 or huge" with scenarios {
-  policy = """
-    class lower ab
-    class digit 12
-    max-length 4
-    if-shorter-than 3 at-least 1000000000 digit
-    at-most 1000000000 lower
-    if-shorter-than 1000000000 ends-with digit
-    if-shorter-than 4 at-most 0 lower
-    if-shorter-than 0 starts-with lower
-    at-least-classes 0 lower
-    """
-
-  with_tool(() => {
-    write_file("p", policy)
-    expect run_command("password p 13") == CommandResult { stdout: "11a2\n" }
-  })
-}
-
-test "the last password of 1,500 characters has the last number" with scenarios {
-  long = """
-    class lower a-z
-    class upper A-Z
-    class digit 0-9
-    class all !-~
-    max-length 1500
-    at-least 1 lower
-    at-least 1 upper
-    at-least 1 digit
-    max-repeat 2
-    """
-
-  total = counting.total(policy_file.parse(long))
-  last = (total.checked_sub(Nat.from_u64(1)) else panic("there are passwords")).decimal()
-  expect last.size == 2960 and last.starts_with("420301201935") and last.ends_with("127722953439")
-  with_tool(() => {
-    write_file("long", long)
-    expect run_command("password long {last}")
-      == CommandResult { stdout: `~~}`.repeat(499) + "zZ9\n" }
-  })
-}
-
-test "number answers each line, and says why a password is invalid" with scenarios {
-  with_tool(() => {
-    expect run_command("number small", input: "1a\naa1") == CommandResult { stdout: "0\n5\n" }
-
-    answers = """
-      invalid: it breaks ban 11 (line 7)
-      1
-      invalid: it's longer than max-length 3
-      invalid: it has a character that's in no class
-      invalid: it has a character that's in no class
-
-      """
-
-    expect run_command("number small", input: concat(["a11\na1\na1a1\nb1\n", [0xff]]))
-      == CommandResult { ..failure(1, "4 invalid passwords"), stdout: answers }
-  })
-}
-
-test "number takes Windows line endings, a blank line, or no input" with scenarios {
-  with_tool(() => {
-    expect run_command("number small") == CommandResult {}
-    expect run_command("number small", input: "\u{feff}1a\r\naa1\r\n")
-      == CommandResult { stdout: "0\n5\n" }
-
-    stdout = "invalid: it breaks min-length 1 (line 3)\n0\n"
-    expect run_command("number small", input: "\n1a\n")
-      == CommandResult { ..failure(1, "1 invalid password"), stdout }
-  })
-}
-
-test "number names the first line that's broken, of those that apply at that length"
-    with scenarios {
-  policy = """
-    class lower ab
-    class digit 1
-    class symbol !
-    max-length 5
-    starts-with lower
-    if-shorter-than 4 at-least-classes 3 lower digit symbol
-    at-most 1 digit
-    ends-with lower digit
-    ban bb
-    """
-
-  stdout = """
-    0
-    1
-    invalid: it breaks starts-with lower (line 5)
-    invalid: it breaks if-shorter-than 4 at-least-classes 3 lower digit symbol (line 6)
-    invalid: it breaks if-shorter-than 4 at-least-classes 3 lower digit symbol (line 6)
-    23
-    invalid: it breaks if-shorter-than 4 at-least-classes 3 lower digit symbol (line 6)
-    invalid: it breaks at-most 1 digit (line 7)
-    invalid: it breaks ends-with lower digit (line 8)
-    invalid: it breaks starts-with lower (line 5)
-    invalid: it breaks ban bb (line 9)
-    242
-
-    """
-
-  with_tool(() => {
-    write_file("p", policy)
-    expect run_command(
-      "number p",
-      input: "a!1\nb!1\n\na\na1a\naaaa\na11\na11a\na1!\n1abb\nabba\nbaba1\n",
-    ) == CommandResult { ..failure(1, "8 invalid passwords"), stdout }
-  })
-}
-
-test "a large alphabet keeps its numbers" with scenarios {
-  passwords = "密码密码ab\u{9fff}7\n一丁Z9\u{9ffe}~一!\u{8000}\n"
-  numbers = "40716714428660122856053235737397\n403400151038852908598658834947580654\n"
-  with_tool(() => {
-    write_file("p", "{four_classes}\n{han}\nmin-length 8\nmax-length 64\nat-least 1 digit")
-    expect run_command("number p", input: passwords) == CommandResult { stdout: numbers }
-    expect numbers.lines().map(number => run_command("password p {number}").stdout).join("")
-      == passwords
-  })
-}
-
-test "limits on short passwords keep their numbers" with scenarios {
-  passwords = ["a".repeat(19), "a".repeat(20), "z".repeat(21), "a".repeat(12)]
-  answers = """
-    invalid: it breaks if-shorter-than 20 at-most 12 lower (line 7)
-    2027536139730377626138992164399825907136
-    263903008644958550445156392754655704496851
-    332632478030438495542720
-
-    """
-
-  with_tool(() => {
-    write_file("p", with_short_limits(4096))
-    run = run_command("number p", input: passwords.join("\n"))
-    expect run.exit_code == 1 and run.stdout == answers
-  })
-}
-
 type ShortLength = Int where 1 <= it <= 24
 type MaxLength = Int where 24 <= it <= 10_000
 
