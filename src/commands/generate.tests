@@ -1,6 +1,7 @@
 // `generate`.
 import server/scenarios { CommandResult, run_command, write_file }
 import ../main { failure, generated, with_tool }
+import ./policies { contradictory }
 
 test "generate gives every valid password about as often, and no other" with scenarios {
   with_tool(() => {
@@ -32,6 +33,13 @@ test "an impossible policy or length generates nothing" with scenarios {
       expect run_command("generate small --length {length}")
         == failure(1, "no password meets the policy at length {length}")
     }
+  })
+}
+
+test "rules that contradict each other generate nothing" with scenarios {
+  with_tool(() => {
+    write_file("p", contradictory)
+    expect run_command("generate p -n 3") == failure(1, "no password meets the policy")
   })
 }
 

@@ -1,7 +1,7 @@
 // `number`.
 import server/scenarios { CommandResult, run_command, write_file }
 import ../main { failure, with_tool }
-import ./policies { four_classes, han, with_short_limits }
+import ./policies { four_classes, han, three_limits, with_short_limits }
 
 test "number answers each line, and says why a password is invalid" with scenarios {
   with_tool(() => {
@@ -30,6 +30,26 @@ test "number takes Windows line endings, a blank line, or no input" with scenari
     stdout = "invalid: it breaks min-length 1 (line 3)\n0\n"
     expect run_command("number small", input: "\n1a\n")
       == CommandResult { ..failure(1, "1 invalid password"), stdout }
+  })
+}
+
+test "number takes a policy and passwords that were both saved on Windows" with scenarios {
+  policy = "class letter aAéÉ\nclass digit 1\nmax-length 4\nmax-repeat 1 digit\nban-any-case éa\n"
+  stdout = """
+    285
+    0
+    invalid: it's longer than max-length 4
+    invalid: it has a character that's in no class
+    invalid: it breaks ban-any-case éa (line 5)
+    invalid: it breaks max-repeat 1 digit (line 4)
+    230
+
+    """
+
+  with_tool(() => {
+    write_file("p", "\u{feff}" + policy.replace("\n", "\r\n"))
+    expect run_command("number p", input: "\u{feff}aaaa\r\n\r\nxxxxx\r\n1x\r\n1ÉA\r\n11éa\r\nAé1É")
+      == CommandResult { ..failure(1, "4 invalid passwords"), stdout }
   })
 }
 
@@ -69,6 +89,29 @@ test "number names the first line that's broken, of those that apply at that len
       "number p",
       input: "a!1\nb!1\n\na\na1a\naaaa\na11\na11a\na1!\n1abb\nabba\nbaba1\n",
     ) == CommandResult { ..failure(1, "8 invalid passwords"), stdout }
+  })
+}
+
+test "number goes back and forth between lengths that can exceed different limits" with scenarios {
+  input = "111\naaaaa\nb1\n1111\naaaaaa\nabababab\nababababa\n1a1a1\nbbbbbabbb\n11\n"
+  stdout = """
+    9
+    227
+    6
+    invalid: it breaks at-most 3 digit (line 5)
+    invalid: it breaks max-repeat 5 lower (line 6)
+    invalid: it breaks if-shorter-than 9 at-most 7 lower (line 7)
+    14480
+    138
+    20019
+    0
+
+    """
+
+  with_tool(() => {
+    write_file("p", three_limits)
+    expect run_command("number p", input: input)
+      == CommandResult { ..failure(1, "3 invalid passwords"), stdout }
   })
 }
 

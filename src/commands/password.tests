@@ -4,6 +4,7 @@ import server/scenarios { CommandResult, run_command, write_file }
 import ../counting
 import ../main { failure, with_tool }
 import ../policy_file
+import ./policies { three_limits }
 
 test "password takes any number below the total" with scenarios {
   with_tool(() => {
@@ -31,6 +32,14 @@ test "password takes rules whose numbers are 0 or huge" with scenarios {
   with_tool(() => {
     write_file("p", policy)
     expect run_command("password p 13") == CommandResult { stdout: "11a2\n" }
+  })
+}
+
+test "password goes on through lengths that can exceed more and more limits" with scenarios {
+  with_tool(() => {
+    write_file("p", three_limits)
+    expect run_command("password p 2800") == CommandResult { stdout: "111aaaaa\n" }
+    expect run_command("password p 20020") == failure(1, "the number has to be below 20020")
   })
 }
 

@@ -13,6 +13,27 @@ pub const small = """
 
 pub const impossible = "class digit 0-9\nmax-length 3\nat-least 4 digit\nban 00"
 
+pub const contradictory = """
+  class lower ab
+  class digit 12
+  max-length 4
+  at-least 2 lower
+  at-least 3 digit
+  ban 12
+  max-repeat 3
+  """
+
+// Passwords of 4, 6 and 8 characters can each exceed one more of its limits.
+pub const three_limits = """
+  class lower ab
+  class digit 1
+  max-length 9
+  min-length 2
+  at-most 3 digit
+  max-repeat 5 lower
+  if-shorter-than 9 at-most 7 lower
+  """
+
 pub const four_classes = """
   class lower a-z
   class upper A-Z

@@ -53,6 +53,15 @@ test "a class's name can't carry a command to the terminal" with scenarios {
   })
 }
 
+test "a class's name can't swallow a range through a letter that looks like a space"
+    with scenarios {
+  with_tool(() => {
+    write_file("p", "max-length 8\nclass lower\u{3164}a-z A-Z\n")
+    expect run_command("count p")
+      == failure(2, "p:2: a class needs a name without U+3164, which is easily misread")
+  })
+}
+
 test "a pasted dash or space is refused, and doesn't change the policy" with scenarios {
   (command, text, line, code) = each(
     ("count", "class lower a\u{2013}z\nmin-length 8\nmax-length 8\n", 1, "2013"),
@@ -130,6 +139,15 @@ test "a range of symbols that takes in letters or digits is refused" with scenar
     write_file("dashed", "{classes}\nmin-length 8\nmax-length 8\nat-least 1 symbol\n")
     expect run_command("number dashed", input: "assword1\n")
       == failure(2, "dashed:3: .-_ would take in letters or digits: {advice}")
+  })
+}
+
+test "a range of symbols is still refused if an end has a backslash" with scenarios {
+  advice = `write \#\-_ for just those three characters, or \u{23}-_ for the range`
+  with_tool(() => {
+    write_file("p", "class lower a-z\nmax-length 8\nclass symbol ! \\#-_\n")
+    expect run_command("count p")
+      == failure(2, "p:3: \\#-_ would take in letters or digits: {advice}")
   })
 }
 

@@ -1,7 +1,7 @@
 // `report`, over all lengths and then with --length.
 import server/scenarios { CommandResult, run_command, write_file }
 import ../main { printed_count, with_tool }
-import ./policies { four_classes, tiered }
+import ./policies { contradictory, four_classes, tiered }
 
 test "report shows the totals and each rule's cost" with scenarios {
   stdout = """
@@ -40,6 +40,30 @@ test "report names the rule that makes a policy impossible" with scenarios {
 
   with_tool(() => {
     expect run_command("report impossible") == CommandResult { stdout }
+  })
+}
+
+test "report names both of two rules that contradict each other" with scenarios {
+  stdout = """
+    Characters: 4
+    Passwords: 0
+
+    Line  Rule              Cost        Passwords without it
+       4  at-least 2 lower  blocks all  47
+       5  at-least 3 digit  blocks all  198
+       6  ban 12            redundant   0
+       7  max-repeat 3      redundant   0
+
+    No password meets this policy. Removing any rule marked "blocks all" would allow some.
+
+    Removing any one redundant rule changes nothing. Two of them may cover for each other, so count
+    again after each removal.
+
+    """
+
+  with_tool(() => {
+    write_file("p", contradictory)
+    expect run_command("report p") == CommandResult { stdout }
   })
 }
 
