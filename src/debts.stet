@@ -17,11 +17,6 @@ pub type Owed = List<Debt>?
 // For each of a rule's classes, whether a character is in it.
 pub type Payment = List<Bool>
 
-// Returns true for a maximum that no password it applies to is long enough to exceed.
-pub fn is_out_of_reach(requirement: Requirement, max_length: Size) -> Bool {
-  requirement.mix is :at_most(quota) and quota.count >= requirement.longest(max_length)
-}
-
 fn characters_owed(count: Size) -> Debt {
   if count == 0 { :paid } else { :characters(count) }
 }

@@ -22,9 +22,10 @@ pub fn Restrictions.new(policy: Policy) -> Restrictions {
     if rule.demand is :ban_any_case(text) { folded(text) } else { none }
   })
 
-  // A limit that no password is long enough to exceed is left out, so that its size costs nothing.
+  // A limit that's out of reach is left out, so that its size costs nothing.
   limits = policy.rules.filter_map(rule => {
-    if rule.demand is :max_repeat(limit) and limit.most < policy.max_length { limit } else { none }
+    :max_repeat(limit) = rule.demand else return none
+    if rule.demand.is_out_of_reach(policy.max_length) { none } else { limit }
   })
 
   Restrictions { exact: Fragments(exact), any_case: Fragments(any_case), limits }

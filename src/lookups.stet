@@ -4,26 +4,13 @@
 // it huge. But lowering max-length changes no remaining password's number, so a lookup is done
 // under a lower one.
 import big { Nat }
-import ./debts
 import ./numbering { Numbering, block_start, first_number, rank, rank_is_in_its_length }
-import ./policy { Demand, Policy, agreement_keeps_the_count }
+import ./policy { Policy, agreement_keeps_the_count }
 
 part proofs/lookups
 
 // The number isn't below the total.
 pub data OutOfRange { total: Nat }
-
-// Returns the number in a limit that some password can exceed.
-fn limit_in(demand: Demand, max_length: Size) -> Int? {
-  match demand {
-    :mix(requirement) => {
-      :at_most(quota) = requirement.mix else return none
-      if debts.is_out_of_reach(requirement, max_length) { none } else { quota.count }
-    }
-    :max_repeat(limit) => limit.most
-    :min_length(_) | :ban(_) | :ban_any_case(_) => none
-  }
-}
 
 // Returns the policy with a max-length of at least `length`. That's as high as it can be without
 // bringing another limit within reach, so that longer lookups seldom have to start again.
@@ -31,17 +18,13 @@ fn shortened_for(policy: Policy, length: Size) -> Policy {
   proved require length <= policy.max_length
   claim result.is_shortened_from(policy) and length <= result.max_length
   claim every rule in policy.rules {
-    match rule.demand {
-      :mix(requirement) => debts.is_out_of_reach(requirement, result.max_length)
-        == debts.is_out_of_reach(requirement, length)
-      :max_repeat(limit) => (limit.most < result.max_length) == (limit.most < length)
-      else => true
-    }
+    rule.demand.is_within_reach(result.max_length) == rule.demand.is_within_reach(length)
   }
 
   var max_length = policy.max_length
   for rule in policy.rules {
-    if limit_in(rule.demand, policy.max_length) is some(most) and length <= most < max_length {
+    most = rule.demand.limit() else continue
+    if rule.demand.is_out_of_reach(length) and not rule.demand.is_out_of_reach(max_length) {
       max_length = most
     }
   }

@@ -63,8 +63,8 @@ fn recent_after(
   Recent { ending, run_kind: if ending.run > 0 { kind } else { none } }
 }
 
-// Leaves out a limit that no password can exceed, and a rule for passwords that are too short
-// anyway, so that they cost nothing.
+// Leaves out a limit that's out of reach, and a rule for passwords that are too short anyway, so
+// that they cost nothing.
 fn requirements_of(policy: Policy) -> List<Requirement> {
   claim are_requirements_of(result, policy)
 
@@ -72,7 +72,7 @@ fn requirements_of(policy: Policy) -> List<Requirement> {
   policy.rules.filter_map(rule => {
     :mix(requirement) = rule.demand else return none
     if requirement.longest(policy.max_length) < min_length { return none }
-    if debts.is_out_of_reach(requirement, policy.max_length) { none } else { requirement }
+    if rule.demand.is_out_of_reach(policy.max_length) { none } else { requirement }
   })
 }
 

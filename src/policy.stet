@@ -122,6 +122,18 @@ pub spec fn appears_in(fragment: [Char], text: [Char]) -> Bool {
 
 pub spec fn caseless(text: [Char]) -> [Char] { text.map(c => unicode.fold_char(c)) }
 
+// Says that this is an at-most or a max-repeat, and that the shortest string to exceed it is one
+// that it applies to, and is no longer than this.
+pub spec fn Demand.is_within_reach(self, length: Int) -> Bool {
+  match self {
+    :mix(requirement) => requirement.mix is :at_most(quota)
+      and quota.count < length
+      and not requirement.exempts(quota.count + 1)
+    :max_repeat(limit) => limit.most < length
+    :min_length(_) | :ban(_) | :ban_any_case(_) => false
+  }
+}
+
 pub fn Requirement.applies_at(self, length: Size) -> Bool {
   claim result == not @exempts(length)
 
@@ -131,6 +143,26 @@ pub fn Requirement.applies_at(self, length: Size) -> Bool {
 // The greatest length at which it applies, or -1 if there's none.
 pub fn Requirement.longest(self, max_length: Size) -> Int {
   if @shorter_than is some(bound) { min(bound - 1, max_length) } else { max_length }
+}
+
+// A *limit* is an at-most or a max-repeat. This returns its number, or none for any other demand.
+pub fn Demand.limit(self) -> Int? {
+  match self {
+    :mix(requirement) => if requirement.mix is :at_most(quota) { quota.count } else { none }
+    :max_repeat(limit) => limit.most
+    :min_length(_) | :ban(_) | :ban_any_case(_) => none
+  }
+}
+
+// A limit is *out of reach* if no password that it applies to is long enough to exceed it, and
+// otherwise it's *within reach*. A machine leaves out those that are out of reach, and a lookup
+// lowers max-length to keep them so. Both ask this function, since they have to agree.
+pub fn Demand.is_out_of_reach(self, max_length: Size) -> Bool {
+  claim result == (@limit() is not none and not @is_within_reach(max_length))
+
+  most = @limit() else return false
+  longest = if self is :mix(requirement) { requirement.longest(max_length) } else { max_length }
+  most >= longest
 }
 
 pub fn RepeatLimit.covers(self, c: Char) -> Bool {

@@ -53,6 +53,18 @@ test "a repeat limit on a class leaves other characters alone" {
   expect not meets("a11", one_digit)
 }
 
+test "a limit is out of reach until a password that it applies to can exceed it" {
+  two = Mix.at_most(Quota { count: 2, class: Set.of(chars("1")) })
+  limit = each(
+    at_any_length(two),
+    Demand.mix(Requirement { mix: two, shorter_than: 4 }),
+    Demand.max_repeat(RepeatLimit { most: 2 }),
+  )
+  expect limit.is_out_of_reach(2) and not limit.is_out_of_reach(3)
+  expect Demand.mix(Requirement { mix: two, shorter_than: 3 }).is_out_of_reach(9)
+  expect not Demand.min_length(2).is_out_of_reach(1)
+}
+
 test "a fragment is banned wherever it appears" {
   expect not meets(each("ab", "abc", "cab", "aabb"), :ban(chars("ab")))
   expect meets(each("", "a", "ba", "acb", "Ab"), :ban(chars("ab")))

@@ -10,7 +10,7 @@ spec fn is_for_no_allowed_length(requirement: Requirement, policy: Policy) -> Bo
 spec fn are_requirements_of(requirements: [Requirement], policy: Policy) -> Bool {
   every rule in policy.rules {
     if rule.demand is :mix(requirement) {
-      debts.is_out_of_reach(requirement, policy.max_length)
+      (requirement.mix is :at_most(_) and not rule.demand.is_within_reach(policy.max_length))
         or is_for_no_allowed_length(requirement, policy)
         or any kept in requirements { identical(kept, requirement) }
     } else {
