@@ -29,8 +29,8 @@ fn measure(layer: Layer) -> Int {
 
 // Says that the layers fit in the allowance, apart from a few: about three times the square root of
 // the greatest length that has been counted.
-pub spec fn are_within(held: [Layer], allowance: Int, reach: Size) -> Bool {
-  beyond = 3 * reach.isqrt() + 3
+pub spec fn are_within(held: [Layer], allowance: Int, counted_to: Size) -> Bool {
+  beyond = 3 * counted_to.isqrt() + 3
   held[..max(held.size - beyond, 0)].sum(layer => bytes_in(layer)) <= allowance
 }
 
@@ -54,16 +54,16 @@ pub type Layers {
   claim @gap_after + @recounted.size <= @lefts[@lefts.size - 1]
 
 // The most letters that any layer so far has been for.
-pub fn Layers.reach(self) -> Size { @lefts[@lefts.size - 1] }
+pub fn Layers.counted_to(self) -> Size { @lefts[@lefts.size - 1] }
 
 pub spec fn Layers.held(self) -> [Layer] {
-  claim are_within(result, default_allowance, @reach()) by { @few_are_held() }
+  claim are_within(result, default_allowance, @counted_to()) by { @few_are_held() }
 
   @kept + @recounted
 }
 
 pub fn Layers.new(machine: Machine, allowance: Allowance) -> Layers {
-  claim result.are_right(machine) and result.reach() == 0 and result.holds(0)
+  claim result.are_right(machine) and result.counted_to() == 0 and result.holds(0)
 
   layer = counting.first_layer(machine)
   proof counting.first_layer_is_right(machine, layer)
@@ -82,10 +82,10 @@ fn layer_after(machine: Machine, likenesses: [Likeness?], shorter: Layer, left: 
 // Adds the layer for one more letter, which may take the place of the one before it.
 pub fn Layers.add_next(edit self, machine: Machine, likenesses: [Likeness?]) {
   proved require likeness.are_right(machine, likenesses), @are_right(machine)
-  claim @are_right(machine) and @reach() == old @reach() + 1 and @holds(@reach())
+  claim @are_right(machine) and @counted_to() == old @counted_to() + 1 and @holds(@counted_to())
 
   newest = @kept.size - 1
-  left = @reach()
+  left = @counted_to()
   longer = layer_after(machine, likenesses, @kept[newest], left)
   bytes = measure(@kept[newest])
   if @fitting == left and bytes <= @allowance - @used {
@@ -111,8 +111,8 @@ pub spec fn Layers.holds(self, left: Int) -> Bool {
 // Counts the layer for `left` letters again, unless it's held. A lookup asks for them from the
 // longest down, so it fills each gap once.
 pub fn Layers.restore(edit self, machine: Machine, likenesses: [Likeness?], left: Size) {
-  proved require likeness.are_right(machine, likenesses), @are_right(machine), left <= @reach()
-  claim @holds(left) and @are_right(machine) and @reach() == old @reach()
+  proved require likeness.are_right(machine, likenesses), @are_right(machine), left <= @counted_to()
+  claim @holds(left) and @are_right(machine) and @counted_to() == old @counted_to()
 
   // It counts no further than it was asked to, and not at all within the allowance.
   claim before layer_after(_, _, _, done) { done < left and left > old @fitting }

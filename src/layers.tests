@@ -3,28 +3,28 @@ import ./policy_file
 const policy = "class x a-z\nclass y ab\nmax-length 300\nat-least 2 y\nmax-repeat 2\nban abc"
 
 // Every layer up to this one, with none dropped.
-fn all_layers(machine: Machine, reach: Int) -> List<Layer> {
+fn all_layers(machine: Machine, last: Int) -> List<Layer> {
   likenesses = likeness.find_all(machine)
   var all: List<Layer> = [counting.first_layer(machine)]
-  for left in 0..reach {
+  for left in 0..last {
     all.push(counting.next_layer(machine, likenesses, all[left], left))
   }
 
   all
 }
 
-type Reach = Int where 0 <= it <= 60
+type Left = Int where 0 <= it <= 60
 
 test "each layer comes back as it was, whatever the allowance and the order" (
   allowance: u16,
-  wanted: List<Reach>,
+  wanted: List<Left>,
 ) {
   machine = Machine(policy_file.parse(policy))
   likenesses = likeness.find_all(machine)
   all = all_layers(machine, 60)
   var layers = Layers(machine, allowance)
   for left in wanted {
-    while layers.reach() < left { layers.add_next(machine, likenesses) }
+    while layers.counted_to() < left { layers.add_next(machine, likenesses) }
     layers.restore(machine, likenesses, left)
     expect layers.get(left) == all[left]
   }

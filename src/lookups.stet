@@ -82,12 +82,12 @@ pub fn Numbers.number_of(edit self, password: [Char]) -> Nat {
   claim if succeeds { result.value() == rank(@policy, password) }
   claim identical(@policy, old @policy)
   claim before Numbering.count_one_further(counted) {
-    (old @policy).permits(password) and counted.reach() < password.size
+    (old @policy).permits(password) and counted.counted_to() < password.size
   }
 
   // Unless another limit has come within reach, it only counts the lengths that are new.
   claim if succeeds and old @so_far is some(so_far) and password.size <= so_far.policy.max_length {
-    Numbering.count_one_further.calls.size == max(password.size - so_far.reach(), 0)
+    Numbering.count_one_further.calls.size == max(password.size - so_far.counted_to(), 0)
   }
 
   if @policy.objection_to(password) is some(objection) { fail objection }

@@ -194,7 +194,7 @@ fn answer_line(edit numbers: Numbers, line: [u8]) -> Bool {
   claim result == is_valid(numbers.policy, line)
   claim identical(numbers.policy, old numbers.policy)
   claim before Numbering.count_one_further(counted) {
-    counted.reach() < valid_length(old numbers.policy, line)
+    counted.counted_to() < valid_length(old numbers.policy, line)
   }
 
   number = number_text(edit numbers, line) catch objection {
@@ -231,7 +231,8 @@ fn look_up_numbers(policy: Policy) {
 
   // It only counts as far as the line at hand calls for.
   claim before Numbering.count_one_further(counted) {
-    last io.Reader.read_line returned some(line) and counted.reach() < valid_length(policy, line)
+    last io.Reader.read_line returned some(line)
+      and counted.counted_to() < valid_length(policy, line)
   }
 
   var numbers = Numbers(policy), input = io.stdin(), invalid = 0

@@ -20,23 +20,23 @@ pub type Numbering {
 }
   claim identical(@machine.policy, @policy) and likeness.are_right(@machine, @likenesses)
   claim stretches.are_right(@machine, @levels)
-  claim @layers.reach() <= @policy.max_length and @counts.size == @layers.reach() + 1
+  claim @layers.counted_to() <= @policy.max_length and @counts.size == @layers.counted_to() + 1
   claim @layers.are_right(@machine)
-  claim are_within(@layers.held(), default_allowance, @layers.reach())
+  claim are_within(@layers.held(), default_allowance, @layers.counted_to())
   claim every length, count in @counts { count.value() == @policy.completions([], length) }
   claim every length, count in @counts { @policy.allows_length(length) or count.value() == 0 }
 
 // The greatest length that has been counted so far.
-pub spec fn Numbering.reach(self) -> Int { @layers.reach() }
+pub spec fn Numbering.counted_to(self) -> Int { @layers.counted_to() }
 
 // Says that no numbering has made a layer for a greater length than this. `counted` is the
 // numbering as the call left it.
 pub spec fn counted_no_further_than(length: Int) -> Bool {
-  every Numbering.count_one_further(counted) returned _ { counted.reach() <= length }
+  every Numbering.count_one_further(counted) returned _ { counted.counted_to() <= length }
 }
 
 pub fn Numbering.new(policy: Policy, allowance: Allowance = default_allowance) -> Numbering {
-  claim identical(result.policy, policy) and result.reach() == 0
+  claim identical(result.policy, policy) and result.counted_to() == 0
 
   machine = Machine(policy)
   layers = Layers(machine, allowance)
@@ -52,8 +52,8 @@ pub fn Numbering.new(policy: Policy, allowance: Allowance = default_allowance) -
 }
 
 fn Numbering.count_one_further(edit self) {
-  proved require @reach() < @policy.max_length
-  claim identical(@policy, old @policy) and @reach() == old @reach() + 1
+  proved require @counted_to() < @policy.max_length
+  claim identical(@policy, old @policy) and @counted_to() == old @counted_to() + 1
 
   length = @counts.size
   @layers.add_next(@machine, @likenesses)
@@ -63,8 +63,8 @@ fn Numbering.count_one_further(edit self) {
 
 fn Numbering.count_up_to(edit self, length: Size) {
   proved require length <= @policy.max_length
-  claim identical(@policy, old @policy) and @reach() == max(old @reach(), length)
-  claim Numbering.count_one_further.calls.size == @reach() - old @reach()
+  claim identical(@policy, old @policy) and @counted_to() == max(old @counted_to(), length)
+  claim Numbering.count_one_further.calls.size == @counted_to() - old @counted_to()
   claim counted_no_further_than(length)
 
   while @counts.size <= length { @count_one_further() }
@@ -73,8 +73,8 @@ fn Numbering.count_up_to(edit self, length: Size) {
 // How many passwords the policy permits.
 pub fn Numbering.total(edit self) -> Nat {
   claim result.value() == @policy.count()
-  claim identical(@policy, old @policy) and @reach() == @policy.max_length
-  claim Numbering.count_one_further.calls.size == @reach() - old @reach()
+  claim identical(@policy, old @policy) and @counted_to() == @policy.max_length
+  claim Numbering.count_one_further.calls.size == @counted_to() - old @counted_to()
 
   @count_up_to(@policy.max_length)
   proof counting.counts_add_up(@policy, @counts, @counts.size)
@@ -167,11 +167,11 @@ fn Numbering.next_letter(
 }
 
 fn Numbering.password_of_length(edit self, length: Size, number: Nat) -> List<Char> {
-  proved require length <= @reach(), @policy.allows_length(length)
+  proved require length <= @counted_to(), @policy.allows_length(length)
   proved require number.value() < @policy.completions([], length)
   claim result.size == length and @policy.permits(result)
   claim first_number(@policy, result, length) == number.value()
-  claim identical(@policy, old @policy) and @reach() == old @reach()
+  claim identical(@policy, old @policy) and @counted_to() == old @counted_to()
 
   var password = List<Char>(), place = @machine.start(length), rest = copy number
   for done in 0..length {
@@ -202,10 +202,10 @@ pub fn Numbering.password(edit self, number: Nat) -> List<Char>? {
   }
 
   claim identical(@policy, old @policy)
-  claim @reach()
-    == max(old @reach(), if result is some(found) { found.size } else { @policy.max_length })
-  claim Numbering.count_one_further.calls.size == @reach() - old @reach()
-  claim counted_no_further_than(@reach())
+  claim @counted_to()
+    == max(old @counted_to(), if result is some(found) { found.size } else { @policy.max_length })
+  claim Numbering.count_one_further.calls.size == @counted_to() - old @counted_to()
+  claim counted_no_further_than(@counted_to())
 
   var rest = copy number
   for length in 0..@policy.max_length + 1 {
@@ -228,9 +228,9 @@ pub fn Numbering.number_of(edit self, password: [Char]) -> Nat {
   }
 
   claim identical(@policy, old @policy)
-  claim @reach() == max(old @reach(), if succeeds { password.size } else { 0 })
-  claim Numbering.count_one_further.calls.size == @reach() - old @reach()
-  claim before Numbering.count_one_further(counted) { counted.reach() < password.size }
+  claim @counted_to() == max(old @counted_to(), if succeeds { password.size } else { 0 })
+  claim Numbering.count_one_further.calls.size == @counted_to() - old @counted_to()
+  claim before Numbering.count_one_further(counted) { counted.counted_to() < password.size }
 
   if @policy.objection_to(password) is some(objection) { fail objection }
 

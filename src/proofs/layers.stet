@@ -19,15 +19,15 @@ proof fn wide_gaps_are_few(count: Int, before: Size, after: Size) {
   claim is_few(count + 1, after)
 }
 
-proof fn few_by_root(count: Int, length: Size, reach: Size) {
-  require is_few(count, length), length <= reach
-  claim count <= 2 * reach.isqrt() + 1
+proof fn few_by_root(count: Int, length: Size, counted_to: Size) {
+  require is_few(count, length), length <= counted_to
+  claim count <= 2 * counted_to.isqrt() + 1
 }
 
 proof fn Layers.few_are_held(self) {
-  claim are_within(@kept + @recounted, default_allowance, @reach())
+  claim are_within(@kept + @recounted, default_allowance, @counted_to())
 
   if @kept.size >= 2 {
-    few_by_root(@kept.size - 2 - @fitting, @lefts[@kept.size - 2], @reach())
+    few_by_root(@kept.size - 2 - @fitting, @lefts[@kept.size - 2], @counted_to())
   }
 }

@@ -30,7 +30,7 @@ pub spec fn rank(policy: Policy, password: [Char]) -> Int {
 spec fn Numbering.can_go_on(self, place: Place, prefix: [Char], left: Int) -> Bool {
   length = prefix.size + left + 1
   @machine.is_at(place, prefix, length)
-    and length <= @reach()
+    and length <= @counted_to()
     and @policy.allows_length(length)
     and @layers.holds(left)
 }
@@ -95,7 +95,7 @@ proof fn shorter_counts_grow(policy: Policy, low: Int, high: Int) {
 }
 
 proof fn Numbering.length_has_a_block(self, length: Int) {
-  require 0 <= length <= @reach()
+  require 0 <= length <= @counted_to()
   claim @policy.allows_length(length) or @policy.completions([], length) == 0
   claim @policy.count_shorter_than(length + 1)
     == @policy.count_shorter_than(length) + @policy.completions([], length)
