@@ -1,8 +1,8 @@
 // Looks up passwords and numbers, without paying for limits that only longer passwords can exceed.
 //
-// A machine has to track each limit that some password up to max-length can exceed, which can make
-// it huge. But lowering max-length changes no remaining password's number, so a lookup is done
-// under a lower one.
+// A `Numbering` tracks each limit that's within reach at max-length, which can make it huge. But
+// lowering max-length changes no remaining password's number, so `Lookups` keeps a `Numbering` of
+// the policy under a lower one, and starts the count again when that's too low.
 import big { Nat }
 import ./numbering { Numbering, block_start, first_number, rank, rank_is_in_its_length }
 import ./policy { Policy, agreement_keeps_the_count }
@@ -11,6 +11,19 @@ part proofs/lookups
 
 // The number isn't below the total.
 pub data OutOfRange { total: Nat }
+
+// Answers `password` and `number`, and keeps its counts from one lookup to the next.
+pub type Lookups {
+  pub readonly policy: Policy,
+  so_far: Numbering? = none,  // none until a lookup needs it
+}
+  claim if @so_far is some(so_far) { so_far.policy.is_shortened_from(@policy) }
+
+pub fn Lookups.new(policy: Policy) -> Lookups {
+  claim identical(result.policy, policy)
+
+  Lookups { policy }
+}
 
 // Returns the policy with a max-length of at least `length`. That's as high as it can be without
 // bringing another limit within reach, so that longer lookups seldom have to start again.
@@ -32,52 +45,51 @@ fn shortened_for(policy: Policy, length: Size) -> Policy {
   Policy { ..policy, max_length }
 }
 
+// Makes sure that `so_far` numbers the passwords of this length. Only this starts the count again.
+fn Lookups.cover(edit self, length: Size) {
+  proved require length <= @policy.max_length
+
+  if @so_far is some(so_far) and length <= so_far.policy.max_length { return }
+
+  @so_far = none  // This frees the old layers before the new ones are counted.
+  @so_far = Numbering(shortened_for(@policy, length))
+}
+
 // Returns the password that has this number.
-pub fn password(policy: Policy, number: Nat) -> List<Char> {
-  claim succeeds == (number.value() < policy.count())
+pub fn Lookups.password(edit self, number: Nat) -> List<Char> {
+  claim succeeds == (number.value() < @policy.count())
   claim if succeeds {
-    policy.permits(result) and rank(policy, result) == number.value()
+    @policy.permits(result) and rank(@policy, result) == number.value()
   }
 
+  claim identical(@policy, old @policy)
   claim if succeeds { numbering.counted_no_further_than(result.size) }
 
-  var length = min(policy.min_length(), policy.max_length)
+  var length = min(@policy.min_length(), @policy.max_length)
   spec var passed = 0
   loop {
     // The passwords that are shorter than `passed` all have lower numbers.
-    invariant passed <= length <= policy.max_length
-    invariant 0 <= passed and policy.count_shorter_than(passed) <= number.value()
+    invariant passed <= length <= @policy.max_length
+    invariant 0 <= passed and @policy.count_shorter_than(passed) <= number.value()
     invariant numbering.counted_no_further_than(passed)
 
-    var so_far = Numbering(shortened_for(policy, length))
-    proof keeps_the_first_numbers(policy, so_far.policy)
+    @cover(length)
+    edit so_far = @so_far else panic("the length is covered")
+    proof keeps_the_first_numbers(@policy, so_far.policy)
     if so_far.password(number) is some(found) {
-      proof keeps_rank(policy, so_far.policy, found)
-      proof is_at_least(policy, found, passed)
+      proof keeps_rank(@policy, so_far.policy, found)
+      proof is_at_least(@policy, found, passed)
       return found
     }
 
-    if so_far.policy.max_length == policy.max_length { fail OutOfRange { total: so_far.total() } }
+    if so_far.policy.max_length == @policy.max_length { fail OutOfRange { total: so_far.total() } }
     length = so_far.policy.max_length + 1
     spec passed = length
   }
 }
 
-// Finds the numbers of many passwords, and keeps its counts from one to the next.
-pub type Numbers {
-  pub readonly policy: Policy,
-  so_far: Numbering? = none,  // none until a password is valid
-}
-  claim if @so_far is some(so_far) { so_far.policy.is_shortened_from(@policy) }
-
-pub fn Numbers.new(policy: Policy) -> Numbers {
-  claim identical(result.policy, policy)
-
-  Numbers { policy }
-}
-
 // Returns the password's number, or fails with the policy's objection to it.
-pub fn Numbers.number_of(edit self, password: [Char]) -> Nat {
+pub fn Lookups.number_of(edit self, password: [Char]) -> Nat {
   claim succeeds == @policy.permits(password)
   claim if succeeds { result.value() == rank(@policy, password) }
   claim identical(@policy, old @policy)
@@ -92,15 +104,8 @@ pub fn Numbers.number_of(edit self, password: [Char]) -> Nat {
 
   if @policy.objection_to(password) is some(objection) { fail objection }
 
-  if edit @so_far is some(so_far) and password.size <= so_far.policy.max_length {
-    proof keeps_rank(@policy, so_far.policy, password)
-    return so_far.number_of(password)
-  }
-
-  @so_far = none  // This frees the old layers before the new ones are counted.
-  var longer = Numbering(shortened_for(@policy, password.size))
-  proof keeps_rank(@policy, longer.policy, password)  // Its number is the same under both.
-  number = longer.number_of(password)
-  @so_far = longer
-  number
+  @cover(password.size)
+  edit so_far = @so_far else panic("the length is covered")
+  proof keeps_rank(@policy, so_far.policy, password)  // Its number is the same under both.
+  so_far.number_of(password)
 }

@@ -7,7 +7,7 @@ import ./audit { Audit }
 import ./counting
 import ./draw
 import ./layers { Layers }
-import ./lookups { Numbers }
+import ./lookups { Lookups }
 import ./numbering { Numbering, rank }
 import ./policy { Objection, Policy }
 import ./policy_file
@@ -149,7 +149,8 @@ fn look_up_password(policy: Policy, digits: Number) {
   claim before Console.print(line) { numbering.counted_no_further_than(line.char_list().size) }
 
   number = Nat.parse_decimal(digits, system.no_limit) else panic("a Number is all digits")
-  password = lookups.password(policy, number) catch out_of_range {
+  var lookups = Lookups(policy)
+  password = lookups.password(number) catch out_of_range {
     if out_of_range.total.is_zero() { fail Failure.refused(impossible_message) }
     fail Failure.refused("the number has to be below {out_of_range.total}")
   }
@@ -187,18 +188,23 @@ spec fn is_answer(policy: Policy, line: [u8], answer: [u8]) -> Bool {
   }
 }
 
+fn number_text(edit lookups: Lookups, line: [u8]) -> Text {
+  password = line.utf8() else fail Objection.outside_alphabet
+  lookups.number_of(password.char_list()).decimal()
+}
+
 // Prints the line's number or what's wrong with it, and returns true if it's a valid password.
-fn answer_line(edit numbers: Numbers, line: [u8]) -> Bool {
-  claim before Console.print(answer) { is_answer(old numbers.policy, line, answer) }
+fn answer_line(edit lookups: Lookups, line: [u8]) -> Bool {
+  claim before Console.print(answer) { is_answer(old lookups.policy, line, answer) }
   claim Console.print.calls.size == 1
-  claim result == is_valid(numbers.policy, line)
-  claim identical(numbers.policy, old numbers.policy)
+  claim result == is_valid(lookups.policy, line)
+  claim identical(lookups.policy, old lookups.policy)
   claim before Numbering.count_one_further(counted) {
-    counted.counted_to() < valid_length(old numbers.policy, line)
+    counted.counted_to() < valid_length(old lookups.policy, line)
   }
 
-  number = number_text(edit numbers, line) catch objection {
-    Console.print("invalid: {explain(numbers.policy, objection)}")
+  number = number_text(edit lookups, line) catch objection {
+    Console.print("invalid: {explain(lookups.policy, objection)}")
     return false
   }
 
@@ -235,25 +241,20 @@ fn look_up_numbers(policy: Policy) {
       and counted.counted_to() < valid_length(policy, line)
   }
 
-  var numbers = Numbers(policy), input = io.stdin(), invalid = 0
+  var lookups = Lookups(policy), input = io.stdin(), invalid = 0
   loop {
     invariant invalid >= 0 and (invalid > 0) == has_read_invalid(policy)
     invariant Console.print.calls.size == io.Reader.read_line.calls.size
-    invariant identical(numbers.policy, policy)
+    invariant identical(lookups.policy, policy)
 
     next = input.read_line() catch e { fail Failure.unusable("{e.unquoted()}") }
     line = next else break
-    if not answer_line(edit numbers, line) { invalid += 1 }
+    if not answer_line(edit lookups, line) { invalid += 1 }
   }
 
   if invalid > 0 {
     fail Failure.refused(invalid.with_noun("invalid password", "invalid passwords"))
   }
-}
-
-fn number_text(edit numbers: Numbers, line: [u8]) -> Text {
-  password = line.utf8() else fail Objection.outside_alphabet
-  numbers.number_of(password.char_list()).decimal()
 }
 
 spec fn is_read_from(file: cli.File, policy: Policy) -> Bool {

@@ -1,4 +1,7 @@
 // Numbers a policy's passwords from 0: shortest first, and then in the order of code points.
+//
+// A `Numbering` pays for every limit that the policy's longest passwords can exceed. That suits
+// `generate`, which needs the total. To look up a password or a number, use `Lookups`.
 import big { Nat }
 import ./counting
 import ./layers { Allowance, Layers, are_within, default_allowance }
