@@ -18,6 +18,7 @@ pub type Lookups {
   so_far: Numbering? = none,  // none until a lookup needs it
 }
   claim if @so_far is some(so_far) { so_far.policy.is_shortened_from(@policy) }
+  claim if @so_far is some(so_far) { ends_at_a_limit(@policy, so_far.policy.max_length) }
 
 pub fn Lookups.new(policy: Policy) -> Lookups {
   claim identical(result.policy, policy)
@@ -30,12 +31,15 @@ pub fn Lookups.new(policy: Policy) -> Lookups {
 fn shortened_for(policy: Policy, length: Size) -> Policy {
   proved require length <= policy.max_length
   claim result.is_shortened_from(policy) and length <= result.max_length
+  claim ends_at_a_limit(policy, result.max_length)
   claim every rule in policy.rules {
     rule.demand.is_within_reach(result.max_length) == rule.demand.is_within_reach(length)
   }
 
   var max_length = policy.max_length
   for rule in policy.rules {
+    invariant ends_at_a_limit(policy, max_length)
+
     most = rule.demand.limit() else continue
     if rule.demand.is_out_of_reach(length) and not rule.demand.is_out_of_reach(max_length) {
       max_length = most
@@ -48,11 +52,23 @@ fn shortened_for(policy: Policy, length: Size) -> Policy {
 // Makes sure that `so_far` numbers the passwords of this length. Only this starts the count again.
 fn Lookups.cover(edit self, length: Size) {
   proved require length <= @policy.max_length
+  claim identical(@policy, old @policy)
+  claim @so_far is some(so_far) and length <= so_far.policy.max_length
+  claim if old @so_far is some(before) and length <= before.policy.max_length {
+    identical(self, old self)
+  }
 
   if @so_far is some(so_far) and length <= so_far.policy.max_length { return }
 
   @so_far = none  // This frees the old layers before the new ones are counted.
   @so_far = Numbering(shortened_for(@policy, length))
+}
+
+// The length of the password that has this number. If there's none, it takes every length to tell.
+pub spec fn length_at(policy: Policy, number: Int) -> Int {
+  range_list(0, policy.max_length)
+      .find_where(length => number < policy.count_shorter_than(length + 1))
+    else policy.max_length
 }
 
 // Returns the password that has this number.
@@ -63,7 +79,10 @@ pub fn Lookups.password(edit self, number: Nat) -> List<Char> {
   }
 
   claim identical(@policy, old @policy)
-  claim if succeeds { numbering.counted_no_further_than(result.size) }
+  claim if succeeds { result.size == length_at(@policy, number.value()) }
+  claim before Numbering.count_one_further(numbering) {
+    numbering.needs_next_layer(length_at(old @policy, number.value()))
+  }
 
   var length = min(@policy.min_length(), @policy.max_length)
   spec var passed = 0
@@ -71,11 +90,21 @@ pub fn Lookups.password(edit self, number: Nat) -> List<Char> {
     // The passwords that are shorter than `passed` all have lower numbers.
     invariant passed <= length <= @policy.max_length
     invariant 0 <= passed and @policy.count_shorter_than(passed) <= number.value()
-    invariant numbering.counted_no_further_than(passed)
+
+    // Each pass after the first starts just beyond the last one's max-length.
+    invariant @is_up_to_date() and identical(@policy, old @policy)
+    invariant Numbering.count_one_further never called
+      or (@so_far is some(so_far) and passed == length == so_far.policy.max_length + 1)
 
     @cover(length)
     edit so_far = @so_far else panic("the length is covered")
     proof keeps_the_first_numbers(@policy, so_far.policy)
+    proof keeps_length_at(@policy, so_far.policy, number.value())
+    proof is_no_shorter(@policy, number.value(), passed)
+    prove every Numbering.count_one_further(earlier) returned _ {
+      so_far.has_another_limit_than(earlier, length_at(@policy, number.value()))
+    }
+
     if so_far.password(number) is some(found) {
       proof keeps_rank(@policy, so_far.policy, found)
       proof is_at_least(@policy, found, passed)
@@ -93,8 +122,9 @@ pub fn Lookups.number_of(edit self, password: [Char]) -> Nat {
   claim succeeds == @policy.permits(password)
   claim if succeeds { result.value() == rank(@policy, password) }
   claim identical(@policy, old @policy)
-  claim before Numbering.count_one_further(counted) {
-    (old @policy).permits(password) and counted.counted_to() < password.size
+  claim @is_up_to_date() and @goes_on_from(old self)
+  claim before Numbering.count_one_further(next) {
+    (old @policy).permits(password) and (old self).may_go_on_with(next, password.size)
   }
 
   // Unless another limit has come within reach, it only counts the lengths that are new.

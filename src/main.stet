@@ -7,7 +7,7 @@ import ./audit { Audit }
 import ./counting
 import ./draw
 import ./layers { Layers }
-import ./lookups { Lookups }
+import ./lookups { Lookups, length_at }
 import ./numbering { Numbering, rank }
 import ./policy { Objection, Policy }
 import ./policy_file
@@ -101,6 +101,12 @@ fn choices(policy: Policy, options: Generate) -> Policy {
   if options.length is some(length) { policy.with_length(length) } else { policy }
 }
 
+// A length that's too great needs no counting.
+spec fn longest_choice(policy: Policy, options: Generate) -> Int {
+  some(length) = options.length else return policy.max_length
+  if length <= policy.max_length { length } else { 0 }
+}
+
 fn generate(policy: Policy, options: Generate) {
   // So a policy that permits nothing generates nothing.
   claim before Console.print(line) {
@@ -118,10 +124,8 @@ fn generate(policy: Policy, options: Generate) {
 
   claim succeeds == (choices(policy, options).count() > 0)
   claim Console.print.calls.size == if succeeds { options.count } else { 0 }
-
-  // Nearly all of the time and memory goes on the layers of counts, of which each length has one.
-  claim if options.length is some(length) {
-    Numbering.count_one_further.calls.size <= if length <= policy.max_length { length } else { 0 }
+  claim before Numbering.count_one_further(numbering) {
+    numbering.needs_next_layer(longest_choice(policy, options))
   }
 
   var numbering = Numbering(choices(policy, options))
@@ -146,7 +150,13 @@ fn look_up_password(policy: Policy, digits: Number) {
 
   claim succeeds == (value_of_digits(digits, 10) < policy.count())
   claim Console.print.calls.size == if succeeds { 1 } else { 0 }
-  claim before Console.print(line) { numbering.counted_no_further_than(line.char_list().size) }
+  claim before Console.print(line) {
+    line.char_list().size == length_at(policy, value_of_digits(digits, 10))
+  }
+
+  claim before Numbering.count_one_further(numbering) {
+    numbering.needs_next_layer(length_at(policy, value_of_digits(digits, 10)))
+  }
 
   number = Nat.parse_decimal(digits, system.no_limit) else panic("a Number is all digits")
   var lookups = Lookups(policy)
@@ -199,9 +209,7 @@ fn answer_line(edit lookups: Lookups, line: [u8]) -> Bool {
   claim Console.print.calls.size == 1
   claim result == is_valid(lookups.policy, line)
   claim identical(lookups.policy, old lookups.policy)
-  claim before Numbering.count_one_further(counted) {
-    counted.counted_to() < valid_length(old lookups.policy, line)
-  }
+  claim lookups.is_up_to_date() and lookups.goes_on_from(old lookups)
 
   number = number_text(edit lookups, line) catch objection {
     Console.print("invalid: {explain(lookups.policy, objection)}")
@@ -234,18 +242,16 @@ fn look_up_numbers(policy: Policy) {
   }
 
   claim if succeeds { io.Reader.read_line never failed }
-
-  // It only counts as far as the line at hand calls for.
-  claim before Numbering.count_one_further(counted) {
+  claim before Numbering.count_one_further(numbering) {
     last io.Reader.read_line returned some(line)
-      and counted.counted_to() < valid_length(policy, line)
+      and numbering.needs_next_layer(valid_length(policy, line))
   }
 
   var lookups = Lookups(policy), input = io.stdin(), invalid = 0
   loop {
     invariant invalid >= 0 and (invalid > 0) == has_read_invalid(policy)
     invariant Console.print.calls.size == io.Reader.read_line.calls.size
-    invariant identical(lookups.policy, policy)
+    invariant identical(lookups.policy, policy) and lookups.is_up_to_date()
 
     next = input.read_line() catch e { fail Failure.unusable("{e.unquoted()}") }
     line = next else break

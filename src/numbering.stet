@@ -32,10 +32,20 @@ pub type Numbering {
 // The greatest length that has been counted so far.
 pub spec fn Numbering.counted_to(self) -> Int { @layers.counted_to() }
 
-// Says that no numbering has made a layer for a greater length than this. `counted` is the
-// numbering as the call left it.
-pub spec fn counted_no_further_than(length: Int) -> Bool {
-  every Numbering.count_one_further(counted) returned _ { counted.counted_to() <= length }
+// `generate`, `password` and `number` all claim this before each layer that they make. It says that
+// a password of this length needs that layer, and that no layer for as many letters has been made
+// before, unless another limit has come within reach since.
+pub spec fn Numbering.needs_next_layer(self, length: Int) -> Bool {
+  @counted_to() < length
+    and every Numbering.count_one_further(earlier) returned _ {
+      earlier.counted_to() <= @counted_to() or @has_another_limit_than(earlier, length)
+    }
+}
+
+// Says that a limit that was out of the earlier numbering's reach is within this one's, and that a
+// password of this length is long enough to exceed it.
+pub spec fn Numbering.has_another_limit_than(self, earlier: Numbering, length: Int) -> Bool {
+  @policy.has_limit_between(earlier.policy.max_length, min(length, @policy.max_length))
 }
 
 pub fn Numbering.new(policy: Policy, allowance: Allowance = default_allowance) -> Numbering {
@@ -68,7 +78,10 @@ fn Numbering.count_up_to(edit self, length: Size) {
   proved require length <= @policy.max_length
   claim identical(@policy, old @policy) and @counted_to() == max(old @counted_to(), length)
   claim Numbering.count_one_further.calls.size == @counted_to() - old @counted_to()
-  claim counted_no_further_than(length)
+  claim @is_up_to_date()
+  claim before Numbering.count_one_further(next) {
+    next.goes_on_from(old self) and next.counted_to() < length
+  }
 
   while @counts.size <= length { @count_one_further() }
 }
@@ -208,12 +221,18 @@ pub fn Numbering.password(edit self, number: Nat) -> List<Char>? {
   claim @counted_to()
     == max(old @counted_to(), if result is some(found) { found.size } else { @policy.max_length })
   claim Numbering.count_one_further.calls.size == @counted_to() - old @counted_to()
-  claim counted_no_further_than(@counted_to())
+  claim @is_up_to_date()
+  claim before Numbering.count_one_further(next) {
+    next.goes_on_from(old self)
+      and next.counted_to() < next.policy.max_length
+      and next.policy.count_shorter_than(next.counted_to() + 1) <= number.value()
+  }
 
   var rest = copy number
   for length in 0..@policy.max_length + 1 {
     // `rest` is how far the number lies beyond all of the shorter passwords.
     invariant number.value() == @policy.count_shorter_than(length) + rest.value()
+    invariant @is_up_to_date() and @counted_to() == max(old @counted_to(), length - 1)
 
     @count_up_to(length)
     proof @length_has_a_block(length)
@@ -233,7 +252,10 @@ pub fn Numbering.number_of(edit self, password: [Char]) -> Nat {
   claim identical(@policy, old @policy)
   claim @counted_to() == max(old @counted_to(), if succeeds { password.size } else { 0 })
   claim Numbering.count_one_further.calls.size == @counted_to() - old @counted_to()
-  claim before Numbering.count_one_further(counted) { counted.counted_to() < password.size }
+  claim @is_up_to_date()
+  claim before Numbering.count_one_further(next) {
+    next.goes_on_from(old self) and next.counted_to() < password.size
+  }
 
   if @policy.objection_to(password) is some(objection) { fail objection }
 

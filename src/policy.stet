@@ -134,6 +134,13 @@ pub spec fn Demand.is_within_reach(self, length: Int) -> Bool {
   }
 }
 
+// Says that some limit is out of reach at the shorter length, and within reach at the longer.
+pub spec fn Policy.has_limit_between(self, shorter: Int, longer: Int) -> Bool {
+  any rule in @rules {
+    not rule.demand.is_within_reach(shorter) and rule.demand.is_within_reach(longer)
+  }
+}
+
 pub fn Requirement.applies_at(self, length: Size) -> Bool {
   claim result == not @exempts(length)
 

@@ -1,4 +1,4 @@
-// Why lowering max-length changes no remaining password's number.
+// Why lowering max-length changes no remaining password's number, and why no count is lost.
 part of lookups
 
 proof fn keeps_shorter_counts(whole: Policy, short: Policy, length: Int) {
@@ -59,4 +59,53 @@ proof fn is_at_least(policy: Policy, password: [Char], length: Int) {
   claim length <= password.size
 
   rank_is_in_its_length(policy, password)
+}
+
+// Says that a max-length can't be raised without bringing another limit within reach.
+spec fn ends_at_a_limit(policy: Policy, max_length: Int) -> Bool {
+  max_length == policy.max_length or policy.has_limit_between(max_length, max_length + 1)
+}
+
+// Says that `so_far` has got at least as far as this numbering.
+pub spec fn Lookups.has_caught_up_with(self, other: Numbering) -> Bool {
+  @so_far is some(so_far) and so_far.has_caught_up_with(other)
+}
+
+// Says the same of each numbering that has made a layer, so no length's count has been lost.
+pub spec fn Lookups.is_up_to_date(self) -> Bool {
+  every Numbering.count_one_further(earlier) returned _ { @has_caught_up_with(earlier) }
+}
+
+// Says the same of the numbering that it had before.
+pub spec fn Lookups.goes_on_from(self, before: Lookups) -> Bool {
+  if before.so_far is some(earlier) { @has_caught_up_with(earlier) } else { true }
+}
+
+// If the passwords below some length don't use up a number, its password is at least that long.
+proof fn is_no_shorter(policy: Policy, number: Int, length: Int) {
+  require 0 <= length <= policy.max_length, policy.count_shorter_than(length) <= number
+  claim length <= length_at(policy, number)
+}
+
+// The same holds if it's a shortened policy that counted them.
+proof fn keeps_length_at(whole: Policy, short: Policy, number: Int) {
+  require short.is_shortened_from(whole)
+  claim every length in 0..=short.max_length {
+    if short.count_shorter_than(length) <= number { length <= length_at(whole, number) }
+  } by {
+    keeps_shorter_counts(whole, short, length)
+    if short.count_shorter_than(length) <= number { is_no_shorter(whole, number, length) }
+  }
+}
+
+// Says that `next` needs its next layer for a password of this length, and that it either goes on
+// from `so_far` or has another limit within reach.
+pub spec fn Lookups.may_go_on_with(self, next: Numbering, length: Int) -> Bool {
+  next.counted_to() < length
+    and next.is_up_to_date()
+    and if @so_far is some(so_far) {
+      next.has_caught_up_with(so_far) or next.has_another_limit_than(so_far, length)
+    } else {
+      true
+    }
 }

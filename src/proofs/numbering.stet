@@ -25,6 +25,21 @@ pub spec fn rank(policy: Policy, password: [Char]) -> Int {
   policy.count_shorter_than(password.size) + first_number(policy, password, password.size)
 }
 
+// Says that the other has got no further than this one, and has no higher a max-length.
+pub spec fn Numbering.has_caught_up_with(self, other: Numbering) -> Bool {
+  other.counted_to() <= @counted_to() and other.policy.max_length <= @policy.max_length
+}
+
+// Says the same of each numbering that has made a layer, as that call left it.
+pub spec fn Numbering.is_up_to_date(self) -> Bool {
+  every Numbering.count_one_further(earlier) returned _ { @has_caught_up_with(earlier) }
+}
+
+// Says that this is the same count as `before`, and that it hasn't lost a layer since.
+pub spec fn Numbering.goes_on_from(self, before: Numbering) -> Bool {
+  identical(@policy, before.policy) and @has_caught_up_with(before) and @is_up_to_date()
+}
+
 // Says that the prefix leads to the place, and that `left + 1` more letters give it a length that's
 // allowed, and has been counted. The layer for `left` letters has to be at hand.
 spec fn Numbering.can_go_on(self, place: Place, prefix: [Char], left: Int) -> Bool {
