@@ -38,8 +38,6 @@ fn shortened_for(policy: Policy, length: Size) -> Policy {
 
   var max_length = policy.max_length
   for rule in policy.rules {
-    invariant ends_at_a_limit(policy, max_length)
-
     most = rule.demand.limit() else continue
     if rule.demand.is_out_of_reach(length) and not rule.demand.is_out_of_reach(max_length) {
       max_length = most
@@ -66,9 +64,7 @@ fn Lookups.cover(edit self, length: Size) {
 
 // The length of the password that has this number. If there's none, it takes every length to tell.
 pub spec fn length_at(policy: Policy, number: Int) -> Int {
-  range_list(0, policy.max_length)
-      .find_where(length => number < policy.count_shorter_than(length + 1))
-    else policy.max_length
+  last_length_begun(policy, number, policy.max_length)
 }
 
 // Returns the password that has this number.
@@ -85,35 +81,31 @@ pub fn Lookups.password(edit self, number: Nat) -> List<Char> {
   }
 
   var length = min(@policy.min_length(), @policy.max_length)
-  spec var passed = 0
   loop {
-    // The passwords that are shorter than `passed` all have lower numbers.
-    invariant passed <= length <= @policy.max_length
-    invariant 0 <= passed and @policy.count_shorter_than(passed) <= number.value()
+    invariant length <= @policy.max_length and identical(@policy, old @policy) and @is_up_to_date()
 
-    // Each pass after the first starts just beyond the last one's max-length.
-    invariant @is_up_to_date() and identical(@policy, old @policy)
+    // Each pass after the first starts just beyond the last, whose numbers were all too low.
     invariant Numbering.count_one_further never called
-      or (@so_far is some(so_far) and passed == length == so_far.policy.max_length + 1)
+      or (@so_far is some(so_far)
+        and length == so_far.policy.max_length + 1
+        and @policy.count_shorter_than(length) <= number.value())
 
     @cover(length)
     edit so_far = @so_far else panic("the length is covered")
     proof keeps_the_first_numbers(@policy, so_far.policy)
     proof keeps_length_at(@policy, so_far.policy, number.value())
-    proof is_no_shorter(@policy, number.value(), passed)
     prove every Numbering.count_one_further(earlier) returned _ {
       so_far.has_another_limit_than(earlier, length_at(@policy, number.value()))
     }
 
     if so_far.password(number) is some(found) {
       proof keeps_rank(@policy, so_far.policy, found)
-      proof is_at_least(@policy, found, passed)
+      proof length_at_its_rank(@policy, found)
       return found
     }
 
     if so_far.policy.max_length == @policy.max_length { fail OutOfRange { total: so_far.total() } }
     length = so_far.policy.max_length + 1
-    spec passed = length
   }
 }
 

@@ -52,13 +52,32 @@ proof fn keeps_the_first_numbers(whole: Policy, short: Policy) {
   keeps_shorter_counts(whole, short, short.max_length + 1)
 }
 
-// A password isn't shorter than those whose numbers it comes after.
-proof fn is_at_least(policy: Policy, password: [Char], length: Int) {
-  require policy.permits(password), 0 <= length
-  require policy.count_shorter_than(length) <= rank(policy, password)
-  claim length <= password.size
+// The greatest length, up to `longest`, whose numbers start no later than this one.
+spec fn last_length_begun(policy: Policy, number: Int, longest: Size) -> Int {
+  decreases longest
+  claim 0 <= result <= longest and (result == 0 or policy.count_shorter_than(result) <= number)
+  claim every length in result + 1..=longest { number < policy.count_shorter_than(length) }
+
+  if longest == 0 or policy.count_shorter_than(longest) <= number { return longest }
+  last_length_begun(policy, number, longest - 1)
+}
+
+proof fn length_at_its_rank(policy: Policy, password: [Char]) {
+  require policy.permits(password)
+  claim length_at(policy, rank(policy, password)) == password.size
 
   rank_is_in_its_length(policy, password)
+}
+
+// If a shortened policy's passwords below some length don't use up a number, the password that has
+// that number is at least that long.
+proof fn keeps_length_at(whole: Policy, short: Policy, number: Int) {
+  require short.is_shortened_from(whole)
+  claim every length in 0..=short.max_length {
+    if short.count_shorter_than(length) <= number { length <= length_at(whole, number) }
+  } by {
+    keeps_shorter_counts(whole, short, length)
+  }
 }
 
 // Says that a max-length can't be raised without bringing another limit within reach.
@@ -79,23 +98,6 @@ pub spec fn Lookups.is_up_to_date(self) -> Bool {
 // Says the same of the numbering that it had before.
 pub spec fn Lookups.goes_on_from(self, before: Lookups) -> Bool {
   if before.so_far is some(earlier) { @has_caught_up_with(earlier) } else { true }
-}
-
-// If the passwords below some length don't use up a number, its password is at least that long.
-proof fn is_no_shorter(policy: Policy, number: Int, length: Int) {
-  require 0 <= length <= policy.max_length, policy.count_shorter_than(length) <= number
-  claim length <= length_at(policy, number)
-}
-
-// The same holds if it's a shortened policy that counted them.
-proof fn keeps_length_at(whole: Policy, short: Policy, number: Int) {
-  require short.is_shortened_from(whole)
-  claim every length in 0..=short.max_length {
-    if short.count_shorter_than(length) <= number { length <= length_at(whole, number) }
-  } by {
-    keeps_shorter_counts(whole, short, length)
-    if short.count_shorter_than(length) <= number { is_no_shorter(whole, number, length) }
-  }
 }
 
 // Says that `next` needs its next layer for a password of this length, and that it either goes on
