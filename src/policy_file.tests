@@ -218,6 +218,11 @@ test "a dash that's a word of its own is refused just when it's between two othe
     == Set.of(drawn.flat_map(word => (word?.members else "-").char_list()))
 }
 
+test "a bad word is reported before a spaced dash, wherever it stands" {
+  expect complaint(each("class y z-a - b", "class y b - z-a"))
+    == "a range has to go from the lower character to the higher"
+}
+
 // What a class's first word may be made of, when somebody has forgotten the name.
 table Piece    | text: Str | is_symbol: Bool {
   letters      | "xyz"     | false
