@@ -1,41 +1,56 @@
 // Reads the words of a policy file that stand for characters.
 import unicode
+import ./bad_line { BadLine }
 
-pub table Problem | message: Str {
-  unknown_escape  | `a backslash has to begin \s (a space), \-, \#, \\ or \u{HEX}`
-  malformed_code  | `\u needs one to six hexadecimal digits in braces, as in \u{A0}`
-  not_a_character | `\u{HEX} can't be a surrogate (D800 to DFFF), or above 10FFFF`
-  unclear_dash    | `write a range such as a-z as a word of its own, and a dash among other characters as \-`
-  spaced_dash     | `a dash between two words is unclear: write a range with no spaces, as in a-z, or the dash itself as \-`
-  backward_range  | "a range has to go from the lower character to the higher"
-  unprintable     | "a password can't hold a control character, or any other that's unsafe to print"
+const unknown_escape = BadLine {
+  message: `a backslash has to begin \s (a space), \-, \#, \\ or \u{HEX}`,
 }
 
-// An easily misread character that was written directly.
-pub data Misread { char: Char }
+const malformed_code = BadLine {
+  message: `\u needs one to six hexadecimal digits in braces, as in \u{A0}`,
+}
 
-pub fn Misread.code(self) -> Text { Int(@char).hex(4).upper_ascii() }
+const not_a_character = BadLine {
+  message: `\u{HEX} can't be a surrogate (D800 to DFFF), or above 10FFFF`,
+}
 
-pub fn Misread.message(self) -> Text {
-  code = @code()
-  advice: Text = if is_printable(@char) {
-    "retype or remove it, or write \\u\{{code}} if it's meant"
+const unclear_dash = BadLine {
+  message: `write a range such as a-z as a word of its own, and a dash among other characters as \-`,
+}
+
+const spaced_dash = BadLine {
+  message: `a dash between two words is unclear: write a range with no spaces, as in a-z, or the dash itself as \-`,
+}
+
+const backward_range = BadLine {
+  message: "a range has to go from the lower character to the higher",
+}
+
+const unprintable = BadLine {
+  message: "a password can't hold a control character, or any other that's unsafe to print",
+}
+
+// Returns the digits that follow U+ in the character's name.
+pub fn code_of(c: Char) -> Text { Int(c).hex(4).upper_ascii() }
+
+// For an easily misread character that was written directly.
+fn misread(c: Char) -> BadLine {
+  advice: Text = if is_printable(c) {
+    "retype or remove it, or write \\u\{{code_of(c)}} if it's meant"
   } else {
-    "remove it, as {Problem.unprintable.message}"
+    "remove it, as {unprintable.message}"
   }
 
-  "U+{code} is easily misread: {advice}"
+  BadLine { message: "U+{code_of(c)} is easily misread: {advice}" }
 }
 
-// A range such as .-_, which reads as three symbols but takes in letters or digits.
-pub data WideRange { first: Char, last: Char }
-
-pub fn WideRange.message(self) -> Text {
-  first = spelled(@first)
-  last = spelled(@last)
-  as_list = "write {first}\\-{last} for just those three characters"
-  as_range = "{spelled(@first, by_code: true)}-{last} for the range"
-  "{first}-{last} would take in letters or digits: {as_list}, or {as_range}"
+// For a range such as .-_, which reads as three symbols but takes in letters or digits.
+fn wide_range(first: Char, last: Char) -> BadLine {
+  from = spelled(first)
+  to = spelled(last)
+  as_list = "write {from}\\-{to} for just those three characters"
+  as_range = "{spelled(first, by_code: true)}-{to} for the range"
+  BadLine { message: "{from}-{to} would take in letters or digits: {as_list}, or {as_range}" }
 }
 
 // Returns a way to write the character anywhere in a word.
@@ -106,10 +121,10 @@ fn is_invisible(c: Char) -> Bool {
     or c is '\u{180b}'..='\u{180f}' | '\u{fe00}'..='\u{fe0f}' | '\u{e0100}'..='\u{e01ef}'
 }
 
-pub fn first_misread(word: Str) -> Misread? {
+pub fn first_misread(word: Str) -> Char? {
   claim if result is none { is_plain_to_see(word) }
 
-  Misread { char: try word.char_list().first_where(is_easily_misread) }
+  word.char_list().first_where(is_easily_misread)
 }
 
 fn is_symbol(c: Char) -> Bool { c is '!'..='/' | ':'..='@' | '['..='`' | '{'..='~' }
@@ -117,28 +132,28 @@ fn is_symbol(c: Char) -> Bool { c is '!'..='/' | ':'..='@' | '['..='`' | '{'..='
 fn is_printable(c: Char) -> Bool { not c.is_unsafe_to_print() and c != byte_order_mark }
 
 fn printable(c: Char) -> Char {
-  if not is_printable(c) { fail Problem.unprintable }
+  if not is_printable(c) { fail unprintable }
   c
 }
 
 // Takes the {HEX} of a \u{HEX} from the start of `rest`.
 fn read_code_point(edit rest: Str) -> Char {
-  inside = rest.strip_prefix("\{") else fail Problem.malformed_code
-  (digits, some(after)) = inside.cut('}') else fail Problem.malformed_code
-  if digits.size > 6 { fail Problem.malformed_code }
-  code = digits.parse_digits(16) else fail Problem.malformed_code
+  inside = rest.strip_prefix("\{") else fail malformed_code
+  (digits, some(after)) = inside.cut('}') else fail malformed_code
+  if digits.size > 6 { fail malformed_code }
+  code = digits.parse_digits(16) else fail malformed_code
   rest = after
-  Char.of(u32(code)) else fail Problem.not_a_character
+  Char.of(u32(code)) else fail not_a_character
 }
 
 // Takes what follows a backslash from the start of `rest`.
 fn read_escape(edit rest: Str) -> Char {
-  c = rest.next_char() else fail Problem.unknown_escape
+  c = rest.next_char() else fail unknown_escape
   match c {
     's' => ' '
     '-' | '#' | '\\' => c
     'u' => read_code_point(edit rest)
-    else => fail Problem.unknown_escape
+    else => fail unknown_escape
   }
 }
 
@@ -152,7 +167,7 @@ fn read_word(word: Str) -> List<Written> {
     every written in result { is_symbol(written.char) }
   }
 
-  if first_misread(word) is some(misread) { fail misread }
+  if first_misread(word) is some(c) { fail misread(c) }
 
   var written = List<Written>(), rest = word
   while rest.next_char() is some(c) {
@@ -173,7 +188,7 @@ fn range(first: Char, last: Char) -> List<Char> {
     every c in result { fits_on_a_line(c) }
   }
 
-  if first > last { fail Problem.backward_range }
+  if first > last { fail backward_range }
 
   // `Char.of` leaves out the surrogates, which are code points but not characters.
   var members = List<Char>()
@@ -189,7 +204,7 @@ pub fn literal(word: Str) -> List<Char> { read_word(word).map(written => written
 
 // Returns the members of a range such as a-z, or else the word's own characters. Any other dash
 // inside a word is refused, since a-zA-Z and ()-_ would each be misread by one of its two meanings.
-pub fn range_or_list(word: Str) -> List<Char> {
+fn range_or_list(word: Str) -> List<Char> {
   claim if succeeds {
     every c in result { fits_on_a_line(c) }
   }
@@ -209,15 +224,39 @@ pub fn range_or_list(word: Str) -> List<Char> {
     if word is not "!-~" | "!-@"
         and word.char_list().all(is_symbol)
         and not members.all(is_symbol) {
-      fail WideRange { first: first.char, last: last.char }
+      fail wide_range(first.char, last.char)
     }
 
     return members
   }
 
   for at in 1..written.size - 1 {
-    if written[at].is_dash() { fail Problem.unclear_dash }
+    if written[at].is_dash() { fail unclear_dash }
   }
 
   written.map(each_one => each_one.char)
+}
+
+// Returns true if a dash is a word of its own between two others, as in `a - z`. As the first or
+// the last word it can't be part of a range, so there it's just a dash.
+fn has_spaced_dash(words: [Str]) -> Bool { words.size > 2 and words[1..words.size - 1].has("-") }
+
+// Returns the characters of a class, given the words that follow its name.
+pub fn members_of(words: [Str]) -> Set<Char> {
+  claim if succeeds {
+    every c in result { fits_on_a_line(c) }
+  }
+
+  claim if succeeds {
+    every word in words { is_plain_to_see(word) }
+  }
+
+  claim if succeeds {
+    every at in 1..words.size - 1 { words[at] != "-" }
+  }
+
+  var members = Set<Char>()
+  for word in words { members.extend(range_or_list(word)) }
+  if has_spaced_dash(words) { fail spaced_dash }
+  members
 }

@@ -12,11 +12,11 @@ test "a dash means nothing special in a literal" {
 }
 
 test "a word that could be misread is refused" {
-  expect range_or_list(each("a-zA-Z", "()-_")) fails :unclear_dash
-  expect range_or_list("z-a") fails :backward_range
-  expect range_or_list(each(`\n`, `a\`)) fails :unknown_escape
-  expect range_or_list(each("a\u{1b}", "~-¡", "\u{fefe}-\u{ff00}")) fails :unprintable
-  expect range_or_list("a\u{feff}") fails Misread { char: '\u{feff}' }
+  expect range_or_list(each("a-zA-Z", "()-_")) fails unclear_dash
+  expect range_or_list("z-a") fails backward_range
+  expect range_or_list(each(`\n`, `a\`)) fails unknown_escape
+  expect range_or_list(each("a\u{1b}", "~-¡", "\u{fefe}-\u{ff00}")) fails unprintable
+  expect range_or_list("a\u{feff}") fails misread('\u{feff}')
 }
 
 test "a code point's escape stands for that character, with no special meaning" {
@@ -41,18 +41,18 @@ test "a bad escape for a code point is refused" {
     `{0x41}`,
     `{４}`,
   ] {
-    expect literal("a\\u{rest}") fails Problem.malformed_code
+    expect literal("a\\u{rest}") fails malformed_code
   }
 
   for code in ["D800", "dfff", "110000", "FFFFFF"] {
-    expect literal("\\u\{{code}}") fails Problem.not_a_character
+    expect literal("\\u\{{code}}") fails not_a_character
   }
 
   for code in ["0", "9", "A", "1B", "7F", "85", "2028", "202E", "FEFF"] {
-    expect literal("\\u\{{code}}") fails Problem.unprintable
+    expect literal("\\u\{{code}}") fails unprintable
   }
 
-  expect literal(`\U{41}`) fails Problem.unknown_escape
+  expect literal(`\U{41}`) fails unknown_escape
 }
 
 test "any characters read back from a word that escapes them, or else are refused" (
@@ -61,7 +61,7 @@ test "any characters read back from a word that escapes them, or else are refuse
   by_code = each(false, true)
   word = chars.map(c => spelled(c, by_code)).join("")
   if chars.any(c => c.is_unsafe_to_print() or c == '\u{feff}') {
-    expect literal(word) fails :unprintable
+    expect literal(word) fails unprintable
   } else {
     expect literal(word) == chars and range_or_list(word) == chars
   }

@@ -1,5 +1,6 @@
 // Reads a policy file, whose format is in README.md.
 import unicode
+import ./bad_line { BadLine }
 import ./characters
 import ./policy {
   Choice, Demand, Fragment, Mix, Policy, Quota, RepeatLimit, Requirement, Rule, RunLimit,
@@ -11,8 +12,6 @@ const greatest_max_length = 10_000
 
 // `line` is none if the mistake is something that the whole file lacks.
 pub data Mistake { line: Int? = none, message: Text }
-
-type BadLine { message: Text }
 
 // `is_mix` says whether it's a rule on the mix of characters, and so may follow `if-shorter-than`.
 table Keyword      | word: Str          | operands: Str        | is_mix: Bool {
@@ -204,9 +203,9 @@ fn check_name(word: Str) {
     fail BadLine { message: "a class needs a name first: a letter, then letters, digits, - or _" }
   }
 
-  if characters.first_misread(word) is some(misread) {
+  if characters.first_misread(word) is some(c) {
     fail BadLine {
-      message: "a class needs a name without U+{misread.code()}, which is easily misread",
+      message: "a class needs a name without U+{characters.code_of(c)}, which is easily misread",
     }
   }
 }
@@ -226,13 +225,7 @@ fn Draft.add_class(edit self, operands: [Str]) {
     fail BadLine { message: "there's already a class named \"{name}\"" }
   }
 
-  var members = Set<Char>()
-  for word in operands[1..] { members.extend(characters.range_or_list(word)) }
-  for at in 2..operands.size - 1 {
-    if operands[at] == "-" { fail characters.Problem.spaced_dash }
-  }
-
-  @classes[name] = members
+  @classes[name] = characters.members_of(operands[1..])
 }
 
 fn Draft.set_max_length(edit self, operands: [Str]) {
@@ -396,14 +389,7 @@ pub fn parse(text: Str) -> Policy {
     invariant every line in lines[..index] { has_no_spaced_dash(line.word_list()) }
 
     line = index + 1
-    draft.add_line(line, line_text) catch e {
-      fail match e {
-        BadLine(bad) => Mistake { line, message: bad.message }
-        characters.Problem(problem) => Mistake { line, message: problem.message }
-        characters.Misread(misread) => Mistake { line, message: misread.message() }
-        characters.WideRange(range) => Mistake { line, message: range.message() }
-      }
-    }
+    draft.add_line(line, line_text) catch bad { fail Mistake { line, message: bad.message } }
   }
 
   draft.finish()
