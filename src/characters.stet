@@ -45,7 +45,7 @@ fn misread(c: Char) -> BadLine {
 }
 
 // For a range such as .-_, which reads as three symbols but takes in letters or digits.
-fn wide_range(first: Char, last: Char) -> BadLine {
+fn misleading_range(first: Char, last: Char) -> BadLine {
   from = spelled(first)
   to = spelled(last)
   as_list = "write {from}\\-{to} for just those three characters"
@@ -59,10 +59,14 @@ fn spelled(c: Char, by_code: Bool = false) -> Text {
   if c == ' ' { `\s` } else if c is '-' | '#' | '\\' { "\\{c}" } else { "{c}" }
 }
 
-// A character as it was written. One that was escaped never has a special meaning.
-data Written { char: Char, is_escaped: Bool = false }
+// A character is written as itself, after a backslash as in \#, or by its code as in \u{23}.
+type Spelling = direct | backslash | code
 
-fn Written.is_dash(self) -> Bool { @char == '-' and not @is_escaped }
+// A character as it was written. One that was escaped never has a special meaning.
+data Written { char: Char, spelling: Spelling }
+
+fn Written.is_dash(self) -> Bool { @char == '-' and @spelling is :direct }
+fn Written.reads_as_symbol(self) -> Bool { is_symbol(@char) and @spelling is not :code }
 
 // A byte-order mark is dropped from the start of standard input, so `number` would misread a
 // password that began with one.
@@ -147,12 +151,12 @@ fn read_code_point(edit rest: Str) -> Char {
 }
 
 // Takes what follows a backslash from the start of `rest`.
-fn read_escape(edit rest: Str) -> Char {
+fn read_escape(edit rest: Str) -> Written {
   c = rest.next_char() else fail unknown_escape
   match c {
-    's' => ' '
-    '-' | '#' | '\\' => c
-    'u' => read_code_point(edit rest)
+    's' => Written { char: ' ', spelling: :backslash }
+    '-' | '#' | '\\' => Written { char: c, spelling: :backslash }
+    'u' => Written { char: read_code_point(edit rest), spelling: :code }
     else => fail unknown_escape
   }
 }
@@ -164,7 +168,7 @@ fn read_word(word: Str) -> List<Written> {
 
   claim if succeeds { is_plain_to_see(word) }
   claim if succeeds and are_symbols(word) {
-    every written in result { is_symbol(written.char) }
+    every written in result { written.reads_as_symbol() }
   }
 
   if first_misread(word) is some(c) { fail misread(c) }
@@ -172,12 +176,11 @@ fn read_word(word: Str) -> List<Written> {
   var written = List<Written>(), rest = word
   while rest.next_char() is some(c) {
     invariant if are_symbols(word) {
-      are_symbols(rest) and every done in written { is_symbol(done.char) }
+      are_symbols(rest) and every done in written { done.reads_as_symbol() }
     }
 
-    is_escaped = c == '\\'
-    char = if is_escaped { read_escape(edit rest) } else { c }
-    written.push(Written { char: printable(char), is_escaped })
+    next = if c == '\\' { read_escape(edit rest) } else { Written { char: c, spelling: :direct } }
+    written.push(Written { ..next, char: printable(next.char) })
   }
 
   written
@@ -197,6 +200,15 @@ fn range(first: Char, last: Char) -> List<Char> {
   }
 
   members
+}
+
+// Returns true for a range such as .-_, whose ends read as symbols but whose members aren't all
+// symbols. Two such ranges are too well known to mislead.
+fn is_misleading(word: Str, first: Written, last: Written, members: [Char]) -> Bool {
+  first.reads_as_symbol()
+    and last.reads_as_symbol()
+    and not members.all(is_symbol)
+    and word is not "!-~" | "!-@"
 }
 
 // Returns the word's characters, in order.
@@ -219,14 +231,7 @@ fn range_or_list(word: Str) -> List<Char> {
   written = read_word(word)
   if written is [first, middle, last] and middle.is_dash() {
     members = range(first.char, last.char)
-
-    // An end that's written as \s or \u{HEX} has a letter in it, so that range is let through.
-    if word is not "!-~" | "!-@"
-        and word.char_list().all(is_symbol)
-        and not members.all(is_symbol) {
-      fail wide_range(first.char, last.char)
-    }
-
+    if is_misleading(word, first, last, members) { fail misleading_range(first.char, last.char) }
     return members
   }
 
