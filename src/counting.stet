@@ -72,7 +72,7 @@ fn rough_from_likeness(
   like: Likeness,
   earlier: Nat,
 ) -> Nat {
-  proved require likeness.is_right(machine, recent, like)
+  proved require likeness.is_right(machine.recent, machine.kind_sizes.size, recent, like)
   proved require earlier.value() == rough_sum(machine, shorter, owed, like.earlier)
   claim result.value() == rough_sum(machine, shorter, owed, recent)
 
@@ -93,13 +93,12 @@ fn rough_from_likeness(
 }
 
 // Returns the rough count for each state of the `recent` half.
-fn rough_row(machine: Machine, likenesses: [Likeness?], shorter: Layer, owed: Size) -> List<Nat> {
-  proved require likeness.are_right(machine, likenesses)
-  claim result.size == likenesses.size
+fn rough_row(machine: Machine, shorter: Layer, owed: Size) -> List<Nat> {
+  claim result.size == machine.recent.states.size
   claim every recent, ways in result { ways.value() == rough_sum(machine, shorter, owed, recent) }
 
   var row = List<Nat>()
-  for recent, entry in likenesses {
+  for recent, entry in machine.likenesses {
     invariant row.size == recent
       and every done, ways in row { ways.value() == rough_sum(machine, shorter, owed, done) }
 
@@ -131,21 +130,19 @@ fn with_repeat(
   exchanged(rough, after[next[kind]], after[next[machine.repeat_symbol()]])
 }
 
-fn next_row(machine: Machine, likenesses: [Likeness?], shorter: Layer, owed: Size) -> List<Nat> {
-  proved require likeness.are_right(machine, likenesses)
+fn next_row(machine: Machine, shorter: Layer, owed: Size) -> List<Nat> {
   claim result.size == machine.recent.states.size
   claim every recent, ways in result { ways.value() == exact_sum(machine, shorter, owed, recent) }
 
-  rough = rough_row(machine, likenesses, shorter, owed)
+  rough = rough_row(machine, shorter, owed)
   List.filled_by(rough.size, recent => with_repeat(machine, shorter, owed, recent, rough[recent]))
 }
 
 // The layer for one more letter than `shorter`, which is for `left` letters.
-pub fn next_layer(machine: Machine, likenesses: [Likeness?], shorter: Layer, left: Size) -> Layer {
-  proved require likeness.are_right(machine, likenesses)
+pub fn next_layer(machine: Machine, shorter: Layer, left: Size) -> Layer {
   claim is_next_layer(machine, shorter, result, left)
 
-  List.filled_by(machine.extent(left + 1), owed => next_row(machine, likenesses, shorter, owed))
+  List.filled_by(machine.extent(left + 1), owed => next_row(machine, shorter, owed))
 }
 
 // How many ways there are to go on from `place` with a letter of the stretch, and then finish.
@@ -186,7 +183,6 @@ pub fn by_length(policy: Policy) -> List<Nat> {
   claim are_counts_of(policy, result)
 
   machine = Machine(policy)
-  likenesses = likeness.find_all(machine)
   var layer = first_layer(machine), counts = List<Nat>()
   proof first_layer_is_right(machine, layer)
   for length in 0..policy.max_length + 1 {
@@ -194,7 +190,7 @@ pub fn by_length(policy: Policy) -> List<Nat> {
 
     if length > 0 {
       spec shorter = layer
-      layer = next_layer(machine, likenesses, layer, length - 1)
+      layer = next_layer(machine, layer, length - 1)
       proof next_layer_is_right(machine, shorter, layer, length - 1)
     }
 

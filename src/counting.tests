@@ -35,10 +35,9 @@ test "if-shorter-than counts as its rule below the bound, and as no rule from th
 test "what only short passwords owe isn't counted for long ones" {
   tiers = "if-shorter-than 3 at-least 1 x\nif-shorter-than 5 at-least 1 y"
   machine = Machine(policy_file.parse("class x a\nclass y b\nmax-length 6\n{tiers}"))
-  likenesses = likeness.find_all(machine)
   var layer = first_layer(machine), rows = List<Int>()
   for left in 0..6 {
-    layer = next_layer(machine, likenesses, layer, left)
+    layer = next_layer(machine, layer, left)
     rows.push(layer.size)
   }
 
@@ -47,10 +46,9 @@ test "what only short passwords owe isn't counted for long ones" {
 
 fn rows_of_each_layer(policy: Policy) -> List<Int> {
   machine = Machine(policy)
-  likenesses = likeness.find_all(machine)
   var layer = first_layer(machine), rows: List<Int> = [layer.size]
   for left in 0..policy.max_length {
-    layer = next_layer(machine, likenesses, layer, left)
+    layer = next_layer(machine, layer, left)
     rows.push(layer.size)
   }
 

@@ -1,7 +1,6 @@
 // Holds the layers of counts for a numbering, in limited memory. All of them are kept while they
 // fit in an allowance. After that only some are, and a gap is counted again when it's needed.
 import ./counting { Layer }
-import ./likeness { Likeness }
 import ./machine { Machine }
 
 part proofs/layers
@@ -70,23 +69,23 @@ pub fn Layers.new(machine: Machine, allowance: Allowance) -> Layers {
   Layers { allowance, kept: [layer] }
 }
 
-fn layer_after(machine: Machine, likenesses: [Likeness?], shorter: Layer, left: Size) -> Layer {
-  proved require likeness.are_right(machine, likenesses), counting.is_right(machine, shorter, left)
+fn layer_after(machine: Machine, shorter: Layer, left: Size) -> Layer {
+  proved require counting.is_right(machine, shorter, left)
   claim counting.is_right(machine, result, left + 1)
 
-  longer = counting.next_layer(machine, likenesses, shorter, left)
+  longer = counting.next_layer(machine, shorter, left)
   proof counting.next_layer_is_right(machine, shorter, longer, left)
   longer
 }
 
 // Adds the layer for one more letter, which may take the place of the one before it.
-pub fn Layers.add_next(edit self, machine: Machine, likenesses: [Likeness?]) {
-  proved require likeness.are_right(machine, likenesses), @are_right(machine)
+pub fn Layers.add_next(edit self, machine: Machine) {
+  proved require @are_right(machine)
   claim @are_right(machine) and @counted_to() == old @counted_to() + 1 and @holds(@counted_to())
 
   newest = @kept.size - 1
   left = @counted_to()
-  longer = layer_after(machine, likenesses, @kept[newest], left)
+  longer = layer_after(machine, @kept[newest], left)
   bytes = measure(@kept[newest])
   if @fitting == left and bytes <= @allowance - @used {
     @fitting += 1
@@ -110,12 +109,12 @@ pub spec fn Layers.holds(self, left: Int) -> Bool {
 
 // Counts the layer for `left` letters again, unless it's held. A lookup asks for them from the
 // longest down, so it fills each gap once.
-pub fn Layers.restore(edit self, machine: Machine, likenesses: [Likeness?], left: Size) {
-  proved require likeness.are_right(machine, likenesses), @are_right(machine), left <= @counted_to()
+pub fn Layers.restore(edit self, machine: Machine, left: Size) {
+  proved require @are_right(machine), left <= @counted_to()
   claim @holds(left) and @are_right(machine) and @counted_to() == old @counted_to()
 
   // It counts no further than it was asked to, and not at all within the allowance.
-  claim before layer_after(_, _, _, done) { done < left and left > old @fitting }
+  claim before layer_after(_, _, done) { done < left and left > old @fitting }
   claim never uses counting.next_layer except [layer_after]
 
   if left <= @fitting { return }
@@ -131,7 +130,7 @@ pub fn Layers.restore(edit self, machine: Machine, likenesses: [Likeness?], left
 
   for done in start + @recounted.size..left {
     shorter = if done == start { @kept[at] } else { @recounted[done - start - 1] }
-    @recounted.push(layer_after(machine, likenesses, shorter, done))
+    @recounted.push(layer_after(machine, shorter, done))
   }
 }
 

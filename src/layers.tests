@@ -4,11 +4,8 @@ const policy = "class x a-z\nclass y ab\nmax-length 300\nat-least 2 y\nmax-repea
 
 // Every layer up to this one, with none dropped.
 fn all_layers(machine: Machine, last: Int) -> List<Layer> {
-  likenesses = likeness.find_all(machine)
   var all: List<Layer> = [counting.first_layer(machine)]
-  for left in 0..last {
-    all.push(counting.next_layer(machine, likenesses, all[left], left))
-  }
+  for left in 0..last { all.push(counting.next_layer(machine, all[left], left)) }
 
   all
 }
@@ -20,28 +17,26 @@ test "each layer comes back as it was, whatever the allowance and the order" (
   wanted: List<Left>,
 ) {
   machine = Machine(policy_file.parse(policy))
-  likenesses = likeness.find_all(machine)
   all = all_layers(machine, 60)
   var layers = Layers(machine, allowance)
   for left in wanted {
-    while layers.counted_to() < left { layers.add_next(machine, likenesses) }
-    layers.restore(machine, likenesses, left)
+    while layers.counted_to() < left { layers.add_next(machine) }
+    layers.restore(machine, left)
     expect layers.get(left) == all[left]
   }
 }
 
 test "the layers that fit are all kept, and a walk down counts each of the others once at most" {
   machine = Machine(policy_file.parse(policy))
-  likenesses = likeness.find_all(machine)
   all = all_layers(machine, 300)
   fitting = each(0, 1, 100, 299, 300)
   var layers = Layers(machine, all[..fitting].sum(measure)), counted_again = 0
-  for _ in 0..300 { layers.add_next(machine, likenesses) }
+  for _ in 0..300 { layers.add_next(machine) }
   expect layers.kept[..fitting + 1] == all[..fitting + 1]
 
   for left in reverse 0..301 {
     (gap_after, size) = (layers.gap_after, layers.recounted.size)
-    layers.restore(machine, likenesses, left)
+    layers.restore(machine, left)
     counted_again += layers.recounted.size - (if layers.gap_after == gap_after { size } else { 0 })
     expect layers.kept.size + layers.recounted.size <= fitting + 54
   }

@@ -7,6 +7,7 @@
 import ./automaton { Automaton, Explored, Steps, explore, intern, is_closed }
 import ./debts { Owed, Payment }
 import ./endings { Ending, Restrictions, Traits }
+import ./likeness { Likeness }
 import ./policy { Policy, Prefix, Requirement, letters_are_in_order }
 
 part proofs/machine
@@ -25,6 +26,7 @@ pub type Machine {
   pub readonly owed: Automaton<Owed>,
   starts: List<Start>,  // for each length
   pub readonly recent: Automaton<Recent?>,
+  pub readonly likenesses: List<Likeness?>,  // for each state of `recent`
   pub readonly policy: ProofOnly<Policy>,
   source: ProofOnly<Source>,
 }
@@ -36,7 +38,7 @@ pub type Machine {
   claim @source.is_from(@policy, @kind_of)
   claim @source.gave_owed(@owed) and @source.gave_starts(@owed, @starts, @policy.max_length)
   claim @starts.size == @policy.max_length + 1 and are_nested(@starts, @owed.next)
-  claim @source.gave_recent(@recent)
+  claim @source.gave_recent(@recent) and likeness.are_right(@recent, @kind_sizes.size, @likenesses)
 
 // `owed` is the state that a password of some length starts in. It keeps to the first `extent`
 // states, as does any longer one.
@@ -177,12 +179,14 @@ pub fn Machine.new(policy: Policy) -> Machine {
   (kinds, kind_of) = classify(policy.alphabet, requirements, restrictions)
   source = Source { requirements, restrictions, kinds }
   (owed, starts) = explore_owed(source, policy.max_length)
+  recent = explore_recent(source)
   Machine {
     kind_sizes: tally(kind_of, source.kinds.size),
     kind_of,
     owed,
     starts,
-    recent: explore_recent(source),
+    likenesses: likeness.find_all(recent, source.kinds.size),
+    recent,
     policy: proof_only(policy),
     source: proof_only(source),
   }

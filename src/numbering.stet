@@ -5,7 +5,6 @@
 import big { Nat }
 import ./counting
 import ./layers { Allowance, Layers, are_within, default_allowance }
-import ./likeness { Likeness }
 import ./machine { Machine, Place }
 import ./policy { Policy, Prefix, letters_are_in_order }
 import ./stretches { Level, Stretch }
@@ -16,12 +15,11 @@ part proofs/numbering
 pub type Numbering {
   pub readonly policy: Policy,
   machine: Machine,
-  likenesses: List<Likeness?>,
   levels: List<Level>,
   layers: Layers,     // for each number of letters that's left
   counts: List<Nat>,  // of the passwords of each length
 }
-  claim identical(@machine.policy, @policy) and likeness.are_right(@machine, @likenesses)
+  claim identical(@machine.policy, @policy)
   claim stretches.are_right(@machine, @levels)
   claim @layers.counted_to() <= @policy.max_length and @counts.size == @layers.counted_to() + 1
   claim @layers.are_right(@machine)
@@ -54,14 +52,7 @@ pub fn Numbering.new(policy: Policy, allowance: Allowance = default_allowance) -
   machine = Machine(policy)
   layers = Layers(machine, allowance)
   count = counting.read_count(machine, policy, layers.get(0), 0)
-  Numbering {
-    policy,
-    likenesses: likeness.find_all(machine),
-    levels: stretches.find_all(machine),
-    machine,
-    layers,
-    counts: [count],
-  }
+  Numbering { policy, levels: stretches.find_all(machine), machine, layers, counts: [count] }
 }
 
 fn Numbering.count_one_further(edit self) {
@@ -69,7 +60,7 @@ fn Numbering.count_one_further(edit self) {
   claim identical(@policy, old @policy) and @counted_to() == old @counted_to() + 1
 
   length = @counts.size
-  @layers.add_next(@machine, @likenesses)
+  @layers.add_next(@machine)
   count = counting.read_count(@machine, @policy, @layers.get(length), length)
   @counts.push(count)
 }
@@ -198,7 +189,7 @@ fn Numbering.password_of_length(edit self, length: Size, number: Nat) -> List<Ch
     invariant rest.value() < @policy.completions(password, length - done)
 
     left = length - done - 1
-    @layers.restore(@machine, @likenesses, left)
+    @layers.restore(@machine, left)
     (letter, within) = @next_letter(place, password, left, rest)
     proof @machine.step_is_right(place, password, length, letter)
     proof first_number_after_one_more(@policy, password, length, letter)
@@ -268,7 +259,7 @@ pub fn Numbering.number_of(edit self, password: [Char]) -> Nat {
 
     letter = @policy.letter_of(c) else panic("a valid password keeps to the alphabet")
     left = password.size - done - 1
-    @layers.restore(@machine, @likenesses, left)
+    @layers.restore(@machine, left)
     number = number.add(@numbers_before(place, password[..done], letter, left))
     proof @machine.step_is_right(place, password[..done], password.size, letter)
     place = @machine.step(place, letter)

@@ -95,7 +95,7 @@ proof fn only_differences_matter(
   recent: Int,
   like: Likeness,
 ) {
-  require likeness.is_right(machine, recent, like)
+  require likeness.is_right(machine.recent, machine.kind_sizes.size, recent, like)
   claim rough_sum(machine, shorter, owed, recent)
     == rough_sum(machine, shorter, owed, like.earlier) + like.differing.sum(
       kind => kind_part(machine, shorter, owed, recent, kind)
