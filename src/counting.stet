@@ -7,26 +7,30 @@ import ./stretches { Share, Stretch }
 
 part proofs/counting
 
-// `layer[owed][recent]` is how many ways there are to finish with some fixed number of letters. It
-// only has rows within the machine's extent for that many, and those lead to no others.
-pub type Layer = List<List<Nat>>
+// `rows[owed][recent]` is how many ways there are to finish with some fixed number of letters.
+// There are only rows within the machine's extent for that many, and those lead to no others.
+//
+// This is a record because a borrowed list is a slice, which would be copied to pass it as a list.
+pub data Layer { rows: List<List<Nat>> }
 
 // The layer for no more letters.
 pub fn first_layer(machine: Machine) -> Layer {
   claim is_first_layer(machine, result)
 
-  List.filled_by(machine.owed.states.size, owed => {
+  rows = List.filled_by(machine.owed.states.size, owed => {
     List.filled_by(machine.recent.states.size, recent => {
       Nat.from_u64(if machine.accepts(owed, recent) { 1 } else { 0 })
     })
   })
+
+  Layer { rows }
 }
 
 // Counts the ways to finish that begin with one of these letters, as if it never repeated the last.
 // Such a count is called *rough*.
 inline fn rough_for_share(
   machine: Machine,
-  shorter: [List<Nat>],
+  shorter: Layer,
   owed: Size,
   recent: Size,
   share: Share,
@@ -35,7 +39,7 @@ inline fn rough_for_share(
     == share.letters * ways_through(machine, shorter, owed, recent, share.kind, share.kind)
 
   Share { kind, letters } = share
-  each_letter = shorter[machine.owed.next[owed][kind]][machine.recent.next[recent][kind]]
+  each_letter = shorter.rows[machine.owed.next[owed][kind]][machine.recent.next[recent][kind]]
   if letters == 1 { each_letter } else { each_letter.mul(Nat.from_u64(u64(letters))) }
 }
 
@@ -115,17 +119,11 @@ fn rough_row(machine: Machine, shorter: Layer, owed: Size) -> List<Nat> {
 }
 
 // One of the letters in `rough` does repeat the last, so this moves it to where it really leads.
-fn with_repeat(
-  machine: Machine,
-  shorter: [List<Nat>],
-  owed: Size,
-  recent: Size,
-  rough: Nat,
-) -> Nat {
+fn with_repeat(machine: Machine, shorter: Layer, owed: Size, recent: Size, rough: Nat) -> Nat {
   claim result.value() == rough.value() + repeat_change(machine, shorter, owed, recent)
 
   kind = machine.run_kind(recent) else return rough
-  after = shorter[machine.owed.next[owed][kind]]
+  after = shorter.rows[machine.owed.next[owed][kind]]
   next = machine.recent.next[recent]
   exchanged(rough, after[next[kind]], after[next[machine.repeat_symbol()]])
 }
@@ -142,11 +140,11 @@ fn next_row(machine: Machine, shorter: Layer, owed: Size) -> List<Nat> {
 pub fn next_layer(machine: Machine, shorter: Layer, left: Size) -> Layer {
   claim is_next_layer(machine, shorter, result, left)
 
-  List.filled_by(machine.extent(left + 1), owed => next_row(machine, shorter, owed))
+  Layer { rows: List.filled_by(machine.extent(left + 1), owed => next_row(machine, shorter, owed)) }
 }
 
 // How many ways there are to go on from `place` with a letter of the stretch, and then finish.
-pub fn ways_within(machine: Machine, shorter: [List<Nat>], place: Place, stretch: Stretch) -> Nat {
+pub fn ways_within(machine: Machine, shorter: Layer, place: Place, stretch: Stretch) -> Nat {
   proved require machine.has_place(place), stretches.is_right(machine, stretch)
   claim result.value() == letters_part(machine, shorter, place, stretch.start, stretch.end)
 
@@ -164,13 +162,13 @@ pub fn ways_within(machine: Machine, shorter: [List<Nat>], place: Place, stretch
 }
 
 // How many passwords have this length, given the layer for that many letters.
-pub fn read_count(machine: Machine, policy: Policy, layer: [List<Nat>], length: Size) -> Nat {
+pub fn read_count(machine: Machine, policy: Policy, layer: Layer, length: Size) -> Nat {
   proved require identical(machine.policy, policy), length <= policy.max_length
   proved require is_right(machine, layer, length)
   claim result.value() == policy.completions([], length)
 
   start = machine.start(length)
-  if length >= policy.min_length() { layer[start.owed][start.recent] } else { Nat.zero() }
+  if length >= policy.min_length() { layer.rows[start.owed][start.recent] } else { Nat.zero() }
 }
 
 pub spec fn are_counts_of(policy: Policy, counts: [Nat]) -> Bool {

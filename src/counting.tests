@@ -38,7 +38,7 @@ test "what only short passwords owe isn't counted for long ones" {
   var layer = first_layer(machine), rows = List<Int>()
   for left in 0..6 {
     layer = next_layer(machine, layer, left)
-    rows.push(layer.size)
+    rows.push(layer.rows.size)
   }
 
   expect rows == [4, 4, 2, 2, 1, 1]
@@ -46,10 +46,10 @@ test "what only short passwords owe isn't counted for long ones" {
 
 fn rows_of_each_layer(policy: Policy) -> List<Int> {
   machine = Machine(policy)
-  var layer = first_layer(machine), rows: List<Int> = [layer.size]
+  var layer = first_layer(machine), rows: List<Int> = [layer.rows.size]
   for left in 0..policy.max_length {
     layer = next_layer(machine, layer, left)
-    rows.push(layer.size)
+    rows.push(layer.rows.size)
   }
 
   rows

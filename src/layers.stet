@@ -17,13 +17,13 @@ pub type Allowance = Int where 0 <= it <= default_allowance
 spec fn bytes_in(layer: Layer) -> Int {
   claim result >= 0
 
-  layer.sum(row => 24 + row.sum(ways => 24 + 8 * ways.limbs.size))
+  layer.rows.sum(row => 24 + row.sum(ways => 24 + 8 * ways.limbs.size))
 }
 
 fn measure(layer: Layer) -> Int {
   claim result == bytes_in(layer)
 
-  layer.sum(row => 24 + row.sum(ways => 24 + 8 * ways.limbs.size))
+  layer.rows.sum(row => 24 + row.sum(ways => 24 + 8 * ways.limbs.size))
 }
 
 // Says that the layers fit in the allowance, apart from a few: about three times the square root of
@@ -134,7 +134,6 @@ pub fn Layers.restore(edit self, machine: Machine, left: Size) {
   }
 }
 
-// The result is a slice, so passing it on as a `Layer` would copy all of it.
 pub fn Layers.get(self, left: Size) -> read Layer {
   proved require @holds(left)
   claim every machine: Machine {

@@ -3,7 +3,7 @@
 // A `Numbering` pays for every limit that the policy's longest passwords can exceed. That suits
 // `generate`, which needs the total. To look up a password or a number, use `Lookups`.
 import big { Nat }
-import ./counting
+import ./counting { Layer }
 import ./layers { Allowance, Layers, are_within, default_allowance }
 import ./machine { Machine, Place }
 import ./policy { Policy, Prefix, letters_are_in_order }
@@ -96,7 +96,7 @@ fn Numbering.ways_after(
   prefix: [Char],
   letter: Size,
   left: Size,
-  layer: [List<Nat>],
+  layer: Layer,
 ) -> read Nat {
   proved require counting.is_right(@machine, layer, left)
   proved require @can_go_on(place, prefix, left), letter < @policy.alphabet.size
@@ -108,7 +108,7 @@ fn Numbering.ways_after(
     chars: prefix + [@policy.alphabet[letter]],
   })
 
-  layer[next.owed][next.recent]
+  layer.rows[next.owed][next.recent]
 }
 
 // The same, for all the letters of a stretch together.
@@ -118,7 +118,7 @@ fn Numbering.ways_within(
   prefix: [Char],
   stretch: Stretch,
   left: Size,
-  layer: [List<Nat>],
+  layer: Layer,
 ) -> Nat {
   proved require counting.is_right(@machine, layer, left)
   proved require @can_go_on(place, prefix, left), stretches.is_right(@machine, stretch)

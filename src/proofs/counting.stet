@@ -2,8 +2,8 @@
 part of counting
 
 pub spec fn ways_at(layer: Layer, owed: Int, recent: Int) -> Int {
-  if 0 <= owed < layer.size and 0 <= recent < layer[owed].size {
-    layer[owed][recent].value()
+  if 0 <= owed < layer.rows.size and 0 <= recent < layer.rows[owed].size {
+    layer.rows[owed][recent].value()
   } else {
     0
   }

@@ -55,7 +55,7 @@ proof fn Numbering.blocks_of_letters(
   place: Place,
   prefix: [Char],
   left: Size,
-  layer: [List<Nat>],
+  layer: Layer,
   start: Size,
   end: Size,
 ) {
