@@ -40,8 +40,10 @@ pub type Machine {
   claim @starts.size == @policy.max_length + 1 and are_nested(@starts, @owed.next)
   claim @source.gave_recent(@recent) and likeness.are_right(@recent, @kind_sizes.size, @likenesses)
 
-// `owed` is the state that a password of some length starts in. It keeps to the first `extent`
-// states, as does any longer one.
+// Where a password of some length starts in the `owed` half, and how much of that half it can use.
+//
+// An `if-shorter-than` rule can add many states that only short passwords are ever in. Those are
+// numbered last, so this password and any longer one keep to the first `extent` states.
 data Start { owed: Size, extent: Size }
 
 // What a machine was built from.
@@ -200,8 +202,9 @@ pub fn Machine.start(self, length: Size) -> Place {
   Place { owed: @starts[length].owed }
 }
 
-// A password that has so many letters left is always in one of this many first states of `owed`. So
-// a rule for short passwords adds no state for long ones.
+// Returns how many rows the layer for `left` letters needs. A password that has so many letters to
+// go is at least that long, so it's within the extent for that length. Leaving out the later states
+// is what keeps a rule for short passwords from slowing long ones.
 pub fn Machine.extent(self, left: Size) -> Size {
   claim result == @extent_at(left)
 

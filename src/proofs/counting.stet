@@ -320,7 +320,7 @@ proof fn next_layer_is_right_at(
   is_allowed = policy.allows_length(prefix.size + left + 1)
 
   // The place is within the extent, so the layer has a row for it.
-  machine.place_is_needed(place, Prefix { chars: prefix }, prefix.size + left + 1, left + 1)
+  machine.place_is_within_extent(place, Prefix { chars: prefix }, prefix.size + left + 1, left + 1)
   sum_by_letters(machine, shorter, place)
   prove every letter in 0..policy.alphabet.size {
     policy.completions(prefix + [policy.alphabet[letter]], left)

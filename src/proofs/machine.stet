@@ -153,7 +153,14 @@ pub spec fn Machine.is_at(self, place: Place, prefix: [Char], length: Int) -> Bo
     and every c in prefix { @policy.alphabet.has(c) }
 }
 
-pub proof fn Machine.place_is_needed(self, place: Place, prefix: Prefix, length: Size, left: Int) {
+// So the layer for `left` letters has a row for the place.
+pub proof fn Machine.place_is_within_extent(
+  self,
+  place: Place,
+  prefix: Prefix,
+  length: Size,
+  left: Int,
+) {
   require @is_at(place, prefix.chars, length), 0 <= left <= length <= @policy.max_length
   claim @has_place(place) and place.owed < @extent_at(left)
 }
