@@ -1,3 +1,4 @@
+import ./helpers { nat }
 import ./policy_file
 import ./small_policies { SmallPolicy }
 
@@ -6,8 +7,8 @@ test "each recount is what listing every string finds without that rule" (small:
   passwords = small.passwords()
   expect audit.findings.size == small.rules.size
   for at, finding in audit.findings {
-    others = SmallPolicy { ..small, rules: small.rules[..at] + small.rules[at + 1..] }.passwords()
-    expect finding.total == Nat.from_u64(u64(others.size))
+    others = small.without_rule(at).passwords()
+    expect finding.total == nat(others.size)
     expect finding.is_redundant == (others == passwords)
   }
 }

@@ -1,8 +1,19 @@
+import ./helpers { nat }
 import ./policy_file
 import ./small_policies { SmallMix, SmallPolicy }
 
-fn nat(n: Int) -> Nat { Nat.from_u64(u64(n)) }
 fn total_of(text: Str) -> Nat { total(policy_file.parse(text)) }
+
+// Every layer up to the one for `last` letters, with none dropped.
+pub fn all_layers(machine: Machine, last: Size) -> List<Layer> {
+  var all: List<Layer> = [first_layer(machine)]
+  for left in 0..last { all.push(next_layer(machine, all[left], left)) }
+  all
+}
+
+fn rows_of_each_layer(policy: Policy) -> List<Int> {
+  all_layers(Machine(policy), policy.max_length).map(layer => layer.rows.size)
+}
 
 test "each length's count is what listing every string finds" (small: SmallPolicy) {
   passwords = small.passwords()
@@ -34,25 +45,8 @@ test "if-shorter-than counts as its rule below the bound, and as no rule from th
 
 test "what only short passwords owe isn't counted for long ones" {
   tiers = "if-shorter-than 3 at-least 1 x\nif-shorter-than 5 at-least 1 y"
-  machine = Machine(policy_file.parse("class x a\nclass y b\nmax-length 6\n{tiers}"))
-  var layer = first_layer(machine), rows = List<Int>()
-  for left in 0..6 {
-    layer = next_layer(machine, layer, left)
-    rows.push(layer.rows.size)
-  }
-
-  expect rows == [4, 4, 2, 2, 1, 1]
-}
-
-fn rows_of_each_layer(policy: Policy) -> List<Int> {
-  machine = Machine(policy)
-  var layer = first_layer(machine), rows: List<Int> = [layer.rows.size]
-  for left in 0..policy.max_length {
-    layer = next_layer(machine, layer, left)
-    rows.push(layer.rows.size)
-  }
-
-  rows
+  policy = policy_file.parse("class x a\nclass y b\nmax-length 6\n{tiers}")
+  expect rows_of_each_layer(policy)[1..] == [4, 4, 2, 2, 1, 1]
 }
 
 test "from its bound on, a rule for short passwords adds no row to a layer" (

@@ -1,3 +1,5 @@
+import ./helpers { nat }
+
 // Gives each pair of bytes in turn, so that 65,536 calls try every one exactly once.
 type EveryPair { calls: Int = 0 }
 
@@ -15,15 +17,13 @@ test "all possible random bytes give each number equally often" with Random = Ev
   bound = each(256, 257, 1000, 1023)
   var times = List.filled(bound, 0)
   loop {
-    number = below(Nat.from_u64(u64(bound))).to_u64() else panic("it's small")
+    number = below(nat(bound)).to_u64() else panic("it's small")
     if Random.calls > 65_536 { break }
     times[Int(number)] += 1
   }
 
   expect times[0] > 0 and times.all(n => n == times[0])
 }
-
-fn nat(n: Int) -> Nat { Nat.from_u64(u64(n)) }
 
 // The bound is 3/4 of a power of two, so taking a remainder would give the first third half of all.
 test "draws below a wide bound fill its thirds evenly, and each of their bits varies" {

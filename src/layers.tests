@@ -2,14 +2,6 @@ import ./policy_file
 
 const policy = "class x a-z\nclass y ab\nmax-length 300\nat-least 2 y\nmax-repeat 2\nban abc"
 
-// Every layer up to this one, with none dropped.
-fn all_layers(machine: Machine, last: Int) -> List<Layer> {
-  var all: List<Layer> = [counting.first_layer(machine)]
-  for left in 0..last { all.push(counting.next_layer(machine, all[left], left)) }
-
-  all
-}
-
 type Left = Int where 0 <= it <= 60
 
 test "each layer comes back as it was, whatever the allowance and the order" (
@@ -17,7 +9,7 @@ test "each layer comes back as it was, whatever the allowance and the order" (
   wanted: List<Left>,
 ) {
   machine = Machine(policy_file.parse(policy))
-  all = all_layers(machine, 60)
+  all = counting.all_layers(machine, 60)
   var layers = Layers(machine, allowance)
   for left in wanted {
     while layers.counted_to() < left { layers.add_next(machine) }
@@ -28,7 +20,7 @@ test "each layer comes back as it was, whatever the allowance and the order" (
 
 test "the layers that fit are all kept, and a walk down counts each of the others once at most" {
   machine = Machine(policy_file.parse(policy))
-  all = all_layers(machine, 300)
+  all = counting.all_layers(machine, 300)
   fitting = each(0, 1, 100, 299, 300)
   var layers = Layers(machine, all[..fitting].sum(measure)), counted_again = 0
   for _ in 0..300 { layers.add_next(machine) }

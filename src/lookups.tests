@@ -1,7 +1,6 @@
+import ./helpers { nat }
 import ./policy_file
 import ./small_policies { SmallPolicy }
-
-fn nat(n: Int) -> Nat { Nat.from_u64(u64(n)) }
 
 fn password_from_scratch(policy: Policy, number: Nat) -> List<Char> {
   var lookups = Lookups(policy)

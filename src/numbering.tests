@@ -1,7 +1,6 @@
+import ./helpers { nat }
 import ./policy_file
 import ./small_policies { SmallPolicy }
-
-fn nat(n: Int) -> Nat { Nat.from_u64(u64(n)) }
 
 test "the numbers below the total list the valid passwords, in order" (small: SmallPolicy) {
   var numbering = Numbering(small.parsed())

@@ -1,6 +1,7 @@
+import ./helpers { at_any_length }
+
 fn chars(text: Str) -> List<Char> { text.char_list() }
 fn meets(password: Str, demand: Demand) -> Bool { demand.is_met_by(chars(password)) }
-fn at_any_length(mix: Mix) -> Demand { :mix(Requirement { mix }) }
 
 test "a least length counts characters, and not bytes" {
   expect meets("abc", :min_length(3))

@@ -1,3 +1,5 @@
+import ./helpers { at_any_length }
+
 const every_kind_of_line = """
   # Classes may overlap.
   class digit 0-2
@@ -16,8 +18,6 @@ const every_kind_of_line = """
   ends-with digit
   if-shorter-than 4  at-most 0 digit
   """
-
-fn at_any_length(mix: Mix) -> Demand { :mix(Requirement { mix }) }
 
 test "reads every kind of line" {
   digits = Set.of("012".char_list())

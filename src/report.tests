@@ -42,7 +42,7 @@ test "every figure in a report is what listing every string finds" (small: Small
   rows = table_in(report, "Line")
   expect rows.size == small.rules.size
   for at, row in rows {
-    others = SmallPolicy { ..small, rules: small.rules[..at] + small.rules[at + 1..] }.passwords()
+    others = small.without_rule(at).passwords()
     expect row[1] == small.file().lines()[(row[0].to_int() else 0) - 1] and row[0] == "{at + 6}"
 
     var figures: List<Text> = [
@@ -62,9 +62,7 @@ test "every figure in a report on one length is what listing every string finds"
   policy = small.parsed()
   audit = Audit(policy)
   passwords = small.passwords()
-  without_each = List.filled_by(small.rules.size, at => {
-    SmallPolicy { ..small, rules: small.rules[..at] + small.rules[at + 1..] }.passwords()
-  })
+  without_each = List.filled_by(small.rules.size, at => small.without_rule(at).passwords())
 
   for length in 0..=small.max_length + 1 {
     report = text(policy, audit, length)

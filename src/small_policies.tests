@@ -87,6 +87,10 @@ pub fn SmallPolicy.file(self) -> Text {
 
 pub fn SmallPolicy.parsed(self) -> Policy { policy_file.parse(@file()) }
 
+pub fn SmallPolicy.without_rule(self, at: Size) -> SmallPolicy {
+  SmallPolicy { ..self, rules: @rules[..at] + @rules[at + 1..] }
+}
+
 fn Class.uses_in(self, text: Str) -> Int { text.bytes.count(byte => @members.bytes.has(byte)) }
 
 fn SmallMix.allows(self, text: Str) -> Bool {
