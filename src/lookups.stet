@@ -20,8 +20,8 @@ pub type Lookups {
   claim if @so_far is some(so_far) { so_far.policy.is_shortened_from(@policy) }
   claim if @so_far is some(so_far) { ends_at_a_limit(@policy, so_far.policy.max_length) }
 
-pub fn Lookups.new(policy: Policy) -> Lookups {
-  claim identical(result.policy, policy)
+pub fn Lookups.new(take policy: Policy) -> Lookups {
+  claim identical(result.policy, old policy)
 
   Lookups { policy }
 }

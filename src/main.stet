@@ -142,7 +142,7 @@ fn generate(policy: Policy, options: Generate) {
   }
 }
 
-fn look_up_password(policy: Policy, digits: Number) {
+fn look_up_password(take policy: Policy, digits: Number) {
   claim before Console.print(line) {
     policy.permits(line.char_list())
       and rank(policy, line.char_list()) == value_of_digits(digits, 10)
