@@ -124,8 +124,11 @@ fn generate(policy: Policy, options: Generate) {
 
   claim succeeds == (choices(policy, options).count() > 0)
   claim Console.print.calls.size == if succeeds { options.count } else { 0 }
+
+  // Its max-length never changes, so no limit comes within reach, and it counts each length once.
   claim before Numbering.count_one_further(numbering) {
-    numbering.needs_next_layer(longest_choice(policy, options))
+    length = longest_choice(policy, options)
+    numbering.needs_next_layer(length) and numbering.policy.max_length == length
   }
 
   var numbering = Numbering(choices(policy, options))
